@@ -1,0 +1,22 @@
+// Lines and hunks. These are plain data, which nothing has checked until it's put in a Patch.
+
+pub table LineKind | mark: u8 | is_in_old: Bool | is_in_new: Bool {
+  context          | ' '      | true            | true
+  removed          | '-'      | true            | false
+  added            | '+'      | false           | true
+}
+
+// The text includes the line's ending, which only the last line of a file can lack.
+pub data Line { kind: LineKind, text: List<u8> }
+
+// An offset is the number of lines that come before the hunk, in the old file or in the new one.
+pub data Hunk { old_offset: Int, new_offset: Int, lines: List<Line> }
+
+// The counts aren't stored, so they can't disagree with the lines.
+pub fn Hunk.old_count(self) -> Size { @lines.count(line => line.kind.is_in_old) }
+pub fn Hunk.new_count(self) -> Size { @lines.count(line => line.kind.is_in_new) }
+
+internal fn Hunk.old_end(self) -> Int { @old_offset + @old_count() }
+internal fn Hunk.new_end(self) -> Int { @new_offset + @new_count() }
+
+internal fn has_newline(text: [u8]) -> Bool { text.last() == '\n' }

@@ -1,0 +1,129 @@
+// A patch, which is a list of hunks that have been checked, and how it applies to a file.
+
+import ./hunks { Hunk, Line, has_newline }
+
+// No file has this many lines, and stopping here keeps every sum of positions from overflowing.
+const max_offset = 1 << 56
+
+// The hunks are in order, each changes something, and there's at least one line between them.
+pub type Patch { pub readonly hunks: List<Hunk> }
+
+Patch is Equal
+
+pub table Flaw     | description: Str {
+  bad_position     | "its position is out of range"
+  not_one_line     | "one of its lines is empty or has a line break inside it"
+  past_end_of_file | "it goes on after a line that has no newline"
+  overlap          | "it's out of order, or shares more than context with the hunk before it"
+}
+
+// In both failures, `hunk` is an index, and the message counts from 1.
+pub data InvalidHunk { hunk: Size, flaw: Flaw }
+pub data DoesNotApply { hunk: Size }
+
+InvalidHunk is Shown {
+  fn text(self) -> Text { "hunk {@hunk + 1} is invalid: {@flaw.description}" }
+}
+
+DoesNotApply is Shown {
+  fn text(self) -> Text { "hunk {@hunk + 1} doesn't match the file" }
+}
+
+// Checks some hunks, joins those that touch or share context, and drops those that change nothing.
+// The new offsets follow from the old ones, so they're worked out and not read.
+pub fn Patch.new(hunks: [Hunk]) -> Patch fails InvalidHunk {
+  var joiner = Joiner {}
+  for index, hunk in hunks {
+    if hunk.lines.all(line => line.kind == :context) { continue }
+    joiner.add(hunk) catch flaw { fail InvalidHunk { hunk: index, flaw } }
+  }
+
+  Patch { hunks: joiner.hunks }
+}
+
+// Keeps track of where the hunks so far end in each file, and whether the file ends there too.
+type Joiner {
+  hunks: List<Hunk> = [],
+  old_end: Int = 0,
+  new_end: Int = 0,
+  has_old_ended: Bool = false,
+  has_new_ended: Bool = false,
+}
+
+fn Joiner.add(edit self, hunk: Hunk) fails Flaw {
+  if not 0 <= hunk.old_offset <= max_offset { fail :bad_position }
+
+  gap = hunk.old_offset - @old_end
+  if gap > 0 and (@has_old_ended or @has_new_ended) { fail :past_end_of_file }
+  if gap > 0 or @hunks.is_empty() {
+    @old_end += gap
+    @new_end += gap
+    @hunks.push(Hunk { old_offset: @old_end, new_offset: @new_end, lines: [] })
+  }
+
+  shared = max(-gap, 0)
+  if not shares_context(@hunks[@hunks.size - 1].lines, hunk.lines, shared) { fail :overlap }
+  for line in hunk.lines[shared..] { @add_line(line) }
+}
+
+fn Joiner.add_line(edit self, line: Line) fails Flaw {
+  if line.text.is_empty() or line.text[..line.text.size - 1].has('\n') { fail :not_one_line }
+
+  if line.kind.is_in_old {
+    if @has_old_ended { fail :past_end_of_file }
+    @has_old_ended = not has_newline(line.text)
+    @old_end += 1
+  }
+
+  if line.kind.is_in_new {
+    if @has_new_ended { fail :past_end_of_file }
+    @has_new_ended = not has_newline(line.text)
+    @new_end += 1
+  }
+
+  @hunks[@hunks.size - 1].lines.push(line)
+}
+
+// Whether `first` ends with the same `count` lines of context that `second` starts with.
+fn shares_context(first: [Line], second: [Line], count: Size) -> Bool {
+  count <= min(first.size, second.size)
+    and first[first.size - count..] == second[..count]
+    and second[..count].all(line => line.kind == :context)
+}
+
+pub fn Patch.is_empty(self) -> Bool { @hunks.is_empty() }
+
+// Returns the patched file. Each hunk has to match exactly, at exactly its position.
+pub fn Patch.apply(self, file: [u8]) -> List<u8> fails DoesNotApply {
+  lines = file.split_inclusive('\n')
+  var patched = List<u8>(), done = 0
+  for index, hunk in @hunks {
+    if not fits(hunk, lines) { fail DoesNotApply { hunk: index } }
+    for text in lines[done..hunk.old_offset] { patched.extend(text) }
+    for line in hunk.lines {
+      if line.kind.is_in_new { patched.extend(line.text) }
+    }
+
+    done = hunk.old_end()
+  }
+
+  for text in lines[done..] { patched.extend(text) }
+  patched
+}
+
+fn fits(hunk: Hunk, file: [[u8]]) -> Bool {
+  end = hunk.old_end()
+  if end > file.size { return false }
+
+  var at = hunk.old_offset
+  for line in hunk.lines {
+    if not line.kind.is_in_old { continue }
+    if line.text != file[at] { return false }
+    at += 1
+  }
+
+  // A hunk with no context could otherwise run two lines together.
+  follows_last_line = hunk.old_offset > 0 and not has_newline(file[hunk.old_offset - 1])
+  ends_file = hunk.lines.any(line => not has_newline(line.text))
+  not follows_last_line and (end == file.size or not ends_file)
+}

@@ -1,0 +1,28 @@
+import patchpick { Hunk, Line, LineKind }
+
+// Builds a hunk from words such as "-a +b c". A word that ends in $ is a line with no newline.
+pub fn hunk(old_offset: Int, new_offset: Int, words: Str) -> Hunk {
+  Hunk { old_offset, new_offset, lines: words.words().map(word => line(word)) }
+}
+
+fn line(word: Str) -> Line {
+  kind: LineKind = if word[0] == '-' {
+    :removed
+  } else if word[0] == '+' {
+    :added
+  } else {
+    :context
+  }
+
+  Line { kind, text: file(if kind == :context { word } else { word[1..] }) }
+}
+
+// Builds a file from words in the same way.
+pub fn file(words: Str) -> List<u8> {
+  var bytes = List<u8>()
+  for word in words.words() {
+    if word.strip_suffix("$") is some(last) { bytes.extend(last) } else { bytes.extend("{word}\n") }
+  }
+
+  bytes
+}
