@@ -4,6 +4,7 @@ pub module
 
 import ./src/hunks
 import ./src/patches
+import ./src/reading
 
 pub type LineKind = hunks.LineKind
 pub type Line = hunks.Line
@@ -13,3 +14,5 @@ pub type Patch = patches.Patch
 pub type Flaw = patches.Flaw
 pub type InvalidHunk = patches.InvalidHunk
 pub type DoesNotApply = patches.DoesNotApply
+pub type ParseError = reading.ParseError
+pub type Problem = reading.Problem

@@ -1,5 +1,7 @@
 // Lines and hunks. These are plain data, which nothing has checked until it's put in a Patch.
 
+import ./writing
+
 pub table LineKind | mark: u8 | is_in_old: Bool | is_in_new: Bool {
   context          | ' '      | true            | true
   removed          | '-'      | true            | false
@@ -15,6 +17,13 @@ pub data Hunk { old_offset: Int, new_offset: Int, lines: List<Line> }
 // The counts aren't stored, so they can't disagree with the lines.
 pub fn Hunk.old_count(self) -> Size { @lines.count(line => line.kind.is_in_old) }
 pub fn Hunk.new_count(self) -> Size { @lines.count(line => line.kind.is_in_new) }
+
+// Writes the hunk as it would appear in a unified diff.
+pub fn Hunk.format(self) -> List<u8> {
+  var out = List<u8>()
+  writing.write_hunk(edit out, self)
+  out
+}
 
 internal fn Hunk.old_end(self) -> Int { @old_offset + @old_count() }
 internal fn Hunk.new_end(self) -> Int { @new_offset + @new_count() }

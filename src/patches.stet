@@ -1,6 +1,8 @@
 // A patch, which is a list of hunks that have been checked, and how it applies to a file.
 
 import ./hunks { Hunk, Line, has_newline }
+import ./reading { ParseError }
+import ./writing
 
 // No file has this many lines, and stopping here keeps every sum of positions from overflowing.
 const max_offset = 1 << 56
@@ -89,6 +91,16 @@ fn shares_context(first: [Line], second: [Line], count: Size) -> Bool {
   count <= min(first.size, second.size)
     and first[first.size - count..] == second[..count]
     and second[..count].all(line => line.kind == :context)
+}
+
+// Reads the hunks of a unified diff.
+pub fn Patch.parse(text: [u8]) -> Patch fails ParseError { reading.read_patch(text) }
+
+// Writes the patch as a unified diff, which is empty if the patch is.
+pub fn Patch.format(self) -> List<u8> {
+  var out = List<u8>()
+  for hunk in @hunks { writing.write_hunk(edit out, hunk) }
+  out
 }
 
 pub fn Patch.is_empty(self) -> Bool { @hunks.is_empty() }

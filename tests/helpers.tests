@@ -26,3 +26,16 @@ pub fn file(words: Str) -> List<u8> {
 
   bytes
 }
+
+// There are few of these, so that generated files have many lines in common.
+pub type Word = a | b | c | d
+
+pub data Sample { words: List<Word>, lacks_newline: Bool }
+
+pub fn Sample.bytes(self) -> List<u8> {
+  var bytes = file(@words.map(word => word.name).join(" "))
+  if @lacks_newline { _ = bytes.pop() }
+  bytes
+}
+
+pub type Context = Int where 0 <= it <= 4
