@@ -3,7 +3,9 @@
 pub module
 
 import ./src/hunks
+import ./src/parts
 import ./src/patches
+import ./src/picker
 import ./src/reading
 
 pub type LineKind = hunks.LineKind
@@ -16,3 +18,7 @@ pub type InvalidHunk = patches.InvalidHunk
 pub type DoesNotApply = patches.DoesNotApply
 pub type ParseError = reading.ParseError
 pub type Problem = reading.Problem
+
+pub type Picker = picker.Picker
+pub type PickError = picker.PickError
+pub type Parts = parts.Parts

@@ -93,6 +93,9 @@ fn shares_context(first: [Line], second: [Line], count: Size) -> Bool {
     and second[..count].all(line => line.kind == :context)
 }
 
+// For hunks that were made from another Patch's, and so need no checking.
+internal fn Patch.of_checked(take hunks: List<Hunk>) -> Patch { Patch { hunks } }
+
 // Reads the hunks of a unified diff.
 pub fn Patch.parse(text: [u8]) -> Patch fails ParseError { reading.read_patch(text) }
 

@@ -1,4 +1,4 @@
-import patchpick { Hunk, Line, LineKind }
+import patchpick { Hunk, Line, LineKind, Patch, Picker }
 
 // Builds a hunk from words such as "-a +b c". A word that ends in $ is a line with no newline.
 pub fn hunk(old_offset: Int, new_offset: Int, words: Str) -> Hunk {
@@ -39,3 +39,10 @@ pub fn Sample.bytes(self) -> List<u8> {
 }
 
 pub type Context = Int where 0 <= it <= 4
+
+// Starts on a patch of one hunk, at the top of a file, and picks the lines with these indexes.
+pub fn picking(words: Str, lines: [Int]) -> Picker {
+  var picker = Picker(Patch([hunk(0, 0, words)]))
+  for line in lines { picker.pick_line(0, line) }
+  picker
+}
