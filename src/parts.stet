@@ -1,5 +1,6 @@
 // Divides a patch in two, given which of its lines are picked.
 
+import ./context { trimmed }
 import ./hunks { Hunk }
 import ./patches { Patch }
 import ./rows { lines_between, rows_of }
@@ -8,7 +9,7 @@ import ./rows { lines_between, rows_of }
 pub data Parts { chosen: Patch, remainder: Patch, undo: Patch }
 
 // `picks` has a flag for each line of each hunk.
-internal fn divide(whole: Patch, picks: [List<Bool>]) -> Parts {
+internal fn divide(whole: Patch, picks: [List<Bool>], context: Size) -> Parts {
   var chosen = List<Hunk>(), remainder = List<Hunk>(), undo = List<Hunk>()
   var growth = 0  // How many lines the chosen patch has added so far, less those that it removed.
   for i, hunk in whole.hunks {
@@ -35,9 +36,9 @@ internal fn divide(whole: Patch, picks: [List<Bool>]) -> Parts {
     })
   }
 
-  Parts { chosen: to_patch(chosen), remainder: to_patch(remainder), undo: to_patch(undo) }
-}
-
-fn to_patch(hunks: [Hunk]) -> Patch {
-  Patch.of_checked(hunks.filter(hunk => hunk.lines.any(line => line.kind != :context)))
+  Parts {
+    chosen: Patch.of_checked(trimmed(chosen, context)),
+    remainder: Patch.of_checked(trimmed(remainder, context)),
+    undo: Patch.of_checked(trimmed(undo, context)),
+  }
 }

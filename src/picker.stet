@@ -1,5 +1,6 @@
 // Keeps a user's choices while they go through a patch.
 
+import ./context { context_of }
 import ./hunks { Hunk }
 import ./parts { Parts, divide }
 import ./patches { Patch }
@@ -55,5 +56,8 @@ fn Picker.check_line(self, hunk: Int, line: Int) fails PickError {
   if not 0 <= line < lines.size { fail :no_such_line }
 }
 
-// Returns the three patches for what's picked so far.
-pub fn Picker.parts(self) -> Parts { divide(@whole, @picks) }
+// Returns the three patches for what's picked so far. They have as much context as the whole patch
+// has, unless you ask for another amount. Context can only come from lines that the patch shows.
+pub fn Picker.parts(self, context: Size? = none) -> Parts {
+  divide(@whole, @picks, context else context_of(@whole.hunks))
+}

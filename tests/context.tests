@@ -1,0 +1,40 @@
+import patchpick { Patch, Picker }
+import ./helpers { hunk, picking }
+
+test "context is cut back to the picked change, and positions follow" {
+  parts = picking("a -b c d -e f g +H i", [4]).parts(context: 1)
+  expect parts.chosen.hunks == [hunk(3, 3, "d -e f")]
+  expect parts.remainder.hunks == [hunk(0, 0, "a -b c"), hunk(5, 4, "g +H i")]
+  expect parts.undo.hunks == [hunk(3, 3, "d +e f")]
+}
+
+test "changes whose context would overlap or touch are in one hunk" {
+  expect picking("-a b -c", [0, 2]).parts(context: 1).chosen.hunks == [hunk(0, 0, "-a b -c")]
+  expect picking("-a b c -d", [0, 3]).parts(context: 1).chosen.hunks == [hunk(0, 0, "-a b c -d")]
+  expect picking("-a b c d -e", [0, 4]).parts(context: 1).chosen.hunks
+    == [hunk(0, 0, "-a b"), hunk(3, 2, "d -e")]
+}
+
+test "removing the lines between two changes joins them in the remainder" {
+  parts = picking("+X a -b -c -d e +Y", [2, 3, 4]).parts(context: 1)
+  expect parts.remainder.hunks == [hunk(0, 0, "+X a e +Y")]
+}
+
+test "the parts have as much context as the patch" {
+  expect picking("a -b -c -d -e -f g", [3]).parts().chosen.hunks == [hunk(2, 2, "c -d e")]
+
+  var picker = Picker(Patch([hunk(7, 7, "-a -b -c")]))
+  picker.pick_line(0, 1)
+  expect picker.parts().chosen.hunks == [hunk(8, 8, "-b")]
+}
+
+test "a patch that replaces a whole file gives parts with three lines of context" {
+  expect picking("-a -b -c -d -e -f", [4]).parts().chosen.hunks == [hunk(1, 1, "b c d -e f")]
+}
+
+test "more context than the patch shows isn't made up" {
+  var picker = Picker(Patch([hunk(0, 0, "-a b"), hunk(3, 2, "d -e")]))
+  picker.pick_hunk(0)
+  picker.pick_hunk(1)
+  expect picker.parts(context: 1 << 56).chosen == picker.whole
+}
