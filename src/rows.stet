@@ -1,7 +1,7 @@
 // Works out what a hunk's part of the file holds in the middle: after the chosen patch has been
 // applied, and before the remainder has. Each part is then the difference between two versions.
 
-import ./hunks { Line, LineKind }
+import ./hunks { Line, LineKind, has_newline }
 
 internal type Version = before | middle | after
 
@@ -11,10 +11,11 @@ internal table Fate | is_in_before: Bool | is_in_middle: Bool | is_in_after: Boo
   removed_later     | true               | true               | false
   added_now         | false              | true               | true
   added_later       | false              | false              | true
+  temporary         | false              | true               | false
 }
 
 // A line, and which versions of the file have it.
-internal data Row { fate: Fate, text: [u8] }
+internal data Row { fate: Fate, text: List<u8> }
 
 fn Row.is_in(self, version: Version) -> Bool {
   match version {
@@ -35,12 +36,30 @@ table fate_of(kind: LineKind, is_picked: Bool) -> Fate {
 internal fn rows_of(lines: [Line], picks: [Bool]) -> List<Row> {
   require picks.size == lines.size
 
+  with_newlines(arranged(with_fates(lines, with_needed_picks(lines, picks))))
+}
+
+// A diff that appends to a file with no final newline first replaces the last line, just to give it
+// one. An appended line can't be had without that change, so this picks it too.
+fn with_needed_picks(lines: [Line], picks: [Bool]) -> List<Bool> {
+  var needed = copy picks
+  at = lines.find_where(line => line.kind == :removed and not has_newline(line.text))
+    else return needed
+  gains_newline = lines.get(at + 1) == Line { kind: :added, text: concat([lines[at].text, "\n"]) }
+  if gains_newline and not picks[at] and not picks[at + 1] and picks[at + 2..].has(true) {
+    needed[at..at + 2].fill(true)
+  }
+
+  needed
+}
+
+fn with_fates(lines: [Line], picks: [Bool]) -> List<Row> {
   var rows = List<Row>()
   for i, line in lines {
     rows.push(Row { fate: fate_of(line.kind, picks[i]), text: line.text })
   }
 
-  arranged(rows)
+  rows
 }
 
 // A diff lists all of a change's removals before its additions. In that order, picking -a and +A
@@ -86,6 +105,24 @@ fn run_end(rows: [Row], start: Size, is_in_run: fn(Row) -> Bool) -> Size {
   var end = start
   while end < rows.size and is_in_run(rows[end]) { end += 1 }
   end
+}
+
+// The last line of the old or the new file may have no newline, and yet not be last in the middle.
+// It would then run into the next line, so the middle gets a copy of it that has one.
+fn with_newlines(take rows: List<Row>) -> List<Row> {
+  last = rows.find_last_where(row => row.is_in(:middle)) else return rows
+  var out = List<Row>()
+  for i, row in take rows {
+    if i >= last or has_newline(row.text) or row.fate is not :removed_later | :added_now {
+      out.push(row)
+      continue
+    }
+
+    out.push(Row { fate: :temporary, text: concat([row.text, "\n"]) })
+    out.push(Row { ..row, fate: if row.fate == :added_now { :added_later } else { :removed_now } })
+  }
+
+  out
 }
 
 // Returns the lines of a hunk that turns one version into another, with each change's removals

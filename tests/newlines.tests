@@ -1,0 +1,26 @@
+import ./helpers { hunk, picking }
+
+test "a last line that stays gains a newline if something is added after it" {
+  parts = picking("a -b$ +X", [2]).parts()
+  expect parts.chosen.hunks == [hunk(0, 0, "a -b$ +b +X")]
+  expect parts.remainder.hunks == [hunk(0, 0, "a -b X")]
+  expect parts.undo.hunks == [hunk(0, 0, "a -b -X +b$")]
+}
+
+test "a new last line keeps a newline until it's last" {
+  parts = picking("z -a -b +A$", [1, 3]).parts(context: 3)
+  expect parts.chosen.hunks == [hunk(0, 0, "z -a +A b")]
+  expect parts.remainder.hunks == [hunk(0, 0, "z -A -b +A$")]
+}
+
+test "an appended line brings along the change that adds the newline before it" {
+  parts = picking("a -b$ +b +X +Y", [4]).parts()
+  expect parts.chosen.hunks == [hunk(0, 0, "a -b$ +b +Y")]
+  expect parts.remainder.hunks == [hunk(1, 1, "b +X Y")]
+}
+
+test "a line that's still last gains no newline" {
+  parts = picking("-a +A b -c$ +c +X", [0, 1]).parts(context: 3)
+  expect parts.chosen.hunks == [hunk(0, 0, "-a +A b c$")]
+  expect parts.remainder.hunks == [hunk(0, 0, "A b -c$ +c +X")]
+}
