@@ -59,7 +59,7 @@ fn piece_end(lines: [Line], first: Size, context: Size) -> Size {
 }
 
 // Returns the index of the first change from `start` on, or the number of lines if there's none.
-fn next_change(lines: [Line], start: Size) -> Size {
+internal fn next_change(lines: [Line], start: Size) -> Size {
   var at = start
   while at < lines.size and lines[at].kind == :context { at += 1 }
   at

@@ -40,6 +40,12 @@ pub fn Sample.bytes(self) -> List<u8> {
 
 pub type Context = Int where 0 <= it <= 4
 
+pub fn shown_hunks(picker: Picker) -> List<Hunk> {
+  var hunks = List<Hunk>()
+  for i in 0..picker.hunk_count() { hunks.push(picker.hunk(i)) }
+  hunks
+}
+
 // Starts on a patch of one hunk, at the top of a file, and picks the lines with these indexes.
 pub fn picking(words: Str, lines: [Int]) -> Picker {
   var picker = Picker(Patch([hunk(0, 0, words)]))
