@@ -11,6 +11,11 @@ pub table LineKind | mark: u8 | is_in_old: Bool | is_in_new: Bool {
 // The text includes the line's ending, which only the last line of a file can lack.
 pub data Line { kind: LineKind, text: List<u8> }
 
+// Returns the text without its ending, which is LF or CR LF.
+pub fn Line.content(self) -> [u8] {
+  @text.strip_suffix("\r\n") else @text.strip_suffix("\n") else @text[..]
+}
+
 // An offset is the number of lines that come before the hunk, in the old file or in the new one.
 pub data Hunk { old_offset: Int, new_offset: Int, lines: List<Line> }
 

@@ -96,6 +96,13 @@ fn shares_context(first: [Line], second: [Line], count: Size) -> Bool {
 // For hunks that were made from another Patch's, and so need no checking.
 internal fn Patch.of_checked(take hunks: List<Hunk>) -> Patch { Patch { hunks } }
 
+// The text has to be one line, and have a newline just if the line that it replaces does.
+internal fn Patch.replace_added_line(edit self, hunk: Size, line: Size, take text: List<u8>) {
+  require @hunks[hunk].lines[line].kind == :added
+
+  @hunks[hunk].lines[line].text = text
+}
+
 // Reads the hunks of a unified diff.
 pub fn Patch.parse(text: [u8]) -> Patch fails ParseError { reading.read_patch(text) }
 

@@ -11,6 +11,9 @@ pub table PickError | description: Str {
   no_such_hunk      | "there's no such hunk"
   no_such_line      | "the hunk has no such line"
   not_a_change      | "a line of context can't be picked"
+  not_added         | "only an added line can be edited"
+  line_break        | "the new text has a line break in it"
+  empty_last_line   | "a last line that has no newline can't be empty"
 }
 
 PickError is Shown {
@@ -68,6 +71,19 @@ pub fn Picker.pick_line(edit self, hunk: Int, line: Int, is_picked: Bool = true)
 pub fn Picker.is_picked(self, hunk: Int, line: Int) -> Bool fails PickError {
   (source, at) = @locate(hunk, line)
   @picks[source][at]
+}
+
+// Replaces an added line's content, and keeps its ending. The edit becomes part of the whole patch,
+// and goes wherever the line does. It doesn't pick the line.
+pub fn Picker.edit_line(edit self, hunk: Int, line: Int, content: [u8]) fails PickError {
+  (source, at) = @locate(hunk, line)
+  original = @whole.hunks[source].lines[at]
+  if original.kind != :added { fail :not_added }
+  if content.has('\n') { fail :line_break }
+
+  text = concat([content, original.text[original.content().size..]])
+  if text.is_empty() { fail :empty_last_line }
+  @whole.replace_added_line(source, at, text)
 }
 
 fn Picker.view(self, hunk: Int) -> View fails PickError { @views.get(hunk) else fail :no_such_hunk }
