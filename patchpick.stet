@@ -2,6 +2,7 @@
 
 pub module
 
+import ./src/files
 import ./src/hunks
 import ./src/parts
 import ./src/patches
@@ -13,6 +14,8 @@ pub type Line = hunks.Line
 pub type Hunk = hunks.Hunk
 
 pub type Patch = patches.Patch
+pub type File = files.File
+pub type Action = files.Action
 pub type Flaw = patches.Flaw
 pub type InvalidHunk = patches.InvalidHunk
 pub type DoesNotApply = patches.DoesNotApply

@@ -10,6 +10,17 @@ pub data Parts { chosen: Patch, remainder: Patch, undo: Patch }
 
 // `picks` has a flag for each line of each hunk.
 internal fn divide(whole: Patch, picks: [List<Bool>], context: Size) -> Parts {
+  Parts { chosen, remainder, undo } = divide_hunks(whole, picks, context)
+  file = whole.file else return Parts { chosen, remainder, undo }
+  (now, later, back) = file.divided(not chosen.is_empty(), not remainder.is_empty())
+  Parts {
+    chosen: chosen.with_file(now),
+    remainder: remainder.with_file(later),
+    undo: undo.with_file(back),
+  }
+}
+
+fn divide_hunks(whole: Patch, picks: [List<Bool>], context: Size) -> Parts {
   var chosen = List<Hunk>(), remainder = List<Hunk>(), undo = List<Hunk>()
   var growth = 0  // How many lines the chosen patch has added so far, less those that it removed.
   for i, hunk in whole.hunks {

@@ -1,5 +1,6 @@
 // A patch, which is a list of hunks that have been checked, and how it applies to a file.
 
+import ./files { File }
 import ./hunks { Hunk, Line, has_newline }
 import ./reading { ParseError }
 import ./writing
@@ -8,7 +9,8 @@ import ./writing
 const max_offset = 1 << 56
 
 // The hunks are in order, each changes something, and there's at least one line between them.
-pub type Patch { pub readonly hunks: List<Hunk> }
+// A patch has a `file` if it was read with a header.
+pub type Patch { pub readonly hunks: List<Hunk>, pub readonly file: File? = none }
 
 Patch is Equal
 
@@ -96,6 +98,8 @@ fn shares_context(first: [Line], second: [Line], count: Size) -> Bool {
 // For hunks that were made from another Patch's, and so need no checking.
 internal fn Patch.of_checked(take hunks: List<Hunk>) -> Patch { Patch { hunks } }
 
+internal fn Patch.with_file(take self, take file: File) -> Patch { Patch { hunks: @hunks, file } }
+
 // The text has to be one line, and have a newline just if the line that it replaces does.
 internal fn Patch.replace_added_line(edit self, hunk: Size, line: Size, take text: List<u8>) {
   require @hunks[hunk].lines[line].kind == :added
@@ -103,12 +107,16 @@ internal fn Patch.replace_added_line(edit self, hunk: Size, line: Size, take tex
   @hunks[hunk].lines[line].text = text
 }
 
-// Reads the hunks of a unified diff.
+// Reads a unified diff of one file, with or without its header.
 pub fn Patch.parse(text: [u8]) -> Patch fails ParseError { reading.read_patch(text) }
+
+// Reads a unified diff of any number of files, such as `git diff` writes, as a patch for each.
+pub fn Patch.parse_files(text: [u8]) -> List<Patch> fails ParseError { reading.read_patches(text) }
 
 // Writes the patch as a unified diff, which is empty if the patch is.
 pub fn Patch.format(self) -> List<u8> {
   var out = List<u8>()
+  if @file is some(file) and not @is_empty() { writing.write_header(edit out, file) }
   for hunk in @hunks { writing.write_hunk(edit out, hunk) }
   out
 }
@@ -118,6 +126,11 @@ pub fn Patch.is_empty(self) -> Bool { @hunks.is_empty() }
 // Returns the patched file. Each hunk has to match exactly, at exactly its position.
 pub fn Patch.apply(self, file: [u8]) -> List<u8> fails DoesNotApply {
   lines = file.split_inclusive('\n')
+  if @hunks is [only] and @file is some(header) and header.action != :modify {
+    // The file that's created mustn't be there already, and one that's deleted can't have more.
+    if only.old_count() != lines.size { fail DoesNotApply { hunk: 0 } }
+  }
+
   var patched = List<u8>(), done = 0
   for index, hunk in @hunks {
     if not fits(hunk, lines) { fail DoesNotApply { hunk: index } }

@@ -1,9 +1,22 @@
 // Reads a unified diff.
 
+import ./files { Action, File }
 import ./hunks { Hunk, Line, LineKind, has_newline }
 import ./patches { Flaw, Patch }
 
-pub type Problem = bad_hunk_header | wrong_counts | cut_short | unexpected_line | invalid_hunk(Flaw)
+const line_endings = ascii_set("\r\n")
+
+pub type Problem =
+  | no_patch
+  | several_files
+  | bad_file_header
+  | not_only_lines
+  | not_whole_file
+  | bad_hunk_header
+  | wrong_counts
+  | cut_short
+  | unexpected_line
+  | invalid_hunk(Flaw)
 
 // Lines are counted from 1.
 pub data ParseError { line_number: Size, problem: Problem }
@@ -11,6 +24,11 @@ pub data ParseError { line_number: Size, problem: Problem }
 ParseError is Shown {
   fn text(self) -> Text {
     reason = match @problem {
+      :no_patch => "this isn't a unified diff"
+      :several_files => "another file starts here, so use Patch.parse_files"
+      :bad_file_header => "this file header can't be read, or has no hunks"
+      :not_only_lines => "a rename, a copy, a new mode, or a binary or empty file can't be divided"
+      :not_whole_file => "this creates or deletes a file, but doesn't hold all of it"
       :bad_hunk_header => "this hunk header can't be read"
       :wrong_counts => "this hunk's counts don't match its lines"
       :cut_short => "the patch stops in the middle of a line"
@@ -27,12 +45,24 @@ type Reader { lines: List<[u8]>, at: Size = 0 }
 
 internal fn read_patch(text: [u8]) -> Patch fails ParseError {
   var reader = Reader { lines: text.split_inclusive('\n') }
-  patch = reader.read_hunks()
-  if reader.lines[reader.at..].any(line => not line.trim().is_empty()) {
-    fail error_at(reader.at, :unexpected_line)
+  if reader.is_blank_from_here() or reader.is_at("@@") {
+    patch = reader.read_hunks()
+    if not reader.is_blank_from_here() { fail error_at(reader.at, :unexpected_line) }
+    return patch
   }
 
+  if not reader.find_file() { fail error_at(0, :no_patch) }
+  patch = reader.read_file()
+  if reader.find_file() { fail error_at(reader.at, :several_files) }
   patch
+}
+
+internal fn read_patches(text: [u8]) -> List<Patch> fails ParseError {
+  var reader = Reader { lines: text.split_inclusive('\n') }, patches = List<Patch>()
+  if reader.is_at("@@") { return [read_patch(text)] }
+  while reader.find_file() { patches.push(reader.read_file()) }
+  if patches.is_empty() and not is_blank(text) { fail error_at(0, :no_patch) }
+  patches
 }
 
 fn error_at(index: Size, problem: Problem) -> ParseError {
@@ -41,6 +71,90 @@ fn error_at(index: Size, problem: Problem) -> ParseError {
 
 fn Reader.is_at(self, prefix: [u8]) -> Bool {
   @lines.get(@at) is some(line) and line.starts_with(prefix)
+}
+
+fn is_blank(text: [u8]) -> Bool { text.trim().is_empty() }
+
+fn Reader.is_blank_from_here(self) -> Bool { @lines[@at..].all(line => is_blank(line)) }
+
+fn Reader.is_at_names(self) -> Bool {
+  @is_at("--- ") and @lines.get(@at + 1) is some(next) and next.starts_with("+++ ")
+}
+
+// If the next line has this prefix, returns the rest of it without its ending.
+fn Reader.read_field(edit self, prefix: [u8]) -> List<u8>? {
+  rest = try (try @lines.get(@at)).strip_prefix(prefix)
+  field = copy rest.trim_end_chars(line_endings)
+  @at += 1
+  field
+}
+
+// Skips text such as a commit message, and returns whether a file follows it. It won't skip a
+// change, since that would be missing from every part.
+fn Reader.find_file(edit self) -> Bool fails ParseError {
+  while @at < @lines.size {
+    if @is_at("diff --git ") or @is_at_names() { return true }
+    if @is_at("@@ -") { fail error_at(@at, :unexpected_line) }
+    if @is_at("Binary files ") { fail error_at(@at, :not_only_lines) }
+    @at += 1
+  }
+
+  false
+}
+
+fn Reader.read_file(edit self) -> Patch fails ParseError {
+  start = @at
+  git_names = @read_field("diff --git ")
+  git_mode = @read_field("new file mode ") else @read_field("deleted file mode ")
+  _ = @read_field("index ")  // Its hashes would be wrong for the parts.
+  if not @is_at_names() { fail error_at(start, :not_only_lines) }
+
+  before = parse_side(@lines[@at])
+  after = parse_side(@lines[@at + 1])
+  @at += 2
+  if not @is_at("@@") { fail error_at(start, :bad_file_header) }
+
+  patch = @read_hunks()
+  action = action_of(before, after, patch.hunks) else fail error_at(start, :not_whole_file)
+  (old_name, new_name) =
+    names_of(before.name, after.name, git_names) else fail error_at(start, :bad_file_header)
+  patch.with_file(File.of(old_name, new_name, action, git_names is not none, git_mode))
+}
+
+// A --- or +++ line. It says that there's no file by the name /dev/null, or as `diff -N` does, by
+// giving the start of 1970, in any time zone, as the file's time.
+type Side { name: List<u8>?, is_at_epoch: Bool }
+
+fn parse_side(line: [u8]) -> Side {
+  (name, time) = line["--- ".size..].trim_end_chars(line_endings).cut('\t')
+  Side {
+    name: if name == "/dev/null" { none } else { copy name },
+    is_at_epoch: time is some(t) and (t.starts_with("1970-01-01") or t.starts_with("1969-12-31")),
+  }
+}
+
+fn action_of(before: Side, after: Side, hunks: [Hunk]) -> Action? {
+  could_create = hunks is [only] and only.old_offset == 0 and only.old_count() == 0
+  could_delete = hunks is [only] and only.old_offset == 0 and only.new_count() == 0
+  if (before.name is none and not could_create) or (after.name is none and not could_delete) {
+    return none
+  }
+
+  if could_create and (before.name is none or before.is_at_epoch) { return :create }
+  if could_delete and (after.name is none or after.is_at_epoch) { return :delete }
+  :modify
+}
+
+// Finds a name for a side that has none. git has both on its "diff --git" line.
+fn names_of(before: List<u8>?, after: List<u8>?, git_names: List<u8>?) -> (List<u8>, List<u8>)? {
+  if before is some(old_name) and after is some(new_name) { return (old_name, new_name) }
+  known = try (before else after)
+  both = git_names else return (known, known)
+  if before is none {
+    (copy (try both.strip_suffix(concat([" ", known]))), known)
+  } else {
+    (known, copy (try both.strip_prefix(concat([known, " "]))))
+  }
 }
 
 fn Reader.read_hunks(edit self) -> Patch fails ParseError {
@@ -68,8 +182,14 @@ fn Reader.read_hunk(edit self) -> Hunk fails ParseError {
   }
 
   // If the counts were too low, the rest of the change would be lost.
-  if @is_at("+") or @is_at("-") or @is_at(" ") { fail error_at(start, :wrong_counts) }
+  while @is_at("\n") or @is_at("\r\n") { @at += 1 }
+  if @is_at_hunk_line() { fail error_at(start, :wrong_counts) }
   Hunk { old_offset: before.offset, new_offset: after.offset, lines }
+}
+
+fn Reader.is_at_hunk_line(self) -> Bool {
+  is_at_signature = @is_at("-- \n") or @is_at("-- \r\n")  // This ends a patch that's sent by mail.
+  (@is_at("+") or @is_at("-") or @is_at(" ")) and not is_at_signature and not @is_at_names()
 }
 
 // Returns none if the next line can't be part of a hunk.

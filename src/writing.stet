@@ -1,6 +1,30 @@
 // Writes a unified diff.
 
+import ./files { File }
 import ./hunks { Hunk, has_newline }
+
+internal fn write_header(edit out: List<u8>, file: File) {
+  if file.is_git {
+    out.append(concat(["diff --git ", file.old_name, " ", file.new_name, "\n"]))
+  }
+
+  if file.git_mode is some(mode) and file.action != :modify {
+    out.append(concat([
+      if file.action == :create { "new" } else { "deleted" },
+      " file mode ",
+      mode,
+      "\n",
+    ]))
+  }
+
+  write_name(edit out, "--- ", if file.action == :create { "/dev/null" } else { file.old_name })
+  write_name(edit out, "+++ ", if file.action == :delete { "/dev/null" } else { file.new_name })
+}
+
+fn write_name(edit out: List<u8>, prefix: [u8], name: [u8]) {
+  // Without a tab after it, `patch` would end the name at its first space.
+  out.append(concat([prefix, name, if name.has(' ') { "\t\n" } else { "\n" }]))
+}
 
 internal fn write_hunk(edit out: List<u8>, hunk: Hunk) {
   before = range(hunk.old_offset, hunk.old_count())

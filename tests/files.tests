@@ -1,0 +1,89 @@
+import patchpick { DoesNotApply, ParseError, Parts, Patch, Picker }
+
+const git = "diff --git a/x b/x\n"
+const names = "--- a/x\n+++ b/x\n"
+const change = "@@ -1 +1 @@\n-a\n+b\n"
+const creation = "{git}new file mode 100755\n--- /dev/null\n+++ b/x\n"
+const deletion = "{git}deleted file mode 100755\n--- a/x\n+++ /dev/null\n"
+
+fn parts_of(text: Str, lines: [Int]) -> Parts {
+  var picker = Picker(Patch.parse(text))
+  for line in lines { picker.pick_line(0, line) }
+  picker.parts()
+}
+
+test "each part has the header, unless it's empty" {
+  parts = parts_of("{git}index 1234567..89abcde 100644\n{names}{change}", [0, 1])
+  expect parts.chosen.format() == "{git}{names}{change}"
+  expect parts.undo.format() == "{git}{names}@@ -1 +1 @@\n-b\n+a\n"
+  expect parts.remainder.format() == ""
+}
+
+test "several files are read from a mail" {
+  plain = "--- my old\t2027-01-06 09:00:00\n+++ new\t2027-01-06 09:00:01\n"
+  mail = "Subject: Mend\n\n- one\n---\n x | 2 +-\n\n{git}{names}{change}{plain}{change}-- \n2.39\n"
+  expect Patch.parse_files(mail).map(patch => patch.format().utf8_lossy())
+    == ["{git}{names}{change}", "--- my old\t\n+++ new\n{change}"]
+  expect Patch.parse(mail) fails ParseError { line_number: 13, problem: :several_files }
+  expect Patch.parse_files("").is_empty()
+  expect Patch.parse_files(change) == [Patch.parse(change)]
+}
+
+test "lines that look like a header are read as part of their hunk" {
+  text = "{names}@@ -1 +1 @@\n--- a/y\n+++ b/y\n"
+  expect Patch.parse(text).apply("-- a/y\n") == "++ b/y\n"
+}
+
+test "the first part that has any of a new file creates it" {
+  text = "{creation}@@ -0,0 +1,2 @@\n+a\n+b\n"
+  parts = parts_of(text, [1])
+  expect parts.chosen.format() == "{creation}@@ -0,0 +1 @@\n+b\n"
+  expect parts.remainder.format() == "{git}{names}@@ -1 +1,2 @@\n+a\n b\n"
+  expect parts.undo.format() == "{deletion}@@ -1 +0,0 @@\n-b\n"
+  expect parts_of(text, []).remainder.format() == text
+  expect parts.chosen.apply("already here\n") fails DoesNotApply { hunk: 0 }
+}
+
+test "the part that removes a file's last line deletes it" {
+  text = "{deletion}@@ -1,2 +0,0 @@\n-a\n-b\n"
+  parts = parts_of(text, [0])
+  expect parts.chosen.format() == "{git}{names}@@ -1,2 +1 @@\n-a\n b\n"
+  expect parts.remainder.format() == "{deletion}@@ -1 +0,0 @@\n-b\n"
+  expect parts_of(text, [0, 1]).chosen.format() == text
+  expect parts_of(text, [0, 1]).undo.format() == "{creation}@@ -0,0 +1,2 @@\n+a\n+b\n"
+  expect parts.remainder.apply("b\nmore\n") fails DoesNotApply { hunk: 0 }
+}
+
+test "diff -N's way of saying that there's no file is understood" {
+  epoch = each("1970-01-01 00:00:00.000000000 +0000", "1969-12-31 19:00:00.000000000 -0500")
+  text = "--- a/x\t2027-01-06 09:00:00\n+++ b/x\t{epoch}\n"
+  expect Patch.parse("{text}@@ -1 +0,0 @@\n-a\n").file?.action == :delete
+  expect Patch.parse("{text}{change}").file?.action == :modify
+}
+
+test "a change that isn't made of lines is refused, and not dropped" {
+  other = each(
+    "{git}old mode 100644\nnew mode 100755\n{names}{change}",
+    "diff --git a/w b/x\nsimilarity index 100%\nrename from w\nrename to x\n",
+    "{git}index 1234567..89abcde\nGIT binary patch\nliteral 0\n",
+    "{git}new file mode 100644\nindex 0000000..e69de29\n",
+    "Binary files a/x and b/x differ\n",
+  )
+
+  expect Patch.parse_files("{names}{change}{other}") fails ParseError {
+    line_number: 6,
+    problem: :not_only_lines,
+  }
+}
+
+test "a damaged file is refused" {
+  expect Patch.parse_files("1c1\n< a\n---\n> b\n") fails ParseError { problem: :no_patch, .. }
+  expect Patch.parse("hello\n") fails ParseError { problem: :no_patch, .. }
+  expect Patch.parse(names) fails ParseError { problem: :bad_file_header, .. }
+  expect Patch.parse("{creation}{change}") fails ParseError { problem: :not_whole_file, .. }
+  expect Patch.parse("{names}{change}\n+c\n") fails ParseError { problem: :wrong_counts, .. }
+  expect Patch.parse("{names}{change}oops\n@@ -5 +5 @@\n-a\n+b\n") fails ParseError {
+    line_number: 7,
+    problem: :unexpected_line,
+  }
+}
