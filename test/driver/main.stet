@@ -1,0 +1,38 @@
+// Divides given.patch at random, for the script in test/, and writes the three parts beside it.
+
+import io
+import patchpick { Patch, Picker }
+import random
+
+fn pick_at_random(edit picker: Picker, edit rng: random.Rng) {
+  picker.split_all()
+  for hunk in 0..picker.hunk_count() {
+    match rng.below(4) {
+      0 => {}
+      1 => picker.pick_hunk(hunk)
+      else => for at, line in picker.hunk(hunk).lines {
+        if line.kind != :context and rng.chance(0.5) { picker.pick_line(hunk, at) }
+      }
+    }
+  }
+}
+
+fn main() {
+  args = Env.args()
+  [seed, ..] = args else panic("give a seed")
+  context: Size? = if args is [_, "--unidiff-zero"] { 0 } else { none }
+  var rng = random.new(seed.to_int() else panic("the seed is a number"))
+  var chosen = List<u8>(), remainder = List<u8>(), undo = List<u8>()
+  for patch in take Patch.parse_files(io.read("given.patch")) {
+    var picker = Picker(patch)
+    pick_at_random(edit picker, edit rng)
+    parts = picker.parts(context)
+    chosen.append(parts.chosen.format())
+    remainder.append(parts.remainder.format())
+    undo.append(parts.undo.format())
+  }
+
+  io.save("chosen.patch", chosen, durable: false)
+  io.save("remainder.patch", remainder, durable: false)
+  io.save("undo.patch", undo, durable: false)
+}

@@ -1,0 +1,120 @@
+#!/usr/bin/env python3
+"""Divides patches that git and diff wrote, and applies the parts with git and GNU patch."""
+
+import os
+import random
+import re
+import shutil
+import subprocess
+import sys
+import tempfile
+from pathlib import Path
+
+NAMES = ["plain", "with space", "café", "folder/inner", "tool.sh"]
+PARTS = ["chosen", "remainder", "undo"]
+ENV = {**os.environ, "GIT_CONFIG_GLOBAL": os.devnull, "GIT_CONFIG_NOSYSTEM": "1", "LC_ALL": "C"}
+
+
+def run(folder, *command, codes=(0,)):
+    done = subprocess.run(command, cwd=folder, env=ENV, stdin=subprocess.DEVNULL,
+                          stdout=subprocess.PIPE, stderr=subprocess.STDOUT)
+    assert done.returncode in codes, (command, done.stdout)
+    return done.stdout
+
+
+def write_tree(folder, tree):
+    folder.mkdir(exist_ok=True)
+    for name in NAMES:
+        path = folder / name
+        path.unlink(missing_ok=True)
+        if name in tree:
+            path.parent.mkdir(exist_ok=True)
+            path.write_bytes(tree[name])
+            path.chmod(0o755 if name.endswith(".sh") else 0o644)
+
+
+def read_tree(folder):
+    return {name: (folder / name).read_bytes() for name in NAMES if (folder / name).exists()}
+
+
+def random_trees(rng):
+    def lines(count):
+        choices = [b"a\n", b"b\n", b"\n", b"-- c\n", b"\xff\r\n"]
+        return [rng.choice(choices + [b"%d\n" % rng.randrange(99)] * 9) for _ in range(count)]
+
+    before, after = {}, {}
+    for name in NAMES:
+        old = lines(rng.choice([1, 3, 10, 40]))
+        new = list(old)
+        for _ in range(rng.randrange(6)):
+            at = rng.randrange(len(new) + 1)
+            new[at:at + rng.randrange(4)] = lines(rng.randrange(4))
+        for tree, contents in (before, b"".join(old)), (after, b"".join(new)):
+            contents = contents[:-1] if rng.random() < 0.3 else contents
+            if contents and rng.random() < 0.85:
+                tree[name] = contents
+    return before, after
+
+
+def check(folder, driver, seed, before, after, context, is_git):
+    folder.mkdir()
+    work = folder / "a"
+    write_tree(work, before)
+    run(work, "git", "init", "-q")
+    if is_git:
+        run(work, "git", "add", "-A")
+        write_tree(work, after)
+        run(work, "git", "add", "--intent-to-add", "--ignore-removal", ".")
+        given = run(work, "git", "diff", "--no-renames", f"-U{context}")
+    else:
+        write_tree(folder / "b", after)
+        given = run(folder, "diff", "-rN", "-x", ".git", f"-U{context}", "a", "b", codes=(0, 1))
+    (folder / "given.patch").write_bytes(given)
+    run(folder, driver, str(seed), *["--unidiff-zero"] * (context == 0))
+
+    def apply(tool, part):
+        path = folder / f"{part}.patch"
+        if path.stat().st_size > 0:
+            said = run(work, *tool, path)
+            # Both tools mention a hunk only if it wasn't exactly where its header said. But git
+            # looks a line too early for a bare removal, even in the patches that it wrote itself.
+            if "--unidiff-zero" in tool:
+                said = re.sub(rb"Hunk #\d+ succeeded at \d+ \(offset 1 line\)", b"", said)
+            assert b"Hunk" not in said, said
+        return read_tree(work)
+
+    git = ["git", "apply", "-v", "--whitespace=nowarn"] + ["--unidiff-zero"] * (context == 0)
+    patch = ["patch", "-p1", "--force", "--fuzz=0", "--binary", "-i"]
+    # Looking a line early, git also takes "x\n" to match a last line "x". So it misapplies a bare
+    # removal of such a line, in its own patches too, and only GNU patch can judge one.
+    parts = b"".join((folder / f"{part}.patch").read_bytes() for part in PARTS)
+    misleads_git = context == 0 and re.search(rb"\+[1-9]\d*,0 @@\n(-.*\n)+\\", parts)
+
+    middles = []
+    for tool in [patch] if misleads_git else [git, patch]:
+        write_tree(work, before)
+        middles.append(apply(tool, "chosen"))
+        assert apply(tool, "undo") == before, tool
+        assert apply(tool, "chosen") == middles[0], tool
+        assert apply(tool, "remainder") == after, tool
+        if is_git and "tool.sh" in after:
+            assert os.access(work / "tool.sh", os.X_OK), tool
+    shutil.rmtree(folder)
+
+
+def main():
+    if not all(shutil.which(tool) for tool in ["git", "diff", "patch"]):
+        Path(os.environ["SKIP_FILE"]).write_text("this needs git, diff and patch")
+        return
+
+    with tempfile.TemporaryDirectory() as temporary:
+        driver = Path(temporary) / "driver"
+        subprocess.run(["stet", "build", "test/driver/main.stet", "-o", driver], check=True)
+        folder = Path(temporary) / "case"
+        for seed in range(int(sys.argv[1]) if sys.argv[1:] else 100):
+            print("seed", seed, flush=True)
+            rng = random.Random(seed)
+            check(folder, driver, seed, *random_trees(rng), rng.choice([0, 1, 3, 3, 5]), seed % 3 > 0)
+
+
+main()
