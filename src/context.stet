@@ -1,6 +1,10 @@
 // Cuts hunks down to their changes and the context around them.
 
 import ./hunks { Hunk, Line }
+import ./meaning {
+  AnyFile, does_the_same, extended, new_side, old_side, only_context, pushed, replaced, sides_join,
+  turns, turns_part,
+}
 
 // This is what diff and git write unless they're told otherwise.
 const usual_context = 3
@@ -24,16 +28,49 @@ fn widest_edge(lines: [Line]) -> Size {
 // Leaves at most `context` lines around each change. Changes stay in one hunk if their context
 // would overlap or touch, and a hunk with no changes disappears.
 internal fn trimmed(hunks: [Hunk], context: Size) -> List<Hunk> {
+  claim every before: AnyFile {
+    every after: AnyFile {
+      if turns(hunks, before.lines, after.lines) { turns(result, before.lines, after.lines) }
+    }
+  }
+
   var out = List<Hunk>()
-  for hunk in hunks { out.append(pieces_of(hunk, context)) }
+  spec var groups = List<List<Hunk>>()
+  for i, hunk in hunks {
+    invariant groups.size == i and out == groups.flat_map(group => group)
+    invariant every k in 0..i { does_the_same(groups[k], hunks[k]) }
+
+    pieces = pieces_of(hunk, context)
+    spec groups = groups + [pieces]
+    out.append(pieces)
+  }
+
+  prove every before: AnyFile {
+    every after: AnyFile {
+      if turns(hunks, before.lines, after.lines) { turns(out, before.lines, after.lines) }
+    }
+  } by {
+    replaced(hunks, groups, before.lines, after.lines)
+  }
+
   out
 }
 
 fn pieces_of(hunk: Hunk, context: Size) -> List<Hunk> {
+  claim does_the_same(result, hunk)
+
   var pieces = List<Hunk>(), done = 0, old_end = hunk.old_offset, new_end = hunk.new_offset
   loop {
+    invariant 0 <= done <= hunk.lines.size
+    invariant old_end == hunk.old_offset + old_side(hunk.lines[..done]).size
+    invariant new_end == hunk.new_offset + new_side(hunk.lines[..done]).size
+    invariant covers(pieces, hunk, done)
+
     first = next_change(hunk.lines, done)
-    if first == hunk.lines.size { return pieces }
+    if first == hunk.lines.size {
+      proof skip_context(pieces, hunk, done, first)
+      return pieces
+    }
 
     start = max(first - context, done)
     end = piece_end(hunk.lines, first, context)
@@ -43,6 +80,8 @@ fn pieces_of(hunk: Hunk, context: Size) -> List<Hunk> {
       lines: hunk.lines[start..end],
     }
 
+    proof skip_context(pieces, hunk, done, start)
+    proof add_piece(pieces, hunk, start, end, piece)
     (done, old_end, new_end) = (end, piece.old_end(), piece.new_end())
     pieces.push(piece)
   }
@@ -50,6 +89,9 @@ fn pieces_of(hunk: Hunk, context: Size) -> List<Hunk> {
 
 // Returns the end of the piece whose first change is at `first`.
 fn piece_end(lines: [Line], first: Size, context: Size) -> Size {
+  proved require first < lines.size
+  claim first < result <= lines.size
+
   var end = first + 1
   loop {
     next = next_change(lines, end)
@@ -60,7 +102,53 @@ fn piece_end(lines: [Line], first: Size, context: Size) -> Size {
 
 // Returns the index of the first change from `start` on, or the number of lines if there's none.
 internal fn next_change(lines: [Line], start: Size) -> Size {
+  require start <= lines.size
+  claim start <= result <= lines.size
+  claim every i in start..result { lines[i].kind == :context }
+  claim result == lines.size or lines[result].kind != :context
+
   var at = start
   while at < lines.size and lines[at].kind == :context { at += 1 }
   at
+}
+
+// Whether the pieces do what the hunk's first `done` lines do.
+spec fn covers(pieces: [Hunk], hunk: Hunk, done: Int) -> Bool {
+  0 <= done <= hunk.lines.size
+    and turns_part(
+      pieces,
+      old_side(hunk.lines[..done]),
+      new_side(hunk.lines[..done]),
+      hunk.old_offset,
+      hunk.new_offset,
+    )
+}
+
+proof fn skip_context(pieces: [Hunk], hunk: Hunk, done: Int, end: Int) {
+  require covers(pieces, hunk, done), done <= end <= hunk.lines.size
+  require every i in done..end { hunk.lines[i].kind == :context }
+  claim covers(pieces, hunk, end)
+  claim old_side(hunk.lines[..end]).size == old_side(hunk.lines[..done]).size + end - done
+  claim new_side(hunk.lines[..end]).size == new_side(hunk.lines[..done]).size + end - done
+
+  (head, gap) = (hunk.lines[..done], hunk.lines[done..end])
+  prove hunk.lines[..end] == head + gap
+  sides_join(head, gap)
+  only_context(gap)
+  extended(pieces, old_side(head), new_side(head), old_side(gap), hunk.old_offset, hunk.new_offset)
+}
+
+proof fn add_piece(pieces: [Hunk], hunk: Hunk, start: Int, end: Int, piece: Hunk) {
+  require covers(pieces, hunk, start), start <= end <= hunk.lines.size
+  require piece.lines == hunk.lines[start..end]
+  require piece.old_offset == hunk.old_offset + old_side(hunk.lines[..start]).size
+  require piece.new_offset == hunk.new_offset + new_side(hunk.lines[..start]).size
+  claim covers(pieces + [piece], hunk, end)
+  claim old_side(hunk.lines[..end]) == old_side(hunk.lines[..start]) + old_side(piece.lines)
+  claim new_side(hunk.lines[..end]) == new_side(hunk.lines[..start]) + new_side(piece.lines)
+
+  head = hunk.lines[..start]
+  prove hunk.lines[..end] == head + piece.lines
+  sides_join(head, piece.lines)
+  pushed(pieces, old_side(head), new_side(head), piece, hunk.old_offset, hunk.new_offset)
 }

@@ -1,5 +1,6 @@
 // Lines and hunks. These are plain data, which nothing has checked until it's put in a Patch.
 
+import ./meaning { new_side, old_side }
 import ./writing
 
 pub table LineKind | mark: u8 | is_in_old: Bool | is_in_new: Bool {
@@ -20,8 +21,17 @@ pub fn Line.content(self) -> [u8] {
 pub data Hunk { old_offset: Int, new_offset: Int, lines: List<Line> }
 
 // The counts aren't stored, so they can't disagree with the lines.
-pub fn Hunk.old_count(self) -> Size { @lines.count(line => line.kind.is_in_old) }
-pub fn Hunk.new_count(self) -> Size { @lines.count(line => line.kind.is_in_new) }
+pub fn Hunk.old_count(self) -> Size {
+  claim result == old_side(@lines).size
+
+  @lines.count(line => line.kind.is_in_old)
+}
+
+pub fn Hunk.new_count(self) -> Size {
+  claim result == new_side(@lines).size
+
+  @lines.count(line => line.kind.is_in_new)
+}
 
 // Writes the hunk as it would appear in a unified diff.
 pub fn Hunk.format(self) -> List<u8> {

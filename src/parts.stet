@@ -2,6 +2,9 @@
 
 import ./context { trimmed }
 import ./hunks { Hunk }
+import ./meaning {
+  AnyFile, extended, goes_by, is_division, new_side, old_side, one_result, patched, pushed, turns,
+}
 import ./patches { Patch }
 import ./rows { lines_between, rows_of }
 
@@ -10,6 +13,8 @@ pub data Parts { chosen: Patch, remainder: Patch, undo: Patch }
 
 // `picks` has a flag for each line of each hunk.
 internal fn divide(whole: Patch, picks: [List<Bool>], context: Size) -> Parts {
+  claim is_division(whole.hunks, result.chosen.hunks, result.remainder.hunks, result.undo.hunks)
+
   Parts { chosen, remainder, undo } = divide_hunks(whole, picks, context)
   file = whole.file else return Parts { chosen, remainder, undo }
   (now, later, back) = file.divided(not chosen.is_empty(), not remainder.is_empty())
@@ -21,9 +26,14 @@ internal fn divide(whole: Patch, picks: [List<Bool>], context: Size) -> Parts {
 }
 
 fn divide_hunks(whole: Patch, picks: [List<Bool>], context: Size) -> Parts {
+  claim is_division(whole.hunks, result.chosen.hunks, result.remainder.hunks, result.undo.hunks)
+
   var chosen = List<Hunk>(), remainder = List<Hunk>(), undo = List<Hunk>()
   var growth = 0  // How many lines the chosen patch has added so far, less those that it removed.
   for i, hunk in whole.hunks {
+    invariant are_parts(whole.hunks[..i], chosen, remainder, undo)
+    invariant growth == growth_of(chosen)
+
     rows = rows_of(hunk.lines, picks[i])
     (before, middle, after) = (hunk.old_offset, hunk.old_offset + growth, hunk.new_offset)
     now = Hunk {
@@ -47,9 +57,108 @@ fn divide_hunks(whole: Patch, picks: [List<Bool>], context: Size) -> Parts {
     })
   }
 
-  Parts {
+  parts = Parts {
     chosen: Patch.of_checked(trimmed(chosen, context)),
     remainder: Patch.of_checked(trimmed(remainder, context)),
     undo: Patch.of_checked(trimmed(undo, context)),
   }
+
+  prove every before: AnyFile {
+    every after: AnyFile {
+      if turns(whole.hunks, before.lines, after.lines) {
+        goes_by(
+          parts.chosen.hunks,
+          parts.remainder.hunks,
+          parts.undo.hunks,
+          before.lines,
+          patched(parts.chosen.hunks, before.lines),
+          after.lines,
+        )
+      }
+    }
+  } by {
+    parts_compose(whole.hunks, chosen, remainder, undo, before.lines, after.lines)
+    middle = AnyFile { lines: patched(chosen, before.lines) }
+    prove turns(parts.chosen.hunks, before.lines, middle.lines)
+    prove turns(parts.remainder.hunks, middle.lines, after.lines)
+    prove turns(parts.undo.hunks, middle.lines, before.lines)
+    one_result(parts.chosen.hunks, before.lines, middle.lines)
+  }
+
+  parts
+}
+
+spec fn growth_of(hunks: [Hunk]) -> Int {
+  hunks.sum(hunk => new_side(hunk.lines).size - old_side(hunk.lines).size)
+}
+
+// Whether each of the whole patch's hunks has a hunk in each part that covers the same lines.
+spec fn are_parts(whole: [Hunk], chosen: [Hunk], remainder: [Hunk], undo: [Hunk]) -> Bool {
+  chosen.size == whole.size
+    and remainder.size == whole.size
+    and undo.size == whole.size
+    and every i in 0..whole.size {
+      is_cut(whole[i], chosen[i], remainder[i], undo[i])
+        and chosen[i].new_offset == whole[i].old_offset + growth_of(chosen[..i])
+    }
+}
+
+spec fn is_cut(whole: Hunk, now: Hunk, later: Hunk, undo: Hunk) -> Bool {
+  now.old_offset == whole.old_offset
+    and old_side(now.lines) == old_side(whole.lines)
+    and later.old_offset == now.new_offset
+    and old_side(later.lines) == new_side(now.lines)
+    and later.new_offset == whole.new_offset
+    and new_side(later.lines) == new_side(whole.lines)
+    and undo.old_offset == now.new_offset
+    and old_side(undo.lines) == new_side(now.lines)
+    and undo.new_offset == now.old_offset
+    and new_side(undo.lines) == old_side(now.lines)
+}
+
+proof fn parts_compose(
+  whole: [Hunk],
+  chosen: [Hunk],
+  remainder: [Hunk],
+  undo: [Hunk],
+  before: [List<u8>],
+  after: [List<u8>],
+) {
+  require are_parts(whole, chosen, remainder, undo), turns(whole, before, after)
+  claim goes_by(chosen, remainder, undo, before, patched(chosen, before), after)
+  claim patched(chosen, before).size == before.size + growth_of(chosen)
+
+  if whole.last() is some(last) {
+    n = whole.size - 1
+    (old_head, new_head) = (before[..last.old_offset], after[..last.new_offset])
+    prove every i in 0..n { chosen[..n][..i] == chosen[..i] }
+    parts_compose(whole[..n], chosen[..n], remainder[..n], undo[..n], old_head, new_head)
+
+    middle_head = patched(chosen[..n], old_head)
+    rest = before[last.old_offset + old_side(last.lines).size..]
+    prove is_cut(last, chosen[n], remainder[n], undo[n])
+      and chosen[n].new_offset == middle_head.size
+    prove before == old_head + old_side(last.lines) + rest
+    prove after == new_head + new_side(last.lines) + rest
+    prove patched(chosen, before) == middle_head + new_side(chosen[n].lines) + rest
+    with_last(chosen, old_head, middle_head, rest)
+    with_last(remainder, middle_head, new_head, rest)
+    with_last(undo, middle_head, old_head, rest)
+  }
+}
+
+proof fn with_last(hunks: [Hunk], before: [List<u8>], after: [List<u8>], rest: [List<u8>]) {
+  require hunks.size > 0, turns(hunks[..hunks.size - 1], before, after)
+  require hunks[hunks.size - 1].old_offset == before.size,
+    hunks[hunks.size - 1].new_offset == after.size
+  claim turns(
+    hunks,
+    before + old_side(hunks[hunks.size - 1].lines) + rest,
+    after + new_side(hunks[hunks.size - 1].lines) + rest,
+  )
+
+  last = hunks[hunks.size - 1]
+  pushed(hunks[..hunks.size - 1], before, after, last, 0, 0)
+  prove hunks[..hunks.size - 1] + [last] == hunks
+  extended(hunks, before + old_side(last.lines), after + new_side(last.lines), rest, 0, 0)
 }

@@ -2,6 +2,7 @@
 
 import ./context { context_of }
 import ./hunks { Hunk }
+import ./meaning { is_division }
 import ./parts { Parts, divide }
 import ./patches { Patch }
 import ./views { View }
@@ -101,5 +102,7 @@ fn Picker.locate(self, hunk: Int, line: Int) -> (Size, Size) fails PickError {
 // For a diff that was made with -U0, pass 0, just as `git apply` needs --unidiff-zero. Its one hunk
 // at the top of a file would otherwise be taken for the whole file.
 pub fn Picker.parts(self, context: Size? = none) -> Parts {
+  claim is_division(@whole.hunks, result.chosen.hunks, result.remainder.hunks, result.undo.hunks)
+
   divide(@whole, @picks, context else context_of(@whole.hunks))
 }

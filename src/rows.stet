@@ -2,6 +2,7 @@
 // applied, and before the remainder has. Each part is then the difference between two versions.
 
 import ./hunks { Line, LineKind, has_newline }
+import ./meaning { new_side, old_side }
 
 internal type Version = before | middle | after
 
@@ -25,6 +26,15 @@ fn Row.is_in(self, version: Version) -> Bool {
   }
 }
 
+// The lines that one version of the file has.
+internal spec fn side(rows: [Row], version: Version) -> [List<u8>] {
+  rows.filter(row => row.is_in(version)).map(row => row.text)
+}
+
+spec fn has_same_ends(a: [Row], b: [Row]) -> Bool {
+  side(a, :before) == side(b, :before) and side(a, :after) == side(b, :after)
+}
+
 table fate_of(kind: LineKind, is_picked: Bool) -> Fate {
   :context | _     => :kept
   :removed | true  => :removed_now
@@ -35,6 +45,7 @@ table fate_of(kind: LineKind, is_picked: Bool) -> Fate {
 
 internal fn rows_of(lines: [Line], picks: [Bool]) -> List<Row> {
   require picks.size == lines.size
+  claim side(result, :before) == old_side(lines) and side(result, :after) == new_side(lines)
 
   with_newlines(arranged(with_fates(lines, with_needed_picks(lines, picks))))
 }
@@ -54,6 +65,8 @@ fn with_needed_picks(lines: [Line], picks: [Bool]) -> List<Bool> {
 }
 
 fn with_fates(lines: [Line], picks: [Bool]) -> List<Row> {
+  claim side(result, :before) == old_side(lines) and side(result, :after) == new_side(lines)
+
   var rows = List<Row>()
   for i, line in lines {
     rows.push(Row { fate: fate_of(line.kind, picks[i]), text: line.text })
@@ -65,8 +78,12 @@ fn with_fates(lines: [Line], picks: [Bool]) -> List<Row> {
 // A diff lists all of a change's removals before its additions. In that order, picking -a and +A
 // from "-a -b +A +B" would put A after b, when it's meant to replace a.
 fn arranged(rows: [Row]) -> List<Row> {
+  claim has_same_ends(result, rows)
+
   var out = List<Row>(), at = 0
   while at < rows.size {
+    invariant 0 <= at <= rows.size and has_same_ends(out, rows[..at])
+
     if rows[at].fate == :kept {
       out.push(rows[at])
       at += 1
@@ -75,7 +92,9 @@ fn arranged(rows: [Row]) -> List<Row> {
 
     removed_end = run_end(rows, at, row => not row.is_in(:after))
     added_end = run_end(rows, removed_end, row => not row.is_in(:before))
-    out.append(interleaved(rows[at..removed_end], rows[removed_end..added_end]))
+    change = interleaved(rows[at..removed_end], rows[removed_end..added_end])
+    proof change_keeps_ends(out, change, rows, at, removed_end, added_end)
+    out.append(change)
     at = added_end
   }
 
@@ -85,8 +104,17 @@ fn arranged(rows: [Row]) -> List<Row> {
 // Puts each run of picked additions where the next run of picked removals was, or after all of the
 // removals if no such run is left.
 fn interleaved(removed: [Row], added: [Row]) -> List<Row> {
+  proved require every row in removed { not row.is_in(:after) }
+  proved require every row in added { not row.is_in(:before) }
+  claim side(result, :before) == side(removed, :before)
+    and side(result, :after) == side(added, :after)
+
   var out = List<Row>(), done = 0
   for i, row in added {
+    invariant 0 <= done <= removed.size
+    invariant side(out, :before) == side(removed[..done], :before)
+    invariant side(out, :after) == side(added[..i], :after)
+
     if row.fate == :added_now and (i == 0 or added[i - 1].fate != :added_now) {
       start = run_end(removed, done, each => each.fate != :removed_now)
       end = run_end(removed, start, each => each.fate == :removed_now)
@@ -102,6 +130,10 @@ fn interleaved(removed: [Row], added: [Row]) -> List<Row> {
 }
 
 fn run_end(rows: [Row], start: Size, is_in_run: fn(Row) -> Bool) -> Size {
+  proved require start <= rows.size
+  claim start <= result <= rows.size
+  claim every i in start..result { is_in_run(rows[i]) }
+
   var end = start
   while end < rows.size and is_in_run(rows[end]) { end += 1 }
   end
@@ -110,9 +142,13 @@ fn run_end(rows: [Row], start: Size, is_in_run: fn(Row) -> Bool) -> Size {
 // The last line of the old or the new file may have no newline, and yet not be last in the middle.
 // It would then run into the next line, so the middle gets a copy of it that has one.
 fn with_newlines(take rows: List<Row>) -> List<Row> {
+  claim has_same_ends(result, old rows)
+
   last = rows.find_last_where(row => row.is_in(:middle)) else return rows
   var out = List<Row>()
   for i, row in take rows {
+    invariant has_same_ends(out, (old rows)[..i])
+
     if i >= last or has_newline(row.text) or row.fate is not :removed_later | :added_now {
       out.push(row)
       continue
@@ -128,8 +164,13 @@ fn with_newlines(take rows: List<Row>) -> List<Row> {
 // Returns the lines of a hunk that turns one version into another, with each change's removals
 // before its additions.
 internal fn lines_between(rows: [Row], from: Version, to: Version) -> List<Line> {
+  claim old_side(result) == side(rows, from) and new_side(result) == side(rows, to)
+
   var lines = List<Line>(), additions = List<Line>()
-  for row in rows {
+  for i, row in rows {
+    invariant old_side(lines) == side(rows[..i], from) and old_side(additions).size == 0
+    invariant new_side(lines) + new_side(additions) == side(rows[..i], to)
+
     if row.is_in(from) and row.is_in(to) {
       lines.append(replace(edit additions, []))
       lines.push(Line { kind: :context, text: row.text })
@@ -142,4 +183,34 @@ internal fn lines_between(rows: [Row], from: Version, to: Version) -> List<Line>
 
   lines.append(additions)
   lines
+}
+
+proof fn side_joins(a: [Row], b: [Row], version: Version) {
+  claim side(a + b, version) == side(a, version) + side(b, version)
+}
+
+proof fn change_keeps_ends(
+  out: [Row],
+  change: [Row],
+  rows: [Row],
+  at: Int,
+  removed_end: Int,
+  added_end: Int,
+) {
+  require 0 <= at <= removed_end <= added_end <= rows.size, has_same_ends(out, rows[..at])
+  require every row in rows[at..removed_end] { not row.is_in(:after) }
+  require every row in rows[removed_end..added_end] { not row.is_in(:before) }
+  require side(change, :before) == side(rows[at..removed_end], :before)
+  require side(change, :after) == side(rows[removed_end..added_end], :after)
+  claim has_same_ends(out + change, rows[..added_end])
+
+  (head, removed, added) = (rows[..at], rows[at..removed_end], rows[removed_end..added_end])
+  prove rows[..added_end] == head + (removed + added)
+  prove side(removed, :after).size == 0 and side(added, :before).size == 0
+  side_joins(removed, added, :before)
+  side_joins(removed, added, :after)
+  side_joins(head, removed + added, :before)
+  side_joins(head, removed + added, :after)
+  side_joins(out, change, :before)
+  side_joins(out, change, :after)
 }
