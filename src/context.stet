@@ -2,8 +2,8 @@
 
 import ./hunks { Hunk, Line }
 import ./meaning {
-  AnyFile, does_the_same, extended, new_side, old_side, only_context, pushed, replaced, sides_join,
-  turns, turns_part,
+  AnyFile, are_apart, ends_before, is_orderly, new_end_of, old_end_of, does_the_same, extended,
+  new_side, old_side, only_context, pushed, replaced, sides_join, turns, turns_part,
 }
 
 // This is what diff and git write unless they're told otherwise.
@@ -28,6 +28,7 @@ fn widest_edge(lines: [Line]) -> Size {
 // Leaves at most `context` lines around each change. Changes stay in one hunk if their context
 // would overlap or touch, and a hunk with no changes disappears.
 internal fn trimmed(hunks: [Hunk], context: Size) -> List<Hunk> {
+  claim if is_orderly(hunks) { is_orderly(result) }
   claim every before: AnyFile {
     every after: AnyFile {
       if turns(hunks, before.lines, after.lines) { turns(result, before.lines, after.lines) }
@@ -39,8 +40,10 @@ internal fn trimmed(hunks: [Hunk], context: Size) -> List<Hunk> {
   for i, hunk in hunks {
     invariant groups.size == i and out == groups.flat_map(group => group)
     invariant every k in 0..i { does_the_same(groups[k], hunks[k]) }
+    invariant if is_orderly(hunks) { is_orderly(out) and stays_within(out, hunks[..i]) }
 
     pieces = pieces_of(hunk, context)
+    proof if is_orderly(hunks) { stays_orderly(out, pieces, hunks, i) }
     spec groups = groups + [pieces]
     out.append(pieces)
   }
@@ -58,6 +61,7 @@ internal fn trimmed(hunks: [Hunk], context: Size) -> List<Hunk> {
 
 fn pieces_of(hunk: Hunk, context: Size) -> List<Hunk> {
   claim does_the_same(result, hunk)
+  claim are_inside(result, hunk, old_end_of(hunk), new_end_of(hunk))
 
   var pieces = List<Hunk>(), done = 0, old_end = hunk.old_offset, new_end = hunk.new_offset
   loop {
@@ -65,6 +69,8 @@ fn pieces_of(hunk: Hunk, context: Size) -> List<Hunk> {
     invariant old_end == hunk.old_offset + old_side(hunk.lines[..done]).size
     invariant new_end == hunk.new_offset + new_side(hunk.lines[..done]).size
     invariant covers(pieces, hunk, done)
+    invariant are_inside(pieces, hunk, old_end, new_end)
+    invariant pieces.size == 0 or is_clear(hunk.lines, done, context)
 
     first = next_change(hunk.lines, done)
     if first == hunk.lines.size {
@@ -90,7 +96,7 @@ fn pieces_of(hunk: Hunk, context: Size) -> List<Hunk> {
 // Returns the end of the piece whose first change is at `first`.
 fn piece_end(lines: [Line], first: Size, context: Size) -> Size {
   proved require first < lines.size
-  claim first < result <= lines.size
+  claim first < result <= lines.size and is_clear(lines, result, context)
 
   var end = first + 1
   loop {
@@ -151,4 +157,30 @@ proof fn add_piece(pieces: [Hunk], hunk: Hunk, start: Int, end: Int, piece: Hunk
   prove hunk.lines[..end] == head + piece.lines
   sides_join(head, piece.lines)
   pushed(pieces, old_side(head), new_side(head), piece, hunk.old_offset, hunk.new_offset)
+}
+
+// Whether a piece can end at `end` without touching the context of the next change.
+spec fn is_clear(lines: [Line], end: Int, context: Int) -> Bool {
+  0 <= end and every i in end..min(end + context + 1, lines.size) { lines[i].kind == :context }
+}
+
+// Whether the pieces are apart, and lie between the start of the hunk and these offsets.
+spec fn are_inside(pieces: [Hunk], hunk: Hunk, old_end: Int, new_end: Int) -> Bool {
+  last = pieces.last() else return 0 <= old_end - hunk.old_offset == new_end - hunk.new_offset
+  are_apart(pieces)
+    and ends_before(last, old_end, new_end, 0)
+    and 0 <= pieces[0].old_offset - hunk.old_offset == pieces[0].new_offset - hunk.new_offset
+}
+
+// Whether the pieces end no later than the hunks do.
+spec fn stays_within(pieces: [Hunk], hunks: [Hunk]) -> Bool {
+  hunk = hunks.last() else return pieces.size == 0
+  last = pieces.last() else return 0 <= old_end_of(hunk) == new_end_of(hunk)
+  ends_before(last, old_end_of(hunk), new_end_of(hunk), 0)
+}
+
+proof fn stays_orderly(out: [Hunk], pieces: [Hunk], hunks: [Hunk], i: Int) {
+  require 0 <= i < hunks.size, is_orderly(hunks), is_orderly(out), stays_within(out, hunks[..i])
+  require are_inside(pieces, hunks[i], old_end_of(hunks[i]), new_end_of(hunks[i]))
+  claim is_orderly(out + pieces) and stays_within(out + pieces, hunks[..i + 1])
 }

@@ -57,6 +57,26 @@ pub spec fn patched(hunks: [Hunk], file: [List<u8>]) -> [List<u8>] {
   patched(hunks[..hunks.size - 1], file[..last.old_offset]) + new_side(last.lines) + file[end..]
 }
 
+pub spec fn old_end_of(hunk: Hunk) -> Int { hunk.old_offset + old_side(hunk.lines).size }
+pub spec fn new_end_of(hunk: Hunk) -> Int { hunk.new_offset + new_side(hunk.lines).size }
+
+// Whether no hunk overlaps or touches the one before it, and each one's two offsets agree, so that
+// the stretch before it is as long in the new file as in the old one.
+pub spec fn is_orderly(hunks: [Hunk]) -> Bool {
+  (hunks.size == 0 or 0 <= hunks[0].old_offset == hunks[0].new_offset) and are_apart(hunks)
+}
+
+pub spec fn are_apart(hunks: [Hunk]) -> Bool {
+  every i in 1..hunks.size {
+    ends_before(hunks[i - 1], hunks[i].old_offset, hunks[i].new_offset, 1)
+  }
+}
+
+// Whether a hunk ends the same number of lines before both offsets, and at least `gap` lines.
+pub spec fn ends_before(hunk: Hunk, old_offset: Int, new_offset: Int, gap: Int) -> Bool {
+  gap <= old_offset - old_end_of(hunk) == new_offset - new_end_of(hunk)
+}
+
 // Hunks give only one result for a file.
 pub proof fn one_result(hunks: [Hunk], before: [List<u8>], after: [List<u8>]) {
   require turns(hunks, before, after)

@@ -3,7 +3,8 @@
 import ./context { trimmed }
 import ./hunks { Hunk }
 import ./meaning {
-  AnyFile, extended, goes_by, is_division, new_side, old_side, one_result, patched, pushed, turns,
+  AnyFile, extended, goes_by, is_division, is_orderly, ends_before, new_side, old_side, one_result,
+  patched, pushed, turns,
 }
 import ./patches { Patch }
 import ./rows { lines_between, rows_of }
@@ -57,6 +58,7 @@ fn divide_hunks(whole: Patch, picks: [List<Bool>], context: Size) -> Parts {
     })
   }
 
+  proof parts_are_orderly(whole.hunks, chosen, remainder, undo)
   parts = Parts {
     chosen: Patch.of_checked(trimmed(chosen, context)),
     remainder: Patch.of_checked(trimmed(remainder, context)),
@@ -114,6 +116,18 @@ spec fn is_cut(whole: Hunk, now: Hunk, later: Hunk, undo: Hunk) -> Bool {
     and old_side(undo.lines) == new_side(now.lines)
     and undo.new_offset == now.old_offset
     and new_side(undo.lines) == old_side(now.lines)
+}
+
+proof fn parts_are_orderly(whole: [Hunk], chosen: [Hunk], remainder: [Hunk], undo: [Hunk]) {
+  require are_parts(whole, chosen, remainder, undo), is_orderly(whole)
+  claim is_orderly(chosen) and is_orderly(remainder) and is_orderly(undo)
+
+  prove every i in 1..whole.size {
+    growth_of(chosen[..i])
+      == growth_of(chosen[..i - 1])
+        + new_side(chosen[i - 1].lines).size
+        - old_side(chosen[i - 1].lines).size
+  }
 }
 
 proof fn parts_compose(

@@ -2,6 +2,7 @@
 
 import ./files { File }
 import ./hunks { Hunk, Line, has_newline }
+import ./meaning { is_orderly, new_end_of, new_side, old_end_of, old_side, patched, turns }
 import ./reading { ParseError }
 import ./writing
 
@@ -11,6 +12,7 @@ const max_offset = 1 << 56
 // The hunks are in order, each changes something, and there's at least one line between them.
 // A patch has a `file` if it was read with a header.
 pub type Patch { pub readonly hunks: List<Hunk>, pub readonly file: File? = none }
+  claim is_orderly(@hunks)
 
 Patch is Equal
 
@@ -53,6 +55,12 @@ type Joiner {
   has_old_ended: Bool = false,
   has_new_ended: Bool = false,
 }
+  claim is_orderly(@hunks)
+  claim if @hunks.last() is some(last) {
+    @old_end == old_end_of(last) and @new_end == new_end_of(last)
+  } else {
+    @old_end == 0 and @new_end == 0
+  }
 
 fn Joiner.add(edit self, hunk: Hunk) fails Flaw {
   if not 0 <= hunk.old_offset <= max_offset { fail :bad_position }
@@ -71,16 +79,20 @@ fn Joiner.add(edit self, hunk: Hunk) fails Flaw {
 }
 
 fn Joiner.add_line(edit self, line: Line) fails Flaw {
+  proved require @hunks.size > 0
+  claim @hunks.size == old @hunks.size
+
   if line.text.is_empty() or line.text[..line.text.size - 1].has('\n') { fail :not_one_line }
+  if (line.kind.is_in_old and @has_old_ended) or (line.kind.is_in_new and @has_new_ended) {
+    fail :past_end_of_file
+  }
 
   if line.kind.is_in_old {
-    if @has_old_ended { fail :past_end_of_file }
     @has_old_ended = not has_newline(line.text)
     @old_end += 1
   }
 
   if line.kind.is_in_new {
-    if @has_new_ended { fail :past_end_of_file }
     @has_new_ended = not has_newline(line.text)
     @new_end += 1
   }
@@ -96,7 +108,11 @@ fn shares_context(first: [Line], second: [Line], count: Size) -> Bool {
 }
 
 // For hunks that were made from another Patch's, and so need no checking.
-internal fn Patch.of_checked(take hunks: List<Hunk>) -> Patch { Patch { hunks } }
+internal fn Patch.of_checked(take hunks: List<Hunk>) -> Patch {
+  proved require is_orderly(hunks)
+
+  Patch { hunks }
+}
 
 internal fn Patch.with_file(take self, take file: File) -> Patch { Patch { hunks: @hunks, file } }
 
