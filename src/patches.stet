@@ -2,7 +2,10 @@
 
 import ./files { File }
 import ./hunks { Hunk, Line, has_newline }
-import ./meaning { is_orderly, new_end_of, new_side, old_end_of, old_side, patched, turns }
+import ./meaning {
+  extended, one_result, pushed, is_orderly, new_end_of, new_side, old_end_of, old_side, patched,
+  turns,
+}
 import ./reading { ParseError }
 import ./writing
 
@@ -141,40 +144,85 @@ pub fn Patch.is_empty(self) -> Bool { @hunks.is_empty() }
 
 // Returns the patched file. Each hunk has to match exactly, at exactly its position.
 pub fn Patch.apply(self, file: [u8]) -> List<u8> fails DoesNotApply {
-  lines = file.split_inclusive('\n')
+  spec before = lines_of(file)
+  spec after = patched(@hunks, before)
+
+  claim if succeeds {
+    turns(@hunks, before, after) and result == after.flat_map(text => text)
+  }
+
+  lines = lines_of(file)
   if @hunks is [only] and @file is some(header) and header.action != :modify {
     // The file that's created mustn't be there already, and one that's deleted can't have more.
     if only.old_count() != lines.size { fail DoesNotApply { hunk: 0 } }
   }
 
-  var patched = List<u8>(), done = 0
-  for index, hunk in @hunks {
-    if not fits(hunk, lines) { fail DoesNotApply { hunk: index } }
-    for text in lines[done..hunk.old_offset] { patched.extend(text) }
-    for line in hunk.lines {
-      if line.kind.is_in_new { patched.extend(line.text) }
+  patch_lines(@hunks, lines).flat_map(text => text)
+}
+
+fn lines_of(file: [u8]) -> List<List<u8>> { file.split_inclusive('\n').map(text => copy text) }
+
+fn patch_lines(hunks: [Hunk], file: [List<u8>]) -> List<List<u8>> fails DoesNotApply {
+  proved require is_orderly(hunks)
+  claim if succeeds {
+    turns(hunks, file, result) and result == patched(hunks, file)
+  }
+
+  var out = List<List<u8>>(), done = 0
+  for index, hunk in hunks {
+    invariant 0 <= done <= file.size and turns(hunks[..index], file[..done], out)
+    invariant if index == 0 {
+      done == 0 and out.size == 0
+    } else {
+      done == old_end_of(hunks[index - 1]) and out.size == new_end_of(hunks[index - 1])
     }
 
+    if not fits(hunk, file) { fail DoesNotApply { hunk: index } }
+    proof applies_next(hunks, index, file, done, out)
+    out.extend(file[done..hunk.old_offset])
+    out.append(hunk.lines.filter(line => line.kind != :removed).map(line => line.text))
     done = hunk.old_end()
   }
 
-  for text in lines[done..] { patched.extend(text) }
-  patched
+  proof extended(hunks, file[..done], out, file[done..], 0, 0)
+  prove file[..done] + file[done..] == file
+  out.extend(file[done..])
+  proof one_result(hunks, file, out)
+  out
 }
 
-fn fits(hunk: Hunk, file: [[u8]]) -> Bool {
+fn fits(hunk: Hunk, file: [List<u8>]) -> Bool {
+  proved require hunk.old_offset >= 0
+  claim if result {
+    old_end_of(hunk) <= file.size
+      and file[hunk.old_offset..old_end_of(hunk)] == old_side(hunk.lines)
+  }
+
   end = hunk.old_end()
   if end > file.size { return false }
-
-  var at = hunk.old_offset
-  for line in hunk.lines {
-    if not line.kind.is_in_old { continue }
-    if line.text != file[at] { return false }
-    at += 1
-  }
+  expected = hunk.lines.filter(line => line.kind != :added).map(line => line.text)
+  if file[hunk.old_offset..end] != expected { return false }
 
   // A hunk with no context could otherwise run two lines together.
   follows_last_line = hunk.old_offset > 0 and not has_newline(file[hunk.old_offset - 1])
   ends_file = hunk.lines.any(line => not has_newline(line.text))
   not follows_last_line and (end == file.size or not ends_file)
+}
+
+proof fn applies_next(hunks: [Hunk], i: Int, file: [List<u8>], done: Int, out: [List<u8>]) {
+  require 0 <= i < hunks.size, 0 <= done <= hunks[i].old_offset, old_end_of(hunks[i]) <= file.size
+  require turns(hunks[..i], file[..done], out)
+  require hunks[i].new_offset - out.size == hunks[i].old_offset - done
+  require file[hunks[i].old_offset..old_end_of(hunks[i])] == old_side(hunks[i].lines)
+  claim turns(
+    hunks[..i + 1],
+    file[..old_end_of(hunks[i])],
+    out + file[done..hunks[i].old_offset] + new_side(hunks[i].lines),
+  )
+
+  gap = file[done..hunks[i].old_offset]
+  extended(hunks[..i], file[..done], out, gap, 0, 0)
+  pushed(hunks[..i], file[..done] + gap, out + gap, hunks[i], 0, 0)
+  prove hunks[..i + 1] == hunks[..i] + [hunks[i]]
+  prove file[..old_end_of(hunks[i])] == file[..done] + gap + old_side(hunks[i].lines)
 }
