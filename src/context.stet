@@ -2,8 +2,8 @@
 
 import ./hunks { Hunk, Line }
 import ./meaning {
-  AnyFile, are_apart, ends_before, is_orderly, new_end_of, old_end_of, does_the_same, extended,
-  new_side, old_side, only_context, pushed, replaced, sides_join, turns, turns_part,
+  AnyFile, are_apart, does_the_same, ends_before, is_orderly, new_end_of, new_side, old_end_of,
+  old_side, replaced, sides_join, turns, turns_part,
 }
 
 // This is what diff and git write unless they're told otherwise.
@@ -39,11 +39,12 @@ internal fn trimmed(hunks: [Hunk], context: Size) -> List<Hunk> {
   spec var groups = List<List<Hunk>>()
   for i, hunk in hunks {
     invariant groups.size == i and out == groups.flat_map(group => group)
+
+    // Each hunk so far has been replaced by a group of pieces with the same effect.
     invariant every k in 0..i { does_the_same(groups[k], hunks[k]) }
     invariant if is_orderly(hunks) { is_orderly(out) and stays_within(out, hunks[..i]) }
 
     pieces = pieces_of(hunk, context)
-    proof if is_orderly(hunks) { stays_orderly(out, pieces, hunks, i) }
     spec groups = groups + [pieces]
     out.append(pieces)
   }
@@ -65,10 +66,10 @@ fn pieces_of(hunk: Hunk, context: Size) -> List<Hunk> {
 
   var pieces = List<Hunk>(), done = 0, old_end = hunk.old_offset, new_end = hunk.new_offset
   loop {
-    invariant 0 <= done <= hunk.lines.size
+    // The pieces so far do all that the lines so far do.
+    invariant covers(pieces, hunk, done)
     invariant old_end == hunk.old_offset + old_side(hunk.lines[..done]).size
     invariant new_end == hunk.new_offset + new_side(hunk.lines[..done]).size
-    invariant covers(pieces, hunk, done)
     invariant are_inside(pieces, hunk, old_end, new_end)
     invariant pieces.size == 0 or is_clear(hunk.lines, done, context)
 
@@ -138,10 +139,7 @@ proof fn skip_context(pieces: [Hunk], hunk: Hunk, done: Int, end: Int) {
   claim new_side(hunk.lines[..end]).size == new_side(hunk.lines[..done]).size + end - done
 
   (head, gap) = (hunk.lines[..done], hunk.lines[done..end])
-  prove hunk.lines[..end] == head + gap
   sides_join(head, gap)
-  only_context(gap)
-  extended(pieces, old_side(head), new_side(head), old_side(gap), hunk.old_offset, hunk.new_offset)
 }
 
 proof fn add_piece(pieces: [Hunk], hunk: Hunk, start: Int, end: Int, piece: Hunk) {
@@ -155,8 +153,6 @@ proof fn add_piece(pieces: [Hunk], hunk: Hunk, start: Int, end: Int, piece: Hunk
 
   head = hunk.lines[..start]
   prove hunk.lines[..end] == head + piece.lines
-  sides_join(head, piece.lines)
-  pushed(pieces, old_side(head), new_side(head), piece, hunk.old_offset, hunk.new_offset)
 }
 
 // Whether a piece can end at `end` without touching the context of the next change.
@@ -177,10 +173,4 @@ spec fn stays_within(pieces: [Hunk], hunks: [Hunk]) -> Bool {
   hunk = hunks.last() else return pieces.size == 0
   last = pieces.last() else return 0 <= old_end_of(hunk) == new_end_of(hunk)
   ends_before(last, old_end_of(hunk), new_end_of(hunk), 0)
-}
-
-proof fn stays_orderly(out: [Hunk], pieces: [Hunk], hunks: [Hunk], i: Int) {
-  require 0 <= i < hunks.size, is_orderly(hunks), is_orderly(out), stays_within(out, hunks[..i])
-  require are_inside(pieces, hunks[i], old_end_of(hunks[i]), new_end_of(hunks[i]))
-  claim is_orderly(out + pieces) and stays_within(out + pieces, hunks[..i + 1])
 }

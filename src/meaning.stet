@@ -77,6 +77,29 @@ pub spec fn ends_before(hunk: Hunk, old_offset: Int, new_offset: Int, gap: Int) 
   gap <= old_offset - old_end_of(hunk) == new_offset - new_end_of(hunk)
 }
 
+// The rule of the package: for any file that `whole` applies to, `chosen` applies to it too,
+// `remainder` takes that to what `whole` gives, and `undo` takes it back.
+pub spec fn is_division(whole: [Hunk], chosen: [Hunk], remainder: [Hunk], undo: [Hunk]) -> Bool {
+  every before: AnyFile {
+    every after: AnyFile {
+      if turns(whole, before.lines, after.lines) {
+        goes_by(chosen, remainder, undo, before.lines, patched(chosen, before.lines), after.lines)
+      }
+    }
+  }
+}
+
+pub spec fn goes_by(
+  chosen: [Hunk],
+  remainder: [Hunk],
+  undo: [Hunk],
+  before: [List<u8>],
+  middle: [List<u8>],
+  after: [List<u8>],
+) -> Bool {
+  turns(chosen, before, middle) and turns(remainder, middle, after) and turns(undo, middle, before)
+}
+
 // Hunks give only one result for a file.
 pub proof fn one_result(hunks: [Hunk], before: [List<u8>], after: [List<u8>]) {
   require turns(hunks, before, after)
@@ -85,39 +108,6 @@ pub proof fn one_result(hunks: [Hunk], before: [List<u8>], after: [List<u8>]) {
   if hunks.last() is some(last) {
     one_result(hunks[..hunks.size - 1], before[..last.old_offset], after[..last.new_offset])
   }
-}
-
-// The same lines can be added to the end of both files.
-internal proof fn extended(
-  hunks: [Hunk],
-  before: [List<u8>],
-  after: [List<u8>],
-  rest: [List<u8>],
-  old_skipped: Int,
-  new_skipped: Int,
-) {
-  require turns_part(hunks, before, after, old_skipped, new_skipped)
-  claim turns_part(hunks, before + rest, after + rest, old_skipped, new_skipped)
-}
-
-// So can a hunk's two sides, along with the hunk.
-internal proof fn pushed(
-  hunks: [Hunk],
-  before: [List<u8>],
-  after: [List<u8>],
-  hunk: Hunk,
-  old_skipped: Int,
-  new_skipped: Int,
-) {
-  require turns_part(hunks, before, after, old_skipped, new_skipped)
-  require hunk.old_offset == old_skipped + before.size, hunk.new_offset == new_skipped + after.size
-  claim turns_part(
-    hunks + [hunk],
-    before + old_side(hunk.lines),
-    after + new_side(hunk.lines),
-    old_skipped,
-    new_skipped,
-  )
 }
 
 // Hunks for the start of a file, and hunks for the rest of it, make hunks for all of it.
@@ -144,11 +134,6 @@ internal proof fn joined(
       old_rest[..old_start],
       new_rest[..new_start],
     )
-    prove (first + second)[..first.size + second.size - 1] == first + second[..second.size - 1]
-    prove (before + old_rest)[..last.old_offset] == before + old_rest[..old_start]
-    prove (after + new_rest)[..last.new_offset] == after + new_rest[..new_start]
-  } else {
-    extended(first, before, after, old_rest, 0, 0)
   }
 }
 
@@ -167,14 +152,9 @@ internal proof fn replaced(
     n = hunks.size - 1
     (old_head, new_head) = (before[..last.old_offset], after[..last.new_offset])
     (old_lines, new_lines) = (old_side(last.lines), new_side(last.lines))
-    rest = before[last.old_offset + old_lines.size..]
     earlier = groups[..n].flat_map(group => group)
     replaced(hunks[..n], groups[..n], old_head, new_head)
     joined(earlier, old_head, new_head, groups[n], old_lines, new_lines)
-    extended(earlier + groups[n], old_head + old_lines, new_head + new_lines, rest, 0, 0)
-    prove before == old_head + old_lines + rest
-    prove after == new_head + new_lines + rest
-    prove groups.flat_map(group => group) == earlier + groups[n]
   }
 }
 
@@ -185,32 +165,4 @@ internal spec fn does_the_same(pieces: [Hunk], hunk: Hunk) -> Bool {
 internal proof fn sides_join(a: [Line], b: [Line]) {
   claim old_side(a + b) == old_side(a) + old_side(b)
   claim new_side(a + b) == new_side(a) + new_side(b)
-}
-
-internal proof fn only_context(lines: [Line]) {
-  require every line in lines { line.kind == :context }
-  claim old_side(lines) == new_side(lines) and old_side(lines).size == lines.size
-}
-
-// The rule of the package: for any file that `whole` applies to, `chosen` applies to it too,
-// `remainder` takes that to what `whole` gives, and `undo` takes it back.
-pub spec fn is_division(whole: [Hunk], chosen: [Hunk], remainder: [Hunk], undo: [Hunk]) -> Bool {
-  every before: AnyFile {
-    every after: AnyFile {
-      if turns(whole, before.lines, after.lines) {
-        goes_by(chosen, remainder, undo, before.lines, patched(chosen, before.lines), after.lines)
-      }
-    }
-  }
-}
-
-pub spec fn goes_by(
-  chosen: [Hunk],
-  remainder: [Hunk],
-  undo: [Hunk],
-  before: [List<u8>],
-  middle: [List<u8>],
-  after: [List<u8>],
-) -> Bool {
-  turns(chosen, before, middle) and turns(remainder, middle, after) and turns(undo, middle, before)
 }

@@ -3,8 +3,7 @@
 import ./context { trimmed }
 import ./hunks { Hunk }
 import ./meaning {
-  AnyFile, extended, goes_by, is_division, is_orderly, ends_before, new_side, old_side, one_result,
-  patched, pushed, turns,
+  AnyFile, goes_by, is_division, is_orderly, new_side, old_side, one_result, patched, turns,
 }
 import ./patches { Patch }
 import ./rows { lines_between, rows_of }
@@ -81,7 +80,6 @@ fn divide_hunks(whole: Patch, picks: [List<Bool>], context: Size) -> Parts {
   } by {
     parts_compose(whole.hunks, chosen, remainder, undo, before.lines, after.lines)
     middle = AnyFile { lines: patched(chosen, before.lines) }
-    prove turns(parts.chosen.hunks, before.lines, middle.lines)
     prove turns(parts.remainder.hunks, middle.lines, after.lines)
     prove turns(parts.undo.hunks, middle.lines, before.lines)
     one_result(parts.chosen.hunks, before.lines, middle.lines)
@@ -145,34 +143,6 @@ proof fn parts_compose(
   if whole.last() is some(last) {
     n = whole.size - 1
     (old_head, new_head) = (before[..last.old_offset], after[..last.new_offset])
-    prove every i in 0..n { chosen[..n][..i] == chosen[..i] }
     parts_compose(whole[..n], chosen[..n], remainder[..n], undo[..n], old_head, new_head)
-
-    middle_head = patched(chosen[..n], old_head)
-    rest = before[last.old_offset + old_side(last.lines).size..]
-    prove is_cut(last, chosen[n], remainder[n], undo[n])
-      and chosen[n].new_offset == middle_head.size
-    prove before == old_head + old_side(last.lines) + rest
-    prove after == new_head + new_side(last.lines) + rest
-    prove patched(chosen, before) == middle_head + new_side(chosen[n].lines) + rest
-    with_last(chosen, old_head, middle_head, rest)
-    with_last(remainder, middle_head, new_head, rest)
-    with_last(undo, middle_head, old_head, rest)
   }
-}
-
-proof fn with_last(hunks: [Hunk], before: [List<u8>], after: [List<u8>], rest: [List<u8>]) {
-  require hunks.size > 0, turns(hunks[..hunks.size - 1], before, after)
-  require hunks[hunks.size - 1].old_offset == before.size,
-    hunks[hunks.size - 1].new_offset == after.size
-  claim turns(
-    hunks,
-    before + old_side(hunks[hunks.size - 1].lines) + rest,
-    after + new_side(hunks[hunks.size - 1].lines) + rest,
-  )
-
-  last = hunks[hunks.size - 1]
-  pushed(hunks[..hunks.size - 1], before, after, last, 0, 0)
-  prove hunks[..hunks.size - 1] + [last] == hunks
-  extended(hunks, before + old_side(last.lines), after + new_side(last.lines), rest, 0, 0)
 }

@@ -2,10 +2,7 @@
 
 import ./files { File }
 import ./hunks { Hunk, Line, has_newline }
-import ./meaning {
-  extended, one_result, pushed, is_orderly, new_end_of, new_side, old_end_of, old_side, patched,
-  turns,
-}
+import ./meaning { is_orderly, new_end_of, old_end_of, old_side, one_result, patched, turns }
 import ./reading { ParseError }
 import ./writing
 
@@ -171,21 +168,13 @@ fn patch_lines(hunks: [Hunk], file: [List<u8>]) -> List<List<u8>> fails DoesNotA
   var out = List<List<u8>>(), done = 0
   for index, hunk in hunks {
     invariant 0 <= done <= file.size and turns(hunks[..index], file[..done], out)
-    invariant if index == 0 {
-      done == 0 and out.size == 0
-    } else {
-      done == old_end_of(hunks[index - 1]) and out.size == new_end_of(hunks[index - 1])
-    }
 
     if not fits(hunk, file) { fail DoesNotApply { hunk: index } }
-    proof applies_next(hunks, index, file, done, out)
     out.extend(file[done..hunk.old_offset])
     out.append(hunk.lines.filter(line => line.kind != :removed).map(line => line.text))
     done = hunk.old_end()
   }
 
-  proof extended(hunks, file[..done], out, file[done..], 0, 0)
-  prove file[..done] + file[done..] == file
   out.extend(file[done..])
   proof one_result(hunks, file, out)
   out
@@ -207,22 +196,4 @@ fn fits(hunk: Hunk, file: [List<u8>]) -> Bool {
   follows_last_line = hunk.old_offset > 0 and not has_newline(file[hunk.old_offset - 1])
   ends_file = hunk.lines.any(line => not has_newline(line.text))
   not follows_last_line and (end == file.size or not ends_file)
-}
-
-proof fn applies_next(hunks: [Hunk], i: Int, file: [List<u8>], done: Int, out: [List<u8>]) {
-  require 0 <= i < hunks.size, 0 <= done <= hunks[i].old_offset, old_end_of(hunks[i]) <= file.size
-  require turns(hunks[..i], file[..done], out)
-  require hunks[i].new_offset - out.size == hunks[i].old_offset - done
-  require file[hunks[i].old_offset..old_end_of(hunks[i])] == old_side(hunks[i].lines)
-  claim turns(
-    hunks[..i + 1],
-    file[..old_end_of(hunks[i])],
-    out + file[done..hunks[i].old_offset] + new_side(hunks[i].lines),
-  )
-
-  gap = file[done..hunks[i].old_offset]
-  extended(hunks[..i], file[..done], out, gap, 0, 0)
-  pushed(hunks[..i], file[..done] + gap, out + gap, hunks[i], 0, 0)
-  prove hunks[..i + 1] == hunks[..i] + [hunks[i]]
-  prove file[..old_end_of(hunks[i])] == file[..done] + gap + old_side(hunks[i].lines)
 }

@@ -205,12 +205,7 @@ proof fn change_keeps_ends(
   claim has_same_ends(out + change, rows[..added_end])
 
   (head, removed, added) = (rows[..at], rows[at..removed_end], rows[removed_end..added_end])
-  prove rows[..added_end] == head + (removed + added)
   prove side(removed, :after).size == 0 and side(added, :before).size == 0
-  side_joins(removed, added, :before)
-  side_joins(removed, added, :after)
   side_joins(head, removed + added, :before)
   side_joins(head, removed + added, :after)
-  side_joins(out, change, :before)
-  side_joins(out, change, :after)
 }
