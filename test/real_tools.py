@@ -56,6 +56,18 @@ def random_trees(rng):
     return before, after
 
 
+def large_trees():
+    """One file has 10,000 hunks, and the other has a single hunk of 200,000 lines."""
+    def text(count, line):
+        return b"".join(line(i) for i in range(count))
+
+    before = {"plain": text(100_000, lambda i: b"line %d\n" % i),
+              "tool.sh": text(100_000, lambda i: b"old %d\n" % i)}
+    after = {"plain": text(100_000, lambda i: (b"line %d\n" if i % 10 else b"other %d\n") % i),
+             "tool.sh": text(100_000, lambda i: b"new %d\n" % i)}
+    return before, after
+
+
 def check(folder, driver, seed, before, after, context, is_git):
     folder.mkdir()
     work = folder / "a"
@@ -115,6 +127,7 @@ def main():
             print("seed", seed, flush=True)
             rng = random.Random(seed)
             check(folder, driver, seed, *random_trees(rng), rng.choice([0, 1, 3, 3, 5]), seed % 3 > 0)
+        check(folder, driver, 0, *large_trees(), 3, True)
 
 
 main()

@@ -38,3 +38,13 @@ test "split hunks that are both picked are joined again" {
   picker.pick_hunk(1)
   expect picker.parts().chosen == picker.whole
 }
+
+test "a hunk with very many changes is split, picked from and applied" {
+  var picker = Picker(Patch([hunk(0, 0, "a -b +X ".repeat(20_000))]))
+  expect picker.split(0) == 20_000
+  for i in 0..20_000 by 2 { picker.pick_hunk(i) }
+  parts = picker.parts()
+  middle = parts.chosen.apply("a\nb\n".repeat(20_000))
+  expect middle == "a\nX\na\nb\n".repeat(10_000)
+  expect parts.remainder.apply(middle) == "a\nX\n".repeat(20_000)
+}
