@@ -3,6 +3,8 @@
 ## Open questions
 - **Are the spec's "items" always lines?** Taken as yes. A line is any bytes, so a file needn't be UTF-8.
 - **Where does an edited line go if it isn't picked?** Taken as the remainder. Editing a line changes the whole patch, and doesn't pick it.
+- **Should renames, copies, mode changes, and binary or empty files be pickable?** The spec speaks only of hunks, so a diff that has one is refused, and the change is never silently dropped.
+- **Is one hunk with no context, at the top of a file, the whole file?** The text can't say. It's taken to be, and its parts get three lines of context, which `git apply` needs. If it came from `-U0`, the caller has to ask for no context, or GNU patch may refuse a part or put it at the end of the file.
 
 ## Rules that must always hold
 1. Applying the chosen patch and then the remainder gives me exactly what the whole patch would, with my edits.
@@ -11,3 +13,16 @@
 4. Every hunk's positions and counts match its contents.
 5. No two hunks of a patch that I'm given overlap or touch. They're joined into one.
 6. A patch that's damaged or doesn't fit my file is refused, and never half used.
+
+## Other rules
+- In a run of changes, each run of picked additions takes the place of the next run of picked removals. If none is left, it goes after the lines that stay.
+- In the parts, each change lists its removals before its additions.
+- Context comes only from lines that the patch shows, so asking for more than it has may give less.
+- A line with no newline gains one for as long as other lines follow it. So a part may change a line that wasn't picked, in its newline alone.
+- An edit is one line. It can't hold a line break, or empty a last line that has no newline.
+- A new file is created by the first part that has any of it. A file is deleted by the part that removes its last line.
+- The new-file positions in a given patch are ignored and worked out again, so a patch from which hunks were cut by hand is accepted. Wrong counts are refused.
+- Given hunks have to be in order, and may share only context. One that changes nothing is dropped.
+- Commit messages, `index` lines, timestamps and the headings after `@@` are read past, and aren't in the parts.
+- An empty line in a hunk is an empty line of context. A patch that stops in the middle of a line is refused.
+- Each file's patch is divided by itself, even if a text has two for the same file.
