@@ -1,5 +1,5 @@
 #!/usr/bin/env python3
-"""Divides patches that git and diff wrote, and applies the parts with git and GNU patch."""
+"""Edits and divides patches that git and diff wrote, and applies the parts with git and GNU patch."""
 
 import os
 import random
@@ -12,6 +12,7 @@ from pathlib import Path
 
 NAMES = ["plain", "with space", "café", "folder/inner", "tool.sh"]
 PARTS = ["chosen", "remainder", "undo"]
+DRAFTS = [b"draft\n", b"draft\r\n", b"-- draft\n"]  # The driver edits "draft" to "a".
 ENV = {**os.environ, "GIT_CONFIG_GLOBAL": os.devnull, "GIT_CONFIG_NOSYSTEM": "1", "LC_ALL": "C"}
 
 
@@ -38,8 +39,8 @@ def read_tree(folder):
 
 
 def random_trees(rng):
-    def lines(count):
-        choices = [b"a\n", b"b\n", b"\n", b"-- c\n", b"\xff\r\n"]
+    def lines(count, *extra):
+        choices = [b"a\n", b"b\n", b"\n", b"-- c\n", b"\xff\r\n", *extra]
         return [rng.choice(choices + [b"%d\n" % rng.randrange(99)] * 9) for _ in range(count)]
 
     before, after = {}, {}
@@ -48,7 +49,7 @@ def random_trees(rng):
         new = list(old)
         for _ in range(rng.randrange(6)):
             at = rng.randrange(len(new) + 1)
-            new[at:at + rng.randrange(4)] = lines(rng.randrange(4))
+            new[at:at + rng.randrange(4)] = lines(rng.randrange(4), *DRAFTS)
         for tree, contents in (before, b"".join(old)), (after, b"".join(new)):
             contents = contents[:-1] if rng.random() < 0.3 else contents
             if contents and rng.random() < 0.85:
@@ -102,13 +103,14 @@ def check(folder, driver, seed, before, after, context, is_git):
     parts = b"".join((folder / f"{part}.patch").read_bytes() for part in PARTS)
     misleads_git = context == 0 and re.search(rb"\+[1-9]\d*,0 @@\n(-.*\n)+\\", parts)
 
+    edited = {name: contents.replace(b"draft", b"a") for name, contents in after.items()}
     middles = []
     for tool in [patch] if misleads_git else [git, patch]:
         write_tree(work, before)
         middles.append(apply(tool, "chosen"))
         assert apply(tool, "undo") == before, tool
         assert apply(tool, "chosen") == middles[0], tool
-        assert apply(tool, "remainder") == after, tool
+        assert apply(tool, "remainder") == edited, tool
         if is_git and "tool.sh" in after:
             assert os.access(work / "tool.sh", os.X_OK), tool
     shutil.rmtree(folder)

@@ -1,4 +1,5 @@
-// Divides given.patch at random, for the script in test/, and writes the three parts beside it.
+// Edits given.patch and divides it at random, for the script in test/. It writes the three parts
+// beside it.
 
 import io
 import patchpick { Patch, Picker }
@@ -17,6 +18,17 @@ fn pick_at_random(edit picker: Picker, edit rng: random.Rng) {
   }
 }
 
+// The script puts this word only in new lines, so it knows what the edits should give.
+fn edit_drafts(edit picker: Picker) {
+  for hunk in 0..picker.hunk_count() {
+    for at, line in picker.hunk(hunk).lines {
+      if line.content().contains("draft") {
+        picker.edit_line(hunk, at, line.content().replace("draft", "a"))
+      }
+    }
+  }
+}
+
 fn main() {
   args = Env.args()
   [seed, ..] = args else panic("give a seed")
@@ -26,6 +38,7 @@ fn main() {
   for patch in take Patch.parse_files(io.read("given.patch")) {
     var picker = Picker(patch)
     pick_at_random(edit picker, edit rng)
+    edit_drafts(edit picker)
     parts = picker.parts(context)
     chosen.append(parts.chosen.format())
     remainder.append(parts.remainder.format())
