@@ -13,11 +13,13 @@
 4. Every hunk's positions and counts match its contents.
 5. No two hunks of a patch that I'm given overlap or touch. They're joined into one.
 6. A patch that's damaged or doesn't fit my file is refused, and never half used.
+7. If `git apply` and GNU patch take the patch that I gave, they take its parts, whatever context I ask for. With no context, git needs `--unidiff-zero`, and the last open question is an exception.
 
 ## Other rules
 - In a run of changes, each run of picked additions takes the place of the next run of picked removals. If none is left, it goes after the lines that stay.
 - In the parts, each change lists its removals before its additions.
 - Context comes only from lines that the patch shows, so asking for more than it has may give less.
+- A hunk has no more context before its changes than after them, unless the patch shows that the file ends there. It shows that by a missing newline, or by a last hunk with less context after it than before it.
 - A line with no newline gains one for as long as other lines follow it. So a part may change a line that wasn't picked, in its newline alone.
 - An edit is one line. It can't hold a line break, or empty a last line that has no newline.
 - A new file is created by the first part that has any of it. A file is deleted by the part that removes its last line.

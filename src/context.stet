@@ -1,6 +1,6 @@
 // Cuts hunks down to their changes and the context around them.
 
-import ./hunks { Hunk, Line }
+import ./hunks { Hunk, Line, has_newline }
 import ./meaning {
   AnyFile, are_apart, does_the_same, ends_before, is_orderly, new_end_of, new_side, old_end_of,
   old_side, replaced, sides_join, turns, turns_part,
@@ -9,25 +9,35 @@ import ./meaning {
 // This is what diff and git write unless they're told otherwise.
 const usual_context = 3
 
-// Returns how many lines of context these hunks were made with. The parts shouldn't have more,
-// since they could only have it on one side of a change, and `patch` takes a hunk with less context
-// after it than before it to be at the end of the file.
+// Returns how many lines of context these hunks were made with.
 internal fn context_of(hunks: [Hunk]) -> Size {
-  widest = hunks.map(hunk => widest_edge(hunk.lines)).max() else 0
-
   // A hunk that replaces a whole file has no context to go by, and `git apply` needs some.
-  may_be_whole_file = hunks is [only] and only.old_offset == 0
-  if widest == 0 and may_be_whole_file { usual_context } else { widest }
+  if looks_like_whole_file(hunks) { return usual_context }
+  hunks.map(hunk => max(context_before(hunk), context_after(hunk))).max() else 0
 }
 
-fn widest_edge(lines: [Line]) -> Size {
-  last = lines.find_last_where(line => line.kind != :context) else return 0
-  max(next_change(lines, 0), lines.size - 1 - last)
+// Whether the last hunk shows that the file ends where it does.
+internal fn reaches_end_of_file(hunks: [Hunk]) -> Bool {
+  last = hunks.last() else return false
+  context_after(last) < context_before(last)
+    or last.lines.any(line => not has_newline(line.text))
+    or looks_like_whole_file(hunks)
+}
+
+fn looks_like_whole_file(hunks: [Hunk]) -> Bool {
+  hunks is [only] and only.old_offset == 0 and context_before(only) + context_after(only) == 0
+}
+
+fn context_before(hunk: Hunk) -> Size { next_change(hunk.lines, 0) }
+
+fn context_after(hunk: Hunk) -> Size {
+  hunk.lines.size - 1 - (hunk.lines.find_last_where(line => line.kind != :context) else -1)
 }
 
 // Leaves at most `context` lines around each change. Changes stay in one hunk if their context
-// would overlap or touch, and a hunk with no changes disappears.
-internal fn trimmed(hunks: [Hunk], context: Size) -> List<Hunk> {
+// would overlap or touch, and a hunk with no changes disappears. `ends_file` says whether the file
+// ends where the last hunk does.
+internal fn trimmed(hunks: [Hunk], context: Size, ends_file: Bool) -> List<Hunk> {
   claim if is_orderly(hunks) { is_orderly(result) }
   claim every before: AnyFile {
     every after: AnyFile {
@@ -44,7 +54,7 @@ internal fn trimmed(hunks: [Hunk], context: Size) -> List<Hunk> {
     invariant every k in 0..i { does_the_same(groups[k], hunks[k]) }
     invariant if is_orderly(hunks) { is_orderly(out) and stays_within(out, hunks[..i]) }
 
-    pieces = pieces_of(hunk, context)
+    pieces = pieces_of(hunk, context, ends_file and i == hunks.size - 1)
     spec groups = groups + [pieces]
     out.append(pieces)
   }
@@ -60,7 +70,7 @@ internal fn trimmed(hunks: [Hunk], context: Size) -> List<Hunk> {
   out
 }
 
-fn pieces_of(hunk: Hunk, context: Size) -> List<Hunk> {
+fn pieces_of(hunk: Hunk, context: Size, ends_file: Bool) -> List<Hunk> {
   claim does_the_same(result, hunk)
   claim are_inside(result, hunk, old_end_of(hunk), new_end_of(hunk))
 
@@ -79,8 +89,10 @@ fn pieces_of(hunk: Hunk, context: Size) -> List<Hunk> {
       return pieces
     }
 
-    start = max(first - context, done)
-    end = piece_end(hunk.lines, first, context)
+    // GNU patch only applies a hunk with less context after it than before it at the end of a file.
+    changes_end = end_of_changes(hunk.lines, first, context)
+    end = min(changes_end + context, hunk.lines.size)
+    start = max(first - if ends_file { context } else { end - changes_end }, done)
     piece = Hunk {
       old_offset: old_end + (start - done),
       new_offset: new_end + (start - done),
@@ -94,15 +106,15 @@ fn pieces_of(hunk: Hunk, context: Size) -> List<Hunk> {
   }
 }
 
-// Returns the end of the piece whose first change is at `first`.
-fn piece_end(lines: [Line], first: Size, context: Size) -> Size {
+// Returns the index after the last change of the piece whose first change is at `first`.
+fn end_of_changes(lines: [Line], first: Size, context: Size) -> Size {
   proved require first < lines.size
-  claim first < result <= lines.size and is_clear(lines, result, context)
+  claim first < result <= lines.size and is_clear(lines, result, 2 * context)
 
   var end = first + 1
   loop {
     next = next_change(lines, end)
-    if next == lines.size or next - end > 2 * context { return min(end + context, lines.size) }
+    if next == lines.size or next - end > 2 * context { return end }
     end = next + 1
   }
 }

@@ -1,6 +1,6 @@
 // Divides a patch in two, given which of its lines are picked.
 
-import ./context { trimmed }
+import ./context { reaches_end_of_file, trimmed }
 import ./hunks { Hunk }
 import ./meaning {
   AnyFile, goes_by, is_division, is_orderly, new_side, old_side, one_result, patched, turns,
@@ -58,10 +58,11 @@ fn divide_hunks(whole: Patch, picks: [List<Bool>], context: Size) -> Parts {
   }
 
   proof parts_are_orderly(whole.hunks, chosen, remainder, undo)
+  ends_file = reaches_end_of_file(whole.hunks)
   parts = Parts {
-    chosen: Patch.of_checked(trimmed(chosen, context)),
-    remainder: Patch.of_checked(trimmed(remainder, context)),
-    undo: Patch.of_checked(trimmed(undo, context)),
+    chosen: Patch.of_checked(trimmed(chosen, context, ends_file)),
+    remainder: Patch.of_checked(trimmed(remainder, context, ends_file)),
+    undo: Patch.of_checked(trimmed(undo, context, ends_file)),
   }
 
   prove every before: AnyFile {

@@ -69,7 +69,7 @@ def large_trees():
     return before, after
 
 
-def check(folder, driver, seed, before, after, context, is_git):
+def check(folder, driver, seed, before, after, context, wanted, is_git):
     folder.mkdir()
     work = folder / "a"
     write_tree(work, before)
@@ -83,7 +83,8 @@ def check(folder, driver, seed, before, after, context, is_git):
         write_tree(folder / "b", after)
         given = run(folder, "diff", "-rN", "-x", ".git", f"-U{context}", "a", "b", codes=(0, 1))
     (folder / "given.patch").write_bytes(given)
-    run(folder, driver, str(seed), *["--unidiff-zero"] * (context == 0))
+    run(folder, driver, str(seed), str(context), str(wanted))
+    lacks_context = 0 in (context, wanted)
 
     def apply(tool, part):
         path = folder / f"{part}.patch"
@@ -96,12 +97,12 @@ def check(folder, driver, seed, before, after, context, is_git):
             assert b"Hunk" not in said, said
         return read_tree(work)
 
-    git = ["git", "apply", "-v", "--whitespace=nowarn"] + ["--unidiff-zero"] * (context == 0)
+    git = ["git", "apply", "-v", "--whitespace=nowarn"] + ["--unidiff-zero"] * lacks_context
     patch = ["patch", "-p1", "--force", "--fuzz=0", "--binary", "-i"]
     # Looking a line early, git also takes "x\n" to match a last line "x". So it misapplies a bare
     # removal of such a line, in its own patches too, and only GNU patch can judge one.
     parts = b"".join((folder / f"{part}.patch").read_bytes() for part in PARTS)
-    misleads_git = context == 0 and re.search(rb"\+[1-9]\d*,0 @@\n(-.*\n)+\\", parts)
+    misleads_git = lacks_context and re.search(rb"\+[1-9]\d*,0 @@\n(-.*\n)+\\", parts)
 
     edited = {name: contents.replace(b"draft", b"a") for name, contents in after.items()}
     middles = []
@@ -128,8 +129,10 @@ def main():
         for seed in range(int(sys.argv[1]) if sys.argv[1:] else 100):
             print("seed", seed, flush=True)
             rng = random.Random(seed)
-            check(folder, driver, seed, *random_trees(rng), rng.choice([0, 1, 3, 3, 5]), seed % 3 > 0)
-        check(folder, driver, 0, *large_trees(), 3, True)
+            trees, context = random_trees(rng), rng.choice([0, 1, 3, 3, 5])
+            for wanted in "same", rng.choice([0, 1, 2, 4, 10]):
+                check(folder, driver, seed, *trees, context, wanted, seed % 3 > 0)
+        check(folder, driver, 0, *large_trees(), 3, "same", True)
 
 
 main()

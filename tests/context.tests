@@ -1,5 +1,6 @@
+import diff
 import patchpick { Patch, Picker }
-import ./helpers { hunk, picking }
+import ./helpers { file, hunk, picking }
 
 test "context is cut back to the picked change, and positions follow" {
   parts = picking("a -b c d -e f g +H i", [4]).parts(context: 1)
@@ -37,4 +38,30 @@ test "more context than the patch shows isn't made up" {
   picker.pick_hunk(0)
   picker.pick_hunk(1)
   expect picker.parts(context: 1 << 56).chosen == picker.whole
+}
+
+fn numbers(changed: [Int]) -> List<u8> {
+  file(List.filled_by(40, i => if changed.has(i + 1) { "X" } else { "{i + 1}" }).join(" "))
+}
+
+// GNU patch would take a hunk with nine lines before and three after to be at the end of the file.
+test "extra context that could only go before a change is left out" {
+  var picker = Picker(Patch.parse(diff.unified(numbers([]), numbers([10, 16]), 3)))
+  expect picker.split(0) == 2
+  picker.pick_hunk(1)
+  parts = picker.parts(context: 10)
+  expect parts.chosen.hunks == [hunk(12, 12, "13 14 15 -16 +X 17 18 19")]
+  expect parts.undo.hunks == [hunk(12, 12, "13 14 15 -X +16 17 18 19")]
+  expect parts.remainder.hunks == [hunk(6, 6, "7 8 9 -10 +X 11 12 13 14 15 X 17 18 19")]
+}
+
+test "at the end of the file, there's context before a change even with none after it" {
+  expect picking("a b -c d -e", [4]).parts(context: 3).chosen.hunks == [hunk(1, 1, "b c d -e")]
+  expect picking("a -b c -d e$", [3]).parts(context: 3).chosen.hunks == [hunk(0, 0, "a b c -d e$")]
+
+  // Only the last hunk is at the end.
+  var picker = Picker(Patch([hunk(0, 0, "a -b c -d e"), hunk(8, 6, "i -j")]))
+  picker.pick_line(0, 3)
+  picker.pick_hunk(1)
+  expect picker.parts(context: 3).chosen.hunks == [hunk(2, 2, "c -d e"), hunk(8, 7, "i -j")]
 }

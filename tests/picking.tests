@@ -4,7 +4,7 @@ import ./helpers { file, hunk, picking }
 test "a line that's left for later is context in one part, or isn't in it" {
   parts = picking("a -b -c +X +Y d", [1, 3]).parts(context: 3)
   expect parts.chosen.hunks == [hunk(0, 0, "a -b +X c d")]
-  expect parts.remainder.hunks == [hunk(0, 0, "a X -c +Y d")]
+  expect parts.remainder.hunks == [hunk(1, 1, "X -c +Y d")]
   expect parts.undo.hunks == [hunk(0, 0, "a -X +b c d")]
 }
 

@@ -31,11 +31,15 @@ fn edit_drafts(edit picker: Picker) {
 
 fn main() {
   args = Env.args()
-  [seed, ..] = args else panic("give a seed")
-  context: Size? = if args is [_, "--unidiff-zero"] { 0 } else { none }
+  [seed, given_context, wanted_context] = args else panic("give a seed and two amounts of context")
+  wanted = wanted_context.to_int().map(number => Size(number))  // This is none for "same".
   var rng = random.new(seed.to_int() else panic("the seed is a number"))
   var chosen = List<u8>(), remainder = List<u8>(), undo = List<u8>()
   for patch in take Patch.parse_files(io.read("given.patch")) {
+    // README.md has a caller ask for no context if a -U0 diff could be taken for a whole file.
+    is_ambiguous = given_context == "0" and patch.hunks is [only] and only.old_offset == 0
+    context: Size? = if is_ambiguous { 0 } else { wanted }
+
     var picker = Picker(patch)
     pick_at_random(edit picker, edit rng)
     edit_drafts(edit picker)
