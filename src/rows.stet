@@ -47,21 +47,25 @@ internal fn rows_of(lines: [Line], picks: [Bool]) -> List<Row> {
   require picks.size == lines.size
   claim side(result, :before) == old_side(lines) and side(result, :after) == new_side(lines)
 
-  with_newlines(arranged(with_fates(lines, with_needed_picks(lines, picks))))
+  var rows = with_fates(lines, picks)
+  at = needed_newline(lines, picks) else return with_newlines(arranged(rows))
+
+  // The last line wasn't picked, so it stays after the lines before it, and replaces only itself.
+  rows[at].fate = :removed_now
+  rows[at + 1].fate = :added_now
+  var out = arranged(rows[..at])
+  out.extend(rows[at..])
+  with_newlines(out)
 }
 
 // A diff that appends to a file with no final newline first replaces the last line, just to give it
-// one. An appended line can't be had without that change, so this picks it too.
-fn with_needed_picks(lines: [Line], picks: [Bool]) -> List<Bool> {
-  var needed = copy picks
-  at = lines.find_where(line => line.kind == :removed and not has_newline(line.text))
-    else return needed
+// one. An appended line can't be had without that change, so if one is picked and the change isn't,
+// this returns where the change is.
+fn needed_newline(lines: [Line], picks: [Bool]) -> Size? {
+  at = try lines.find_where(line => line.kind == :removed and not has_newline(line.text))
   gains_newline = lines.get(at + 1) == Line { kind: :added, text: concat([lines[at].text, "\n"]) }
-  if gains_newline and not picks[at] and not picks[at + 1] and picks[at + 2..].has(true) {
-    needed[at..at + 2].fill(true)
-  }
-
-  needed
+  is_needed = gains_newline and not picks[at] and not picks[at + 1] and picks[at + 2..].has(true)
+  if is_needed { at } else { none }
 }
 
 fn with_fates(lines: [Line], picks: [Bool]) -> List<Row> {

@@ -19,6 +19,12 @@ test "an appended line brings along the change that adds the newline before it" 
   expect parts.remainder.hunks == [hunk(1, 1, "b +X Y")]
 }
 
+test "the line that gains a newline doesn't move above a line that stays" {
+  parts = picking("-a -b -c$ +c +X", [0, 4]).parts()
+  expect parts.chosen.hunks == [hunk(0, 0, "-a b -c$ +c +X")]
+  expect parts.remainder.hunks == [hunk(0, 0, "-b c X")]
+}
+
 test "a line that's still last gains no newline" {
   parts = picking("-a +A b -c$ +c +X", [0, 1]).parts(context: 3)
   expect parts.chosen.hunks == [hunk(0, 0, "-a +A b c$")]

@@ -1,11 +1,10 @@
 // Checks the rules in NOTES.md over whole sessions, against a model that shares no code with them.
+// The model is the patch's changed lines, in order, and whether each is picked.
 
 import diff
 import patchpick { Hunk, Line, LineKind, Patch, Picker }
 import ./helpers { Context, Sample, Word, file, hunk, shown_hunks }
-
-// The model is the patch's changed lines, in order, and whether each is picked.
-type Change { line: Line, is_picked: Bool = false }
+import ./middle { Marked, middle_of }
 
 // A step's numbers are wrapped around to name a hunk and a line that exist.
 type Step =
@@ -24,7 +23,7 @@ fn rank(shown: [Hunk], at: Size, line: Size) -> Size {
   changed_lines(shown[..at]).size + shown[at].lines[..line].count(each => each.kind != :context)
 }
 
-fn take_step(edit picker: Picker, edit model: List<Change>, step: Step) {
+fn take_step(edit picker: Picker, edit model: List<Marked>, step: Step) {
   shown = shown_hunks(picker)
   match step {
     :split(n) => _ = picker.split(Int(n) % shown.size)
@@ -55,7 +54,7 @@ fn take_step(edit picker: Picker, edit model: List<Change>, step: Step) {
 }
 
 // Returns what the original patch would give if its changed lines were the model's.
-fn goal(original: Patch, model: [Change], before: [u8]) -> List<u8> {
+fn goal(original: Patch, model: [Marked], before: [u8]) -> List<u8> {
   var lines = before.split_inclusive('\n').map(text => copy text), next = 0
   for each in original.hunks {
     var at = each.new_offset
@@ -68,6 +67,24 @@ fn goal(original: Patch, model: [Change], before: [u8]) -> List<u8> {
   }
 
   lines.flat_map(text => text)
+}
+
+// Returns all of the file's lines, with the model's in the places where the patch has changes.
+fn marked_file(hunks: [Hunk], model: [Marked], before: [u8]) -> List<Marked> {
+  kept = before.split_inclusive('\n').map(text => Marked { line: Line { kind: :context, text } })
+  var marked = List<Marked>(), done = 0, next = 0
+  for each in hunks {
+    marked.extend(kept[done..each.old_offset])
+    for line in each.lines {
+      marked.push(if line.kind == :context { Marked { line } } else { model[next] })
+      if line.kind != :context { next += 1 }
+    }
+
+    done = each.old_offset + each.old_count()
+  }
+
+  marked.extend(kept[done..])
+  marked
 }
 
 fn texts(lines: [Line], kind: LineKind) -> List<List<u8>> {
@@ -93,9 +110,10 @@ fn sorted_words(parts: [List<u8>]) -> List<Text> {
   parts.flat_map(part => part.words().map(word => word.utf8_lossy())).sorted()
 }
 
-fn expect_rules(picker: Picker, model: [Change], before: [u8], after: [u8], context: Size?) {
+fn expect_rules(picker: Picker, model: [Marked], before: [u8], after: [u8], context: Size?) {
   parts = picker.parts(context)
   middle = parts.chosen.apply(before)
+  expect middle == middle_of(marked_file(picker.whole.hunks, model, before))
   expect_valid(picker.whole, before, after)
   expect_valid(parts.chosen, before, middle)
   expect_valid(parts.remainder, middle, after)
@@ -125,12 +143,29 @@ test "the rules hold after every step" (
   original = Patch.parse(diff.unified(before.bytes(), after.bytes(), given_context))
   if original.is_empty() { return }
 
-  var picker = Picker(original), model = changed_lines(original.hunks).map(line => Change { line })
+  var picker = Picker(original), model = changed_lines(original.hunks).map(line => Marked { line })
   for step in steps {
     take_step(edit picker, edit model, step)
     expect Patch(shown_hunks(picker)) == picker.whole
     wanted = goal(original, model, before.bytes())
     expect_rules(picker, model, before.bytes(), wanted, wanted_context.map(size => Size(size)))
+  }
+}
+
+fn expect_rules_for_every_pick(lines: [Line], context: Size) {
+  patch = Patch([Hunk { old_offset: 0, new_offset: 0, lines }])
+  before = lines.filter(line => line.kind != :added).flat_map(line => line.text)
+  after = lines.filter(line => line.kind != :removed).flat_map(line => line.text)
+  for bits in 0..1 << changed_lines(patch.hunks).size {
+    var picker = Picker(patch), model = List<Marked>()
+    for at, line in lines {
+      if line.kind == :context { continue }
+      is_picked = ((bits >> model.size) & 1) == 1
+      picker.pick_line(0, at, is_picked)
+      model.push(Marked { line, is_picked })
+    }
+
+    expect_rules(picker, model, before, after, context)
   }
 }
 
@@ -144,22 +179,26 @@ test "the rules hold for every way to pick from some awkward hunks" {
     "-a +A$ -b -c",
     "+X -a$ +Y",
     "-a +X b$",
+    "-a -b -c -d +W +X +Y +Z",
+    "-a -b -c$ +c +X +Y",
   )
 
-  patch = Patch([hunk(0, 0, words)])
-  lines = patch.hunks[0].lines
-  before = lines.filter(line => line.kind != :added).flat_map(line => line.text)
-  after = lines.filter(line => line.kind != :removed).flat_map(line => line.text)
-  context = each(0, 1, 3)
-  for bits in 0..1 << changed_lines(patch.hunks).size {
-    var picker = Picker(patch), model = List<Change>()
-    for at, line in lines {
-      if line.kind == :context { continue }
-      is_picked = ((bits >> model.size) & 1) == 1
-      picker.pick_line(0, at, is_picked)
-      model.push(Change { line, is_picked })
-    }
+  expect_rules_for_every_pick(hunk(0, 0, words).lines, each(0, 1, 3))
+}
 
-    expect_rules(picker, model, before, after, context)
+// Takes the newline off the last line that isn't of this kind, if a diff could show that.
+fn strip_last(edit lines: List<Line>, other: LineKind) {
+  at = lines.find_last_where(line => line.kind != other) else return
+  if lines[at].kind != :context or at == lines.size - 1 { lines[at].text.truncate(1) }
+}
+
+test "the rules hold for every way to pick from every hunk of four lines" {
+  var lines = List<Line>()
+  for word in ["a", "b", "c", "d"] {
+    lines.push(Line { kind: each(LineKind.all), text: file(word) })
   }
+
+  if each(false, true) { strip_last(edit lines, :added) }
+  if each(false, true) { strip_last(edit lines, :removed) }
+  expect_rules_for_every_pick(lines, 1)
 }
