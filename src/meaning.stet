@@ -77,6 +77,27 @@ pub spec fn ends_before(hunk: Hunk, old_offset: Int, new_offset: Int, gap: Int) 
   gap <= old_offset - old_end_of(hunk) == new_offset - new_end_of(hunk)
 }
 
+// A line's ending, which is CR LF, LF or nothing.
+pub spec fn ending_of(text: [u8]) -> [u8] {
+  if text.last() != '\n' {
+    []
+  } else if text.get(text.size - 2) == '\r' {
+    ['\r', '\n']
+  } else {
+    ['\n']
+  }
+}
+
+// Whether two lists of hunks differ only in their lines' texts.
+pub spec fn has_same_shape(a: [Hunk], b: [Hunk]) -> Bool {
+  a.size == b.size and every i in 0..a.size {
+    a[i].old_offset == b[i].old_offset
+      and a[i].new_offset == b[i].new_offset
+      and a[i].lines.size == b[i].lines.size
+      and every at in 0..a[i].lines.size { a[i].lines[at].kind == b[i].lines[at].kind }
+  }
+}
+
 // The rule of the package: for any file that `whole` applies to, `chosen` applies to it too,
 // `remainder` takes that to what `whole` gives, and `undo` takes it back.
 pub spec fn is_division(whole: [Hunk], chosen: [Hunk], remainder: [Hunk], undo: [Hunk]) -> Bool {

@@ -51,10 +51,17 @@ internal fn rows_of(lines: [Line], picks: [Bool]) -> List<Row> {
   at = needed_newline(lines, picks) else return with_newlines(arranged(rows))
 
   // The last line wasn't picked, so it stays after the lines before it, and replaces only itself.
+  spec given = rows
   rows[at].fate = :removed_now
   rows[at + 1].fate = :added_now
   var out = arranged(rows[..at])
   out.extend(rows[at..])
+  prove has_same_ends(rows, given) by { same_sides(rows, given) }
+  prove has_same_ends(out, rows) by {
+    side_joins(rows[..at], rows[at..], :before)
+    side_joins(rows[..at], rows[at..], :after)
+  }
+
   with_newlines(out)
 }
 
@@ -69,6 +76,11 @@ fn needed_newline(lines: [Line], picks: [Bool]) -> Size? {
 }
 
 fn with_fates(lines: [Line], picks: [Bool]) -> List<Row> {
+  claim result.size == lines.size
+  claim every i in 0..lines.size {
+    result[i].text == lines[i].text and result[i].fate == fate_of(lines[i].kind, picks[i])
+  }
+
   claim side(result, :before) == old_side(lines) and side(result, :after) == new_side(lines)
 
   var rows = List<Row>()
@@ -187,6 +199,19 @@ internal fn lines_between(rows: [Row], from: Version, to: Version) -> List<Line>
 
   lines.append(additions)
   lines
+}
+
+proof fn same_sides(a: [Row], b: [Row]) {
+  require a.size == b.size
+  require every i in 0..a.size {
+    a[i].text == b[i].text
+      and a[i].is_in(:before) == b[i].is_in(:before)
+      and a[i].is_in(:after) == b[i].is_in(:after)
+  }
+
+  claim has_same_ends(a, b)
+
+  if a.size > 0 { same_sides(a[..a.size - 1], b[..a.size - 1]) }
 }
 
 proof fn side_joins(a: [Row], b: [Row], version: Version) {
