@@ -1,5 +1,6 @@
 // A patch, which is a list of hunks that have been checked, and how it applies to a file.
 
+import ./contents { bytes_of, cut_into_lines, lines_of }
 import ./files { File }
 import ./hunks { Hunk, Line, has_newline }
 import ./meaning { is_orderly, new_end_of, old_end_of, old_side, one_result, patched, turns }
@@ -144,11 +145,9 @@ pub fn Patch.apply(self, file: [u8]) -> List<u8> fails DoesNotApply {
   spec before = lines_of(file)
   spec after = patched(@hunks, before)
 
-  claim if succeeds {
-    turns(@hunks, before, after) and result == after.flat_map(text => text)
-  }
+  claim if succeeds { turns(@hunks, before, after) and result == bytes_of(after) }
 
-  lines = lines_of(file)
+  lines = cut_into_lines(file)
   if @hunks is [only] and @file is some(header) and header.action != :modify {
     // The file that's created mustn't be there already, and one that's deleted can't have more.
     if only.old_count() != lines.size { fail DoesNotApply { hunk: 0 } }
@@ -156,8 +155,6 @@ pub fn Patch.apply(self, file: [u8]) -> List<u8> fails DoesNotApply {
 
   patch_lines(@hunks, lines).flat_map(text => text)
 }
-
-fn lines_of(file: [u8]) -> List<List<u8>> { file.split_inclusive('\n').map(text => copy text) }
 
 fn patch_lines(hunks: [Hunk], file: [List<u8>]) -> List<List<u8>> fails DoesNotApply {
   proved require is_orderly(hunks)
