@@ -1,9 +1,10 @@
 // Cuts hunks down to their changes and the context around them.
 
+import ./contents { lines_join }
 import ./hunks { Hunk, Line, has_newline }
 import ./meaning {
-  AnyFile, are_apart, does_the_same, ends_before, is_orderly, new_end_of, new_side, old_end_of,
-  old_side, replaced, sides_join, turns, turns_part,
+  AnyFile, are_apart, are_sound, has_change, is_sound, does_the_same, ends_before, is_orderly,
+  new_end_of, new_side, old_end_of, old_side, replaced, sides_join, turns, turns_part,
 }
 
 // This is what diff and git write unless they're told otherwise.
@@ -39,6 +40,8 @@ fn context_after(hunk: Hunk) -> Size {
 // ends where the last hunk does.
 internal fn trimmed(hunks: [Hunk], context: Size, ends_file: Bool) -> List<Hunk> {
   claim if is_orderly(hunks) { is_orderly(result) }
+  claim if are_sound(hunks) { are_sound(result) }
+  claim every piece in result { has_change(piece) }
   claim every before: AnyFile {
     every after: AnyFile {
       if turns(hunks, before.lines, after.lines) { turns(result, before.lines, after.lines) }
@@ -53,6 +56,8 @@ internal fn trimmed(hunks: [Hunk], context: Size, ends_file: Bool) -> List<Hunk>
     // Each hunk so far has been replaced by a group of pieces with the same effect.
     invariant every k in 0..i { does_the_same(groups[k], hunks[k]) }
     invariant if is_orderly(hunks) { is_orderly(out) and stays_within(out, hunks[..i]) }
+    invariant if are_sound(hunks) { are_sound_pieces(out, i == hunks.size) }
+    invariant every piece in out { has_change(piece) }
 
     pieces = pieces_of(hunk, context, ends_file and i == hunks.size - 1)
     spec groups = groups + [pieces]
@@ -73,6 +78,11 @@ internal fn trimmed(hunks: [Hunk], context: Size, ends_file: Bool) -> List<Hunk>
 fn pieces_of(hunk: Hunk, context: Size, ends_file: Bool) -> List<Hunk> {
   claim does_the_same(result, hunk)
   claim are_inside(result, hunk, old_end_of(hunk), new_end_of(hunk))
+  claim every may_end: Bool {
+    if is_sound(hunk.lines, may_end) { are_sound_pieces(result, may_end) }
+  }
+
+  claim every piece in result { has_change(piece) }
 
   var pieces = List<Hunk>(), done = 0, old_end = hunk.old_offset, new_end = hunk.new_offset
   loop {
@@ -82,6 +92,13 @@ fn pieces_of(hunk: Hunk, context: Size, ends_file: Bool) -> List<Hunk> {
     invariant new_end == hunk.new_offset + new_side(hunk.lines[..done]).size
     invariant are_inside(pieces, hunk, old_end, new_end)
     invariant pieces.size == 0 or is_clear(hunk.lines, done, context)
+    invariant every may_end: Bool {
+      if is_sound(hunk.lines, may_end) {
+        are_sound_pieces(pieces, may_end and done == hunk.lines.size)
+      }
+    }
+
+    invariant every piece in pieces { has_change(piece) }
 
     first = next_change(hunk.lines, done)
     if first == hunk.lines.size {
@@ -101,6 +118,9 @@ fn pieces_of(hunk: Hunk, context: Size, ends_file: Bool) -> List<Hunk> {
 
     proof skip_context(pieces, hunk, done, start)
     proof add_piece(pieces, hunk, start, end, piece)
+    proof slice_is_sound(hunk.lines, start, end, true)
+    proof slice_is_sound(hunk.lines, start, end, false)
+    prove piece.lines[first - start].kind != :context
     (done, old_end, new_end) = (end, piece.old_end(), piece.new_end())
     pieces.push(piece)
   }
@@ -185,4 +205,24 @@ spec fn stays_within(pieces: [Hunk], hunks: [Hunk]) -> Bool {
   hunk = hunks.last() else return pieces.size == 0
   last = pieces.last() else return 0 <= old_end_of(hunk) == new_end_of(hunk)
   ends_before(last, old_end_of(hunk), new_end_of(hunk), 0)
+}
+
+spec fn are_sound_pieces(pieces: [Hunk], may_end: Bool) -> Bool {
+  every i, piece in pieces { is_sound(piece.lines, may_end and i == pieces.size - 1) }
+}
+
+// A piece that's followed by context can't have the file's last line.
+proof fn slice_is_sound(lines: [Line], start: Int, end: Int, may_end: Bool) {
+  require 0 <= start <= end <= lines.size, end == lines.size or lines[end].kind == :context
+  claim if is_sound(lines, may_end) { is_sound(lines[start..end], may_end and end == lines.size) }
+
+  (head, piece, tail) = (lines[..start], lines[start..end], lines[end..])
+  prove lines == head + (piece + tail)
+  sides_join(head, piece + tail)
+  sides_join(piece, tail)
+  if end < lines.size { sides_join([lines[end]], lines[end + 1..]) }
+  lines_join(old_side(head), old_side(piece + tail), may_end)
+  lines_join(new_side(head), new_side(piece + tail), may_end)
+  lines_join(old_side(piece), old_side(tail), may_end)
+  lines_join(new_side(piece), new_side(tail), may_end)
 }

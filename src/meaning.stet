@@ -1,5 +1,6 @@
 // What a patch means. The claims are written in these terms, and none of this is compiled.
 
+import ./contents { are_lines }
 import ./hunks { Hunk, Line }
 
 // Stands for any file, of any size, in a claim.
@@ -76,6 +77,18 @@ pub spec fn are_apart(hunks: [Hunk]) -> Bool {
 pub spec fn ends_before(hunk: Hunk, old_offset: Int, new_offset: Int, gap: Int) -> Bool {
   gap <= old_offset - old_end_of(hunk) == new_offset - new_end_of(hunk)
 }
+
+// Whether both sides of each hunk are lines that a file could have, so that nothing follows a line
+// with no newline.
+pub spec fn are_sound(hunks: [Hunk]) -> Bool {
+  every i, hunk in hunks { is_sound(hunk.lines, i == hunks.size - 1) }
+}
+
+pub spec fn is_sound(lines: [Line], may_end: Bool) -> Bool {
+  are_lines(old_side(lines), may_end) and are_lines(new_side(lines), may_end)
+}
+
+pub spec fn has_change(hunk: Hunk) -> Bool { hunk.lines.any(line => line.kind != :context) }
 
 // A line's ending, which is CR LF, LF or nothing.
 pub spec fn ending_of(text: [u8]) -> [u8] {

@@ -1,9 +1,11 @@
 // Divides a patch in two, given which of its lines are picked.
 
+import ./contents { are_lines }
 import ./context { reaches_end_of_file, trimmed }
 import ./hunks { Hunk }
 import ./meaning {
-  AnyFile, goes_by, is_division, is_orderly, new_side, old_side, one_result, patched, turns,
+  AnyFile, are_sound, is_sound, goes_by, is_division, is_orderly, new_side, old_side, one_result,
+  patched, turns,
 }
 import ./patches { Patch }
 import ./rows { lines_between, rows_of }
@@ -33,6 +35,7 @@ fn divide_hunks(whole: Patch, picks: [List<Bool>], context: Size) -> Parts {
   for i, hunk in whole.hunks {
     invariant are_parts(whole.hunks[..i], chosen, remainder, undo)
     invariant growth == growth_of(chosen)
+    invariant every k, now in chosen { are_lines(new_side(now.lines), k == whole.hunks.size - 1) }
 
     rows = rows_of(hunk.lines, picks[i])
     (before, middle, after) = (hunk.old_offset, hunk.old_offset + growth, hunk.new_offset)

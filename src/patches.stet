@@ -1,9 +1,12 @@
 // A patch, which is a list of hunks that have been checked, and how it applies to a file.
 
-import ./contents { bytes_of, cut_into_lines, lines_of }
+import ./contents { are_lines, bytes_of, cut_into_lines, is_ended, is_line, lines_join, lines_of }
 import ./files { File }
 import ./hunks { Hunk, Line, has_newline }
-import ./meaning { is_orderly, new_end_of, old_end_of, old_side, one_result, patched, turns }
+import ./meaning {
+  are_sound, has_change, is_orderly, is_sound, new_end_of, new_side, sides_join, old_end_of,
+  old_side, one_result, patched, turns,
+}
 import ./reading { ParseError }
 import ./writing
 
@@ -14,6 +17,8 @@ const max_offset = 1 << 56
 // A patch has a `file` if it was read with a header.
 pub type Patch { pub readonly hunks: List<Hunk>, pub readonly file: File? = none }
   claim is_orderly(@hunks)
+  claim are_sound(@hunks)
+  claim every hunk in @hunks { has_change(hunk) }
 
 Patch is Equal
 
@@ -41,6 +46,8 @@ DoesNotApply is Shown {
 pub fn Patch.new(hunks: [Hunk]) -> Patch fails InvalidHunk {
   var joiner = Joiner {}
   for index, hunk in hunks {
+    invariant every each in joiner.hunks { has_change(each) }
+
     if hunk.lines.all(line => line.kind == :context) { continue }
     joiner.add(hunk) catch flaw { fail InvalidHunk { hunk: index, flaw } }
   }
@@ -57,13 +64,22 @@ type Joiner {
   has_new_ended: Bool = false,
 }
   claim is_orderly(@hunks)
+  claim are_sound(@hunks)
   claim if @hunks.last() is some(last) {
-    @old_end == old_end_of(last) and @new_end == new_end_of(last)
+    @old_end == old_end_of(last)
+      and @new_end == new_end_of(last)
+      and are_lines(old_side(last.lines), @has_old_ended)
+      and are_lines(new_side(last.lines), @has_new_ended)
   } else {
     @old_end == 0 and @new_end == 0
   }
 
 fn Joiner.add(edit self, hunk: Hunk) fails Flaw {
+  proved require has_change(hunk), every each in @hunks { has_change(each) }
+  claim if succeeds {
+    every each in @hunks { has_change(each) }
+  }
+
   if not 0 <= hunk.old_offset <= max_offset { fail :bad_position }
 
   gap = hunk.old_offset - @old_end
@@ -76,12 +92,24 @@ fn Joiner.add(edit self, hunk: Hunk) fails Flaw {
 
   shared = max(-gap, 0)
   if not shares_context(@hunks[@hunks.size - 1].lines, hunk.lines, shared) { fail :overlap }
-  for line in hunk.lines[shared..] { @add_line(line) }
+  spec started = @hunks
+  for i, line in hunk.lines[shared..] {
+    invariant @hunks.size == started.size
+      and @hunks[..@hunks.size - 1] == started[..started.size - 1]
+    invariant @hunks[@hunks.size - 1].lines
+      == started[started.size - 1].lines + hunk.lines[shared..shared + i]
+
+    @add_line(line)
+  }
 }
 
 fn Joiner.add_line(edit self, line: Line) fails Flaw {
   proved require @hunks.size > 0
   claim @hunks.size == old @hunks.size
+  claim @hunks[..@hunks.size - 1] == (old @hunks)[..@hunks.size - 1]
+  claim if succeeds {
+    @hunks[@hunks.size - 1].lines == (old @hunks)[@hunks.size - 1].lines + [line]
+  }
 
   if line.text.is_empty() or line.text[..line.text.size - 1].has('\n') { fail :not_one_line }
   if (line.kind.is_in_old and @has_old_ended) or (line.kind.is_in_new and @has_new_ended) {
@@ -110,18 +138,38 @@ fn shares_context(first: [Line], second: [Line], count: Size) -> Bool {
 
 // For hunks that were made from another Patch's, and so need no checking.
 internal fn Patch.of_checked(take hunks: List<Hunk>) -> Patch {
-  proved require is_orderly(hunks)
+  proved require is_orderly(hunks), are_sound(hunks), every hunk in hunks { has_change(hunk) }
 
   Patch { hunks }
 }
 
 internal fn Patch.with_file(take self, take file: File) -> Patch { Patch { hunks: @hunks, file } }
 
-// The text has to be one line, and have a newline just if the line that it replaces does.
 internal fn Patch.replace_added_line(edit self, hunk: Size, line: Size, take text: List<u8>) {
   require @hunks[hunk].lines[line].kind == :added
+  proved require is_line(text), is_ended(text) == is_ended(@hunks[hunk].lines[line].text)
 
+  spec was = @hunks[hunk].lines
   @hunks[hunk].lines[line].text = text
+  proof edit_is_sound(was, @hunks[hunk].lines, line, hunk == @hunks.size - 1)
+}
+
+proof fn edit_is_sound(was: [Line], now: [Line], at: Int, may_end: Bool) {
+  require 0 <= at < was.size == now.size,
+    now == was.with_item_at(at, now[at]),
+    is_sound(was, may_end)
+  require was[at].kind == :added, now[at].kind == :added
+  require is_line(now[at].text), is_ended(now[at].text) == is_ended(was[at].text)
+  claim is_sound(now, may_end)
+  claim old_side(now) == old_side(was) and new_side(now).size == new_side(was).size
+
+  (head, tail) = (was[..at], was[at + 1..])
+  prove was == head + [was[at]] + tail and now == head + [now[at]] + tail
+  prove old_side(was) == old_side(head) + old_side(tail) == old_side(now)
+  prove new_side(was) == new_side(head) + [was[at].text] + new_side(tail)
+  prove new_side(now) == new_side(head) + [now[at].text] + new_side(tail)
+  lines_join(new_side(head) + [was[at].text], new_side(tail), may_end)
+  lines_join(new_side(head), [was[at].text], may_end and new_side(tail).size == 0)
 }
 
 // Reads a unified diff of one file, with or without its header.

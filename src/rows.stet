@@ -1,8 +1,9 @@
 // Works out what a hunk's part of the file holds in the middle: after the chosen patch has been
 // applied, and before the remainder has. Each part is then the difference between two versions.
 
+import ./contents { are_lines, is_ended, is_line, lines_join }
 import ./hunks { Line, LineKind, has_newline }
-import ./meaning { new_side, old_side }
+import ./meaning { is_sound, new_side, old_side }
 
 internal type Version = before | middle | after
 
@@ -35,6 +36,15 @@ spec fn has_same_ends(a: [Row], b: [Row]) -> Bool {
   side(a, :before) == side(b, :before) and side(a, :after) == side(b, :after)
 }
 
+// Whether each row is in the old file or the new one.
+spec fn are_lasting(rows: [Row]) -> Bool {
+  every row in rows { row.fate != :temporary }
+}
+
+spec fn has_sound_ends(rows: [Row], may_end: Bool) -> Bool {
+  are_lines(side(rows, :before), may_end) and are_lines(side(rows, :after), may_end)
+}
+
 table fate_of(kind: LineKind, is_picked: Bool) -> Fate {
   :context | _     => :kept
   :removed | true  => :removed_now
@@ -46,6 +56,9 @@ table fate_of(kind: LineKind, is_picked: Bool) -> Fate {
 internal fn rows_of(lines: [Line], picks: [Bool]) -> List<Row> {
   require picks.size == lines.size
   claim side(result, :before) == old_side(lines) and side(result, :after) == new_side(lines)
+  claim every may_end: Bool {
+    if is_sound(lines, may_end) { are_lines(side(result, :middle), may_end) }
+  }
 
   var rows = with_fates(lines, picks)
   at = needed_newline(lines, picks) else return with_newlines(arranged(rows))
@@ -94,11 +107,13 @@ fn with_fates(lines: [Line], picks: [Bool]) -> List<Row> {
 // A diff lists all of a change's removals before its additions. In that order, picking -a and +A
 // from "-a -b +A +B" would put A after b, when it's meant to replace a.
 fn arranged(rows: [Row]) -> List<Row> {
-  claim has_same_ends(result, rows)
+  proved require are_lasting(rows)
+  claim has_same_ends(result, rows) and are_lasting(result)
 
   var out = List<Row>(), at = 0
   while at < rows.size {
     invariant 0 <= at <= rows.size and has_same_ends(out, rows[..at])
+    invariant are_lasting(out)
 
     if rows[at].fate == :kept {
       out.push(rows[at])
@@ -124,12 +139,14 @@ fn interleaved(removed: [Row], added: [Row]) -> List<Row> {
   proved require every row in added { not row.is_in(:before) }
   claim side(result, :before) == side(removed, :before)
     and side(result, :after) == side(added, :after)
+  claim if are_lasting(removed) and are_lasting(added) { are_lasting(result) }
 
   var out = List<Row>(), done = 0
   for i, row in added {
     invariant 0 <= done <= removed.size
     invariant side(out, :before) == side(removed[..done], :before)
     invariant side(out, :after) == side(added[..i], :after)
+    invariant if are_lasting(removed) and are_lasting(added) { are_lasting(out) }
 
     if row.fate == :added_now and (i == 0 or added[i - 1].fate != :added_now) {
       start = run_end(removed, done, each => each.fate != :removed_now)
@@ -158,13 +175,24 @@ fn run_end(rows: [Row], start: Size, is_in_run: fn(Row) -> Bool) -> Size {
 // The last line of the old or the new file may have no newline, and yet not be last in the middle.
 // It would then run into the next line, so the middle gets a copy of it that has one.
 fn with_newlines(take rows: List<Row>) -> List<Row> {
+  proved require are_lasting(rows)
   claim has_same_ends(result, old rows)
+  claim every may_end: Bool {
+    if has_sound_ends(old rows, may_end) { are_lines(side(result, :middle), may_end) }
+  }
 
   last = rows.find_last_where(row => row.is_in(:middle)) else return rows
   var out = List<Row>()
   for i, row in take rows {
     invariant has_same_ends(out, (old rows)[..i])
+    invariant every may_end: Bool {
+      if has_sound_ends(old rows, may_end) { are_lines(side(out, :middle), may_end and i > last) }
+    }
 
+    proof row_is_line(old rows, i, :before, true)
+    proof row_is_line(old rows, i, :before, false)
+    proof row_is_line(old rows, i, :after, true)
+    proof row_is_line(old rows, i, :after, false)
     if i >= last or has_newline(row.text) or row.fate is not :removed_later | :added_now {
       out.push(row)
       continue
@@ -237,4 +265,21 @@ proof fn change_keeps_ends(
   prove side(removed, :after).size == 0 and side(added, :before).size == 0
   side_joins(head, removed + added, :before)
   side_joins(head, removed + added, :after)
+}
+
+// A row with no newline is the last one in its version of the file.
+proof fn row_is_line(rows: [Row], at: Int, version: Version, may_end: Bool) {
+  require 0 <= at < rows.size
+  claim if are_lines(side(rows, version), may_end) and rows[at].is_in(version) {
+    is_line(rows[at].text)
+      and (is_ended(rows[at].text)
+        or (may_end and every i in at + 1..rows.size { not rows[i].is_in(version) }))
+  }
+
+  (head, tail) = (side(rows[..at], version), side(rows[at + 1..], version))
+  if rows[at].is_in(version) {
+    prove rows == rows[..at] + [rows[at]] + rows[at + 1..]
+    prove side(rows, version) == head + [rows[at].text] + tail
+    prove side(rows, version)[head.size] == rows[at].text
+  }
 }
