@@ -1,6 +1,9 @@
 // A patch, which is a list of hunks that have been checked, and how it applies to a file.
 
-import ./contents { are_lines, bytes_of, cut_into_lines, is_ended, is_line, lines_join, lines_of }
+import ./applying { patch_lines }
+import ./contents {
+  is_file, are_lines, bytes_of, cut_into_lines, is_ended, is_line, lines_join, lines_of,
+}
 import ./files { File }
 import ./hunks { Hunk, Line, has_newline }
 import ./meaning {
@@ -193,52 +196,20 @@ pub fn Patch.apply(self, file: [u8]) -> List<u8> fails DoesNotApply {
   spec before = lines_of(file)
   spec after = patched(@hunks, before)
 
-  claim if succeeds { turns(@hunks, before, after) and result == bytes_of(after) }
+  claim succeeds == @takes(before, after)
+  claim if succeeds { result == bytes_of(after) }
 
-  lines = cut_into_lines(file)
-  if @hunks is [only] and @file is some(header) and header.action != :modify {
-    // The file that's created mustn't be there already, and one that's deleted can't have more.
-    if only.old_count() != lines.size { fail DoesNotApply { hunk: 0 } }
-  }
-
-  patch_lines(@hunks, lines).flat_map(text => text)
+  lines = patch_lines(@hunks, cut_into_lines(file))
+  if @file?.action == :create and not file.is_empty() { fail DoesNotApply { hunk: 0 } }
+  if @file?.action == :delete and not lines.is_empty() { fail DoesNotApply { hunk: 0 } }
+  lines.flat_map(text => text)
 }
 
-fn patch_lines(hunks: [Hunk], file: [List<u8>]) -> List<List<u8>> fails DoesNotApply {
-  proved require is_orderly(hunks)
-  claim if succeeds {
-    turns(hunks, file, result) and result == patched(hunks, file)
-  }
-
-  var out = List<List<u8>>(), done = 0
-  for index, hunk in hunks {
-    invariant 0 <= done <= file.size and turns(hunks[..index], file[..done], out)
-
-    if not fits(hunk, file) { fail DoesNotApply { hunk: index } }
-    out.extend(file[done..hunk.old_offset])
-    out.append(hunk.lines.filter(line => line.kind != :removed).map(line => line.text))
-    done = hunk.old_end()
-  }
-
-  out.extend(file[done..])
-  proof one_result(hunks, file, out)
-  out
-}
-
-fn fits(hunk: Hunk, file: [List<u8>]) -> Bool {
-  proved require hunk.old_offset >= 0
-  claim if result {
-    old_end_of(hunk) <= file.size
-      and file[hunk.old_offset..old_end_of(hunk)] == old_side(hunk.lines)
-  }
-
-  end = hunk.old_end()
-  if end > file.size { return false }
-  expected = hunk.lines.filter(line => line.kind != :added).map(line => line.text)
-  if file[hunk.old_offset..end] != expected { return false }
-
-  // A hunk with no context could otherwise run two lines together.
-  follows_last_line = hunk.old_offset > 0 and not has_newline(file[hunk.old_offset - 1])
-  ends_file = hunk.lines.any(line => not has_newline(line.text))
-  not follows_last_line and (end == file.size or not ends_file)
+// Whether the patch takes one file to the other. Its hunks have to match, and can't run two lines
+// together. A file that's created mustn't be there already, and one that's deleted can't have more.
+pub spec fn Patch.takes(self, before: [List<u8>], after: [List<u8>]) -> Bool {
+  turns(@hunks, before, after)
+    and is_file(after)
+    and (@file?.action != :create or before.size == 0)
+    and (@file?.action != :delete or after.size == 0)
 }
