@@ -1,11 +1,11 @@
 // Divides a patch in two, given which of its lines are picked.
 
-import ./contents { are_lines }
+import ./contents { are_lines, is_file, lines_join }
 import ./context { reaches_end_of_file, trimmed }
 import ./hunks { Hunk }
 import ./meaning {
-  AnyFile, are_sound, is_sound, goes_by, is_division, is_orderly, new_side, old_side, one_result,
-  patched, turns,
+  AnyFile, has_change, old_end_of, are_sound, is_sound, goes_by, is_division, is_orderly, new_side,
+  old_side, one_result, patched, turns,
 }
 import ./patches { Patch }
 import ./rows { lines_between, rows_of }
@@ -13,9 +13,26 @@ import ./rows { lines_between, rows_of }
 // `chosen` applies to the original file. `remainder` and `undo` both apply to its result.
 pub data Parts { chosen: Patch, remainder: Patch, undo: Patch }
 
+// Whether the parts accept, and do the same to, every file that the whole patch accepts.
+pub spec fn Parts.add_up_to(self, whole: Patch) -> Bool {
+  every before: AnyFile {
+    every after: AnyFile {
+      if is_file(before.lines) and whole.takes(before.lines, after.lines) {
+        @lead_from(before.lines, after.lines)
+      }
+    }
+  }
+}
+
+pub spec fn Parts.lead_from(self, before: [List<u8>], after: [List<u8>]) -> Bool {
+  middle = patched(@chosen.hunks, before)
+  @chosen.takes(before, middle) and @remainder.takes(middle, after) and @undo.takes(middle, before)
+}
+
 // `picks` has a flag for each line of each hunk.
 internal fn divide(whole: Patch, picks: [List<Bool>], context: Size) -> Parts {
   claim is_division(whole.hunks, result.chosen.hunks, result.remainder.hunks, result.undo.hunks)
+  claim result.add_up_to(whole)
 
   Parts { chosen, remainder, undo } = divide_hunks(whole, picks, context)
   file = whole.file else return Parts { chosen, remainder, undo }
@@ -29,6 +46,8 @@ internal fn divide(whole: Patch, picks: [List<Bool>], context: Size) -> Parts {
 
 fn divide_hunks(whole: Patch, picks: [List<Bool>], context: Size) -> Parts {
   claim is_division(whole.hunks, result.chosen.hunks, result.remainder.hunks, result.undo.hunks)
+  claim result.chosen.file is none and result.remainder.file is none and result.undo.file is none
+  claim leaves_a_file(whole.hunks, result.chosen.hunks)
 
   var chosen = List<Hunk>(), remainder = List<Hunk>(), undo = List<Hunk>()
   var growth = 0  // How many lines the chosen patch has added so far, less those that it removed.
@@ -36,6 +55,7 @@ fn divide_hunks(whole: Patch, picks: [List<Bool>], context: Size) -> Parts {
     invariant are_parts(whole.hunks[..i], chosen, remainder, undo)
     invariant growth == growth_of(chosen)
     invariant every k, now in chosen { are_lines(new_side(now.lines), k == whole.hunks.size - 1) }
+    invariant every k, now in chosen { is_as_sound(now, whole.hunks[k]) }
 
     rows = rows_of(hunk.lines, picks[i])
     (before, middle, after) = (hunk.old_offset, hunk.old_offset + growth, hunk.new_offset)
@@ -89,7 +109,84 @@ fn divide_hunks(whole: Patch, picks: [List<Bool>], context: Size) -> Parts {
     one_result(parts.chosen.hunks, before.lines, middle.lines)
   }
 
+  prove every before: AnyFile {
+    every after: AnyFile {
+      if turns(whole.hunks, before.lines, after.lines)
+          and is_file(before.lines)
+          and is_file(after.lines) {
+        is_file(patched(parts.chosen.hunks, before.lines))
+      }
+    }
+  } by {
+    parts_compose(whole.hunks, chosen, remainder, undo, before.lines, after.lines)
+    middle = AnyFile { lines: patched(chosen, before.lines) }
+    one_result(parts.chosen.hunks, before.lines, middle.lines)
+    middle_has_lines(whole.hunks, chosen, before.lines, after.lines, true)
+  }
+
   parts
+}
+
+// Whether `chosen` never runs two lines together, in a file in which `whole` doesn't.
+spec fn leaves_a_file(whole: [Hunk], chosen: [Hunk]) -> Bool {
+  every before: AnyFile {
+    every after: AnyFile {
+      if turns(whole, before.lines, after.lines)
+          and is_file(before.lines)
+          and is_file(after.lines) {
+        is_file(patched(chosen, before.lines))
+      }
+    }
+  }
+}
+
+// Whether `now` replaces the lines that `whole` does, and only lacks a newline if that does.
+spec fn is_as_sound(now: Hunk, whole: Hunk) -> Bool {
+  now.old_offset == whole.old_offset
+    and old_side(now.lines) == old_side(whole.lines)
+    and every may_end: Bool {
+      if is_sound(whole.lines, may_end) { are_lines(new_side(now.lines), may_end) }
+    }
+}
+
+proof fn middle_has_lines(
+  whole: [Hunk],
+  chosen: [Hunk],
+  before: [List<u8>],
+  after: [List<u8>],
+  may_end: Bool,
+) {
+  require is_orderly(whole),
+    turns(whole, before, after),
+    are_lines(before, may_end),
+    are_lines(after, may_end)
+  require chosen.size == whole.size,
+    every i, hunk in whole { has_change(hunk) and is_as_sound(chosen[i], hunk) }
+  claim are_lines(patched(chosen, before), may_end)
+
+  if whole.last() is some(last) {
+    n = whole.size - 1
+    (old_head, new_head) = (before[..last.old_offset], after[..last.new_offset])
+    (old_lines, new_lines, tail) =
+      (old_side(last.lines), new_side(last.lines), before[old_end_of(last)..])
+    prove before == old_head + old_lines + tail and after == new_head + new_lines + tail
+    lines_join(old_head + old_lines, tail, may_end)
+    lines_join(new_head + new_lines, tail, may_end)
+    lines_join(old_head, old_lines, may_end and tail.size == 0)
+    lines_join(new_head, new_lines, may_end and tail.size == 0)
+
+    // The line before the hunk is in both files, and isn't last in at least one of them.
+    prove old_lines.size + new_lines.size > 0
+    prove old_head.last() == new_head.last()
+    prove are_lines(old_head, false) and are_lines(new_head, false)
+    middle_has_lines(whole[..n], chosen[..n], old_head, new_head, false)
+    lines_join(
+      patched(chosen[..n], old_head),
+      new_side(chosen[n].lines),
+      may_end and tail.size == 0,
+    )
+    lines_join(patched(chosen[..n], old_head) + new_side(chosen[n].lines), tail, may_end)
+  }
 }
 
 spec fn growth_of(hunks: [Hunk]) -> Int {

@@ -206,6 +206,7 @@ fn Picker.locate(self, hunk: Int, line: Int) -> (Size, Size) fails PickError {
 // at the top of a file would otherwise be taken for the whole file.
 pub fn Picker.parts(self, context: Size? = none) -> Parts {
   claim is_division(@whole.hunks, result.chosen.hunks, result.remainder.hunks, result.undo.hunks)
+  claim result.add_up_to(@whole)
 
   divide(@whole, @picks, context else context_of(@whole.hunks))
 }
