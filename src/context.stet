@@ -1,7 +1,8 @@
 // Cuts hunks down to their changes and the context around them.
 
+import ./changes { changes, have_same_changes, marks_of, numbered, numbered_joins, offset_of }
 import ./contents { lines_join }
-import ./hunks { Hunk, Line, has_newline }
+import ./hunks { Hunk, Line, LineKind, has_newline }
 import ./meaning {
   AnyFile, are_apart, are_sound, has_change, is_sound, does_the_same, ends_before, is_orderly,
   new_end_of, new_side, old_end_of, old_side, replaced, sides_join, turns, turns_part,
@@ -41,6 +42,7 @@ fn context_after(hunk: Hunk) -> Size {
 internal fn trimmed(hunks: [Hunk], context: Size, ends_file: Bool) -> List<Hunk> {
   claim if is_orderly(hunks) { is_orderly(result) }
   claim if are_sound(hunks) { are_sound(result) }
+  claim have_same_changes(result, hunks)
   claim every piece in result { has_change(piece) }
   claim every before: AnyFile {
     every after: AnyFile {
@@ -58,6 +60,7 @@ internal fn trimmed(hunks: [Hunk], context: Size, ends_file: Bool) -> List<Hunk>
     invariant if is_orderly(hunks) { is_orderly(out) and stays_within(out, hunks[..i]) }
     invariant if are_sound(hunks) { are_sound_pieces(out, i == hunks.size) }
     invariant every piece in out { has_change(piece) }
+    invariant have_same_changes(out, hunks[..i])
 
     pieces = pieces_of(hunk, context, ends_file and i == hunks.size - 1)
     spec groups = groups + [pieces]
@@ -76,7 +79,7 @@ internal fn trimmed(hunks: [Hunk], context: Size, ends_file: Bool) -> List<Hunk>
 }
 
 fn pieces_of(hunk: Hunk, context: Size, ends_file: Bool) -> List<Hunk> {
-  claim does_the_same(result, hunk)
+  claim does_the_same(result, hunk) and have_same_changes(result, [hunk])
   claim are_inside(result, hunk, old_end_of(hunk), new_end_of(hunk))
   claim every may_end: Bool {
     if is_sound(hunk.lines, may_end) { are_sound_pieces(result, may_end) }
@@ -88,6 +91,8 @@ fn pieces_of(hunk: Hunk, context: Size, ends_file: Bool) -> List<Hunk> {
   loop {
     // The pieces so far do all that the lines so far do.
     invariant covers(pieces, hunk, done)
+    invariant has_changes_up_to(pieces, hunk, done, :removed)
+      and has_changes_up_to(pieces, hunk, done, :added)
     invariant old_end == hunk.old_offset + old_side(hunk.lines[..done]).size
     invariant new_end == hunk.new_offset + new_side(hunk.lines[..done]).size
     invariant are_inside(pieces, hunk, old_end, new_end)
@@ -103,6 +108,8 @@ fn pieces_of(hunk: Hunk, context: Size, ends_file: Bool) -> List<Hunk> {
     first = next_change(hunk.lines, done)
     if first == hunk.lines.size {
       proof skip_context(pieces, hunk, done, first)
+      proof context_has_no_changes(pieces, hunk, done, first, :removed)
+      proof context_has_no_changes(pieces, hunk, done, first, :added)
       return pieces
     }
 
@@ -118,6 +125,10 @@ fn pieces_of(hunk: Hunk, context: Size, ends_file: Bool) -> List<Hunk> {
 
     proof skip_context(pieces, hunk, done, start)
     proof add_piece(pieces, hunk, start, end, piece)
+    proof context_has_no_changes(pieces, hunk, done, start, :removed)
+    proof context_has_no_changes(pieces, hunk, done, start, :added)
+    proof add_changes(pieces, hunk, start, end, piece, :removed)
+    proof add_changes(pieces, hunk, start, end, piece, :added)
     proof slice_is_sound(hunk.lines, start, end, true)
     proof slice_is_sound(hunk.lines, start, end, false)
     prove piece.lines[first - start].kind != :context
@@ -225,4 +236,43 @@ proof fn slice_is_sound(lines: [Line], start: Int, end: Int, may_end: Bool) {
   lines_join(new_side(head), new_side(piece + tail), may_end)
   lines_join(old_side(piece), old_side(tail), may_end)
   lines_join(new_side(piece), new_side(tail), may_end)
+}
+
+// Whether the pieces have the changes of this kind that the hunk's first `done` lines have.
+spec fn has_changes_up_to(pieces: [Hunk], hunk: Hunk, done: Int, kind: LineKind) -> Bool {
+  0 <= done <= hunk.lines.size
+    and changes(pieces, kind) == numbered(marks_of(hunk.lines[..done], kind), offset_of(hunk, kind))
+}
+
+proof fn context_has_no_changes(pieces: [Hunk], hunk: Hunk, done: Int, end: Int, kind: LineKind) {
+  require has_changes_up_to(pieces, hunk, done, kind), done <= end <= hunk.lines.size
+  require every i in done..end { hunk.lines[i].kind == :context }
+  claim has_changes_up_to(pieces, hunk, end, kind)
+  decreases end - done
+
+  if done < end { context_has_no_changes(pieces, hunk, done, end - 1, kind) }
+}
+
+proof fn add_changes(
+  pieces: [Hunk],
+  hunk: Hunk,
+  start: Int,
+  end: Int,
+  piece: Hunk,
+  kind: LineKind,
+) {
+  require has_changes_up_to(pieces, hunk, start, kind), start <= end <= hunk.lines.size
+  require piece.lines == hunk.lines[start..end], kind != :context
+  require piece.old_offset == hunk.old_offset + old_side(hunk.lines[..start]).size
+  require piece.new_offset == hunk.new_offset + new_side(hunk.lines[..start]).size
+  claim has_changes_up_to(pieces + [piece], hunk, end, kind)
+
+  head = hunk.lines[..start]
+  prove hunk.lines[..end] == head + piece.lines
+  prove marks_of(head + piece.lines, kind) == marks_of(head, kind) + marks_of(piece.lines, kind)
+  prove offset_of(piece, kind) == offset_of(hunk, kind) + marks_of(head, kind).size by {
+    cases kind
+  }
+
+  numbered_joins(marks_of(head, kind), marks_of(piece.lines, kind), offset_of(hunk, kind))
 }
