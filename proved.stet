@@ -1,26 +1,39 @@
 // The package's rules about several calls, stated on the bytes that a user has.
 
-import ./src/contents { lines_of, one_way_to_cut }
+import ./src/contents { bytes_of, lines_of, one_way_to_cut }
 import ./src/meaning { AnyFile, one_result, patched }
+import ./src/parts { Parts }
+import ./src/patches { Patch }
 import ./src/picker { Picker }
 
 // If the whole patch applies to a file, then so does the chosen part. The remainder applies after
 // it and gives the same bytes as the whole patch, and the undo applies after it and gives the file.
 pub proof fn parts_add_up(picker: Picker, context: Size?, file: [u8]) {
-  spec parts = picker.parts(context)
-
-  claim if picker.whole.apply(file) returns wanted {
-    parts.remainder.apply(parts.chosen.apply(file)) == wanted
-      and parts.undo.apply(parts.chosen.apply(file)) == file
+  claim if picker.whole.apply(file) returns wanted and picker.parts(context) returns made {
+    made.remainder.apply(made.chosen.apply(file)) == wanted
+      and made.undo.apply(made.chosen.apply(file)) == file
   }
 
-  before = AnyFile { lines: lines_of(file) }
-  after = AnyFile { lines: patched(picker.whole.hunks, before.lines) }
-  middle = patched(parts.chosen.hunks, before.lines)
-  if picker.whole.takes(before.lines, after.lines) {
-    prove parts.lead_from(before.lines, after.lines)
-    one_way_to_cut(middle)
-    one_result(parts.remainder.hunks, middle, after.lines)
-    one_result(parts.undo.hunks, middle, before.lines)
+  if picker.parts(context) returns made {
+    if picker.whole.apply(file) succeeds { lines_lead_on(picker.whole, made, file) }
   }
+}
+
+// What one part's `apply` writes is cut into the lines that the other two expect.
+proof fn lines_lead_on(whole: Patch, parts: Parts, file: [u8]) {
+  spec before = lines_of(file)
+  spec after = patched(whole.hunks, before)
+  spec middle = patched(parts.chosen.hunks, before)
+
+  require parts.add_up_to(whole), whole.takes(before, after)
+
+  claim parts.lead_from(before, after) and lines_of(bytes_of(middle)) == middle
+  claim patched(parts.remainder.hunks, middle) == after
+    and patched(parts.undo.hunks, middle) == before
+
+  (first, last) = (AnyFile { lines: before }, AnyFile { lines: after })
+  prove parts.lead_from(first.lines, last.lines)
+  one_way_to_cut(middle)
+  one_result(parts.remainder.hunks, middle, after)
+  one_result(parts.undo.hunks, middle, before)
 }

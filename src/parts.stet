@@ -1,5 +1,6 @@
 // Divides a patch in two, given which of its lines are picked.
 
+import ./changes { add_hunk, follow_picks, follow_picks_but, loose_ends }
 import ./contents { are_lines, is_file, lines_join }
 import ./context { reaches_end_of_file, trimmed }
 import ./hunks { Hunk }
@@ -8,7 +9,7 @@ import ./meaning {
   old_side, one_result, patched, turns,
 }
 import ./patches { Patch }
-import ./rows { lines_between, rows_of }
+import ./rows { has_picks, lines_between, rows_of }
 
 // `chosen` applies to the original file. `remainder` and `undo` both apply to its result.
 pub data Parts { chosen: Patch, remainder: Patch, undo: Patch }
@@ -33,6 +34,7 @@ pub spec fn Parts.lead_from(self, before: [List<u8>], after: [List<u8>]) -> Bool
 internal fn divide(whole: Patch, picks: [List<Bool>], context: Size) -> Parts {
   claim is_division(whole.hunks, result.chosen.hunks, result.remainder.hunks, result.undo.hunks)
   claim result.add_up_to(whole)
+  claim follow_picks(whole.hunks, picks, result.chosen.hunks, result.remainder.hunks)
 
   Parts { chosen, remainder, undo } = divide_hunks(whole, picks, context)
   file = whole.file else return Parts { chosen, remainder, undo }
@@ -48,12 +50,15 @@ fn divide_hunks(whole: Patch, picks: [List<Bool>], context: Size) -> Parts {
   claim is_division(whole.hunks, result.chosen.hunks, result.remainder.hunks, result.undo.hunks)
   claim result.chosen.file is none and result.remainder.file is none and result.undo.file is none
   claim leaves_a_file(whole.hunks, result.chosen.hunks)
+  claim follow_picks(whole.hunks, picks, result.chosen.hunks, result.remainder.hunks)
 
+  spec aside = AnyFile { lines: loose_ends(whole.hunks) }
   var chosen = List<Hunk>(), remainder = List<Hunk>(), undo = List<Hunk>()
   var growth = 0  // How many lines the chosen patch has added so far, less those that it removed.
   for i, hunk in whole.hunks {
     invariant are_parts(whole.hunks[..i], chosen, remainder, undo)
     invariant growth == growth_of(chosen)
+    invariant follow_picks_but(whole.hunks[..i], picks, chosen, remainder, aside.lines)
     invariant every k, now in chosen { are_lines(new_side(now.lines), k == whole.hunks.size - 1) }
     invariant every k, now in chosen { is_as_sound(now, whole.hunks[k]) }
 
@@ -65,14 +70,21 @@ fn divide_hunks(whole: Patch, picks: [List<Bool>], context: Size) -> Parts {
       lines: lines_between(rows, :before, :middle),
     }
 
-    growth += now.new_count() - now.old_count()
-    chosen.push(now)
-    remainder.push(Hunk {
+    later = Hunk {
       old_offset: middle,
       new_offset: after,
       lines: lines_between(rows, :middle, :after),
-    })
+    }
 
+    spec so_far = whole.hunks[..i + 1]
+    prove has_picks(rows, hunk.lines, picks[i], aside.lines) and so_far[..i] == whole.hunks[..i]
+    proof add_hunk(so_far, picks, chosen, now, :removed, true, aside.lines)
+    proof add_hunk(so_far, picks, chosen, now, :added, true, aside.lines)
+    proof add_hunk(so_far, picks, remainder, later, :removed, false, aside.lines)
+    proof add_hunk(so_far, picks, remainder, later, :added, false, aside.lines)
+    growth += now.new_count() - now.old_count()
+    chosen.push(now)
+    remainder.push(later)
     undo.push(Hunk {
       old_offset: middle,
       new_offset: before,

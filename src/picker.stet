@@ -1,5 +1,6 @@
 // Keeps a user's choices while they go through a patch.
 
+import ./changes { follow_picks }
 import ./context { context_of }
 import ./hunks { Hunk, Line }
 import ./meaning { ending_of, has_same_shape, is_division }
@@ -207,6 +208,7 @@ fn Picker.locate(self, hunk: Int, line: Int) -> (Size, Size) fails PickError {
 pub fn Picker.parts(self, context: Size? = none) -> Parts {
   claim is_division(@whole.hunks, result.chosen.hunks, result.remainder.hunks, result.undo.hunks)
   claim result.add_up_to(@whole)
+  claim follow_picks(@whole.hunks, @picks, result.chosen.hunks, result.remainder.hunks)
 
   divide(@whole, @picks, context else context_of(@whole.hunks))
 }

@@ -1,9 +1,13 @@
 // Works out what a hunk's part of the file holds in the middle: after the chosen patch has been
 // applied, and before the remainder has. Each part is then the difference between two versions.
 
+import ./changes {
+  Mark, has_loose_ends, last_picked_mark, listed_texts, marks_of, marks_of_join, picked_marks,
+  unlisting,
+}
 import ./contents { are_lines, is_ended, is_line, lines_join }
 import ./hunks { Line, LineKind, has_newline }
-import ./meaning { is_sound, new_side, old_side }
+import ./meaning { AnyFile, is_sound, new_side, old_side }
 
 internal type Version = before | middle | after
 
@@ -29,7 +33,45 @@ fn Row.is_in(self, version: Version) -> Bool {
 
 // The lines that one version of the file has.
 internal spec fn side(rows: [Row], version: Version) -> [List<u8>] {
-  rows.filter(row => row.is_in(version)).map(row => row.text)
+  rows_in(rows, version).map(row => row.text)
+}
+
+spec fn rows_in(rows: [Row], version: Version) -> [Row] { rows.filter(row => row.is_in(version)) }
+
+spec fn has_same_rows(a: [Row], b: [Row]) -> Bool {
+  rows_in(a, :before) == rows_in(b, :before) and rows_in(a, :after) == rows_in(b, :after)
+}
+
+// One version's lines, with those that the other version lacks listed.
+internal spec fn marks(rows: [Row], version: Version, other: Version) -> [Mark] {
+  rows_in(rows, version).map(row => Mark { text: row.text, is_listed: not row.is_in(other) })
+}
+
+// Whether the middle differs from the old file by the picked lines, and from the new by the others.
+internal spec fn has_picks(rows: [Row], lines: [Line], picks: [Bool], aside: [List<u8>]) -> Bool {
+  unlisting(marks(rows, :before, :middle), aside)
+      == unlisting(picked_marks(lines, picks, :removed, true), aside)
+    and listed_texts(marks(rows, :middle, :before), aside)
+      == listed_texts(picked_marks(lines, picks, :added, true), aside)
+    and listed_texts(marks(rows, :middle, :after), aside)
+      == listed_texts(picked_marks(lines, picks, :removed, false), aside)
+    and unlisting(marks(rows, :after, :middle), aside)
+      == unlisting(picked_marks(lines, picks, :added, false), aside)
+}
+
+spec fn has_same_picks(a: [Row], b: [Row], aside: [List<u8>]) -> Bool {
+  unlisting(marks(a, :before, :middle), aside) == unlisting(marks(b, :before, :middle), aside)
+    and listed_texts(marks(a, :middle, :before), aside)
+      == listed_texts(marks(b, :middle, :before), aside)
+    and listed_texts(marks(a, :middle, :after), aside)
+      == listed_texts(marks(b, :middle, :after), aside)
+    and unlisting(marks(a, :after, :middle), aside) == unlisting(marks(b, :after, :middle), aside)
+}
+
+spec fn sets_aside(aside: [List<u8>], rows: [Row]) -> Bool {
+  every row in rows {
+    is_ended(row.text) or (aside.has(row.text) and aside.has(row.text + ['\n']))
+  }
 }
 
 spec fn has_same_ends(a: [Row], b: [Row]) -> Bool {
@@ -60,19 +102,31 @@ internal fn rows_of(lines: [Line], picks: [Bool]) -> List<Row> {
     if is_sound(lines, may_end) { are_lines(side(result, :middle), may_end) }
   }
 
-  var rows = with_fates(lines, picks)
-  at = needed_newline(lines, picks) else return with_newlines(arranged(rows))
+  claim every aside: AnyFile {
+    if has_loose_ends(aside.lines, lines) { has_picks(result, lines, picks, aside.lines) }
+  }
 
-  // The last line wasn't picked, so it stays after the lines before it, and replaces only itself.
-  spec given = rows
-  rows[at].fate = :removed_now
-  rows[at + 1].fate = :added_now
-  var out = arranged(rows[..at])
-  out.extend(rows[at..])
-  prove has_same_ends(rows, given) by { same_sides(rows, given) }
-  prove has_same_ends(out, rows) by {
-    side_joins(rows[..at], rows[at..], :before)
-    side_joins(rows[..at], rows[at..], :after)
+  var rows = with_fates(lines, picks), movable = rows.size
+  if needed_newline(lines, picks) is some(at) {
+    // The last line wasn't picked, so it stays after the lines before it, and replaces only itself.
+    rows[at].fate = :removed_now
+    rows[at + 1].fate = :added_now
+    movable = at
+  }
+
+  var out = arranged(rows[..movable])
+  out.extend(rows[movable..])
+  proof rows_join(rows[..movable], rows[movable..], :before)
+  proof rows_join(rows[..movable], rows[movable..], :after)
+  prove has_same_rows(out, rows)
+  proof fates_keep_ends(rows, lines)
+  prove every aside: AnyFile {
+    if has_loose_ends(aside.lines, lines) {
+      has_picks(out, lines, picks, aside.lines) and sets_aside(aside.lines, out)
+    }
+  } by {
+    fates_have_picks(rows, lines, picks, aside.lines)
+    same_rows_same_picks(out, rows, aside.lines)
   }
 
   with_newlines(out)
@@ -94,8 +148,6 @@ fn with_fates(lines: [Line], picks: [Bool]) -> List<Row> {
     result[i].text == lines[i].text and result[i].fate == fate_of(lines[i].kind, picks[i])
   }
 
-  claim side(result, :before) == old_side(lines) and side(result, :after) == new_side(lines)
-
   var rows = List<Row>()
   for i, line in lines {
     rows.push(Row { fate: fate_of(line.kind, picks[i]), text: line.text })
@@ -108,11 +160,11 @@ fn with_fates(lines: [Line], picks: [Bool]) -> List<Row> {
 // from "-a -b +A +B" would put A after b, when it's meant to replace a.
 fn arranged(rows: [Row]) -> List<Row> {
   proved require are_lasting(rows)
-  claim has_same_ends(result, rows) and are_lasting(result)
+  claim has_same_rows(result, rows) and are_lasting(result)
 
   var out = List<Row>(), at = 0
   while at < rows.size {
-    invariant 0 <= at <= rows.size and has_same_ends(out, rows[..at])
+    invariant 0 <= at <= rows.size and has_same_rows(out, rows[..at])
     invariant are_lasting(out)
 
     if rows[at].fate == :kept {
@@ -137,15 +189,15 @@ fn arranged(rows: [Row]) -> List<Row> {
 fn interleaved(removed: [Row], added: [Row]) -> List<Row> {
   proved require every row in removed { not row.is_in(:after) }
   proved require every row in added { not row.is_in(:before) }
-  claim side(result, :before) == side(removed, :before)
-    and side(result, :after) == side(added, :after)
+  claim rows_in(result, :before) == rows_in(removed, :before)
+    and rows_in(result, :after) == rows_in(added, :after)
   claim if are_lasting(removed) and are_lasting(added) { are_lasting(result) }
 
   var out = List<Row>(), done = 0
   for i, row in added {
     invariant 0 <= done <= removed.size
-    invariant side(out, :before) == side(removed[..done], :before)
-    invariant side(out, :after) == side(added[..i], :after)
+    invariant rows_in(out, :before) == rows_in(removed[..done], :before)
+    invariant rows_in(out, :after) == rows_in(added[..i], :after)
     invariant if are_lasting(removed) and are_lasting(added) { are_lasting(out) }
 
     if row.fate == :added_now and (i == 0 or added[i - 1].fate != :added_now) {
@@ -177,6 +229,10 @@ fn run_end(rows: [Row], start: Size, is_in_run: fn(Row) -> Bool) -> Size {
 fn with_newlines(take rows: List<Row>) -> List<Row> {
   proved require are_lasting(rows)
   claim has_same_ends(result, old rows)
+  claim every aside: AnyFile {
+    if sets_aside(aside.lines, old rows) { has_same_picks(result, old rows, aside.lines) }
+  }
+
   claim every may_end: Bool {
     if has_sound_ends(old rows, may_end) { are_lines(side(result, :middle), may_end) }
   }
@@ -185,6 +241,10 @@ fn with_newlines(take rows: List<Row>) -> List<Row> {
   var out = List<Row>()
   for i, row in take rows {
     invariant has_same_ends(out, (old rows)[..i])
+    invariant every aside: AnyFile {
+      if sets_aside(aside.lines, old rows) { has_same_picks(out, (old rows)[..i], aside.lines) }
+    }
+
     invariant every may_end: Bool {
       if has_sound_ends(old rows, may_end) { are_lines(side(out, :middle), may_end and i > last) }
     }
@@ -194,12 +254,18 @@ fn with_newlines(take rows: List<Row>) -> List<Row> {
     proof row_is_line(old rows, i, :after, true)
     proof row_is_line(old rows, i, :after, false)
     if i >= last or has_newline(row.text) or row.fate is not :removed_later | :added_now {
+      proof same_picks_join(out, (old rows)[..i], [row], row)
       out.push(row)
       continue
     }
 
-    out.push(Row { fate: :temporary, text: concat([row.text, "\n"]) })
-    out.push(Row { ..row, fate: if row.fate == :added_now { :added_later } else { :removed_now } })
+    ended = Row { fate: :temporary, text: concat([row.text, "\n"]) }
+    unended = Row { ..row, fate: if row.fate == :added_now { :added_later } else { :removed_now } }
+    proof same_picks_join(out, (old rows)[..i], [ended, unended], (old rows)[i])
+    proof stand_in_has_same_picks((old rows)[i], ended, unended)
+    prove out + [ended, unended] == out + [ended] + [unended]
+    out.push(ended)
+    out.push(unended)
   }
 
   out
@@ -209,12 +275,17 @@ fn with_newlines(take rows: List<Row>) -> List<Row> {
 // before its additions.
 internal fn lines_between(rows: [Row], from: Version, to: Version) -> List<Line> {
   claim old_side(result) == side(rows, from) and new_side(result) == side(rows, to)
+  claim marks_of(result, :removed) == marks(rows, from, to)
+  claim marks_of(result, :added) == marks(rows, to, from)
 
   var lines = List<Line>(), additions = List<Line>()
   for i, row in rows {
-    invariant old_side(lines) == side(rows[..i], from) and old_side(additions).size == 0
-    invariant new_side(lines) + new_side(additions) == side(rows[..i], to)
+    invariant marks_of(lines, :removed) == marks(rows[..i], from, to)
+    invariant marks_of(lines, :added) + marks_of(additions, :added) == marks(rows[..i], to, from)
+    invariant marks_of(additions, :removed).size == 0
 
+    proof next_mark(rows, i, from, to)
+    proof next_mark(rows, i, to, from)
     if row.is_in(from) and row.is_in(to) {
       lines.append(replace(edit additions, []))
       lines.push(Line { kind: :context, text: row.text })
@@ -226,24 +297,149 @@ internal fn lines_between(rows: [Row], from: Version, to: Version) -> List<Line>
   }
 
   lines.append(additions)
+  prove marks_of(lines, :removed) == marks(rows, from, to)
+    and marks_of(lines, :added) == marks(rows, to, from)
+  proof sides_are_marked(lines)
+  proof side_is_marked(rows, from, to)
+  proof side_is_marked(rows, to, from)
   lines
 }
 
-proof fn same_sides(a: [Row], b: [Row]) {
-  require a.size == b.size
-  require every i in 0..a.size {
-    a[i].text == b[i].text
-      and a[i].is_in(:before) == b[i].is_in(:before)
-      and a[i].is_in(:after) == b[i].is_in(:after)
+// Whether there's a row for each line, which is in the same ones of the old and the new file.
+spec fn stand_for(rows: [Row], lines: [Line]) -> Bool {
+  rows.size == lines.size and every i, line in lines {
+    rows[i].text == line.text
+      and rows[i].is_in(:before) == (line.kind != :added)
+      and rows[i].is_in(:after) == (line.kind != :removed)
   }
-
-  claim has_same_ends(a, b)
-
-  if a.size > 0 { same_sides(a[..a.size - 1], b[..a.size - 1]) }
 }
 
-proof fn side_joins(a: [Row], b: [Row], version: Version) {
-  claim side(a + b, version) == side(a, version) + side(b, version)
+proof fn fates_keep_ends(rows: [Row], lines: [Line]) {
+  require stand_for(rows, lines)
+  claim side(rows, :before) == old_side(lines) and side(rows, :after) == new_side(lines)
+
+  if rows.size > 0 {
+    fates_keep_ends(rows[..rows.size - 1], lines[..rows.size - 1])
+  }
+}
+
+proof fn fates_have_picks(rows: [Row], lines: [Line], picks: [Bool], aside: [List<u8>]) {
+  require stand_for(rows, lines), lines.size <= picks.size
+  require every i, line in lines {
+    rows[i].fate == fate_of(line.kind, picks[i]) or aside.has(line.text)
+  }
+
+  claim has_picks(rows, lines, picks, aside)
+
+  if rows.size > 0 {
+    n = rows.size - 1
+    fates_have_picks(rows[..n], lines[..n], picks, aside)
+    prove rows == rows[..n] + [rows[n]]
+    marks_join(rows[..n], [rows[n]], :before, :middle, aside)
+    marks_join(rows[..n], [rows[n]], :middle, :before, aside)
+    marks_join(rows[..n], [rows[n]], :middle, :after, aside)
+    marks_join(rows[..n], [rows[n]], :after, :middle, aside)
+    one_mark(rows[n], :before, :middle, aside)
+    one_mark(rows[n], :middle, :before, aside)
+    one_mark(rows[n], :middle, :after, aside)
+    one_mark(rows[n], :after, :middle, aside)
+    last_picked_mark(lines, picks, :removed, true, aside)
+    last_picked_mark(lines, picks, :removed, false, aside)
+    last_picked_mark(lines, picks, :added, true, aside)
+    last_picked_mark(lines, picks, :added, false, aside)
+  }
+}
+
+proof fn next_mark(rows: [Row], at: Int, version: Version, other: Version) {
+  require 0 <= at < rows.size
+
+  spec mark = Mark { text: rows[at].text, is_listed: not rows[at].is_in(other) }
+
+  claim marks(rows[..at + 1], version, other)
+    == marks(rows[..at], version, other) + if rows[at].is_in(version) { [mark] } else { [] }
+}
+
+proof fn side_is_marked(rows: [Row], version: Version, other: Version) {
+  claim side(rows, version) == marks(rows, version, other).map(mark => mark.text)
+}
+
+proof fn sides_are_marked(lines: [Line]) {
+  claim old_side(lines) == marks_of(lines, :removed).map(mark => mark.text)
+  claim new_side(lines) == marks_of(lines, :added).map(mark => mark.text)
+
+  if lines.size > 0 { sides_are_marked(lines[..lines.size - 1]) }
+}
+
+proof fn one_mark(row: Row, version: Version, other: Version, aside: [List<u8>]) {
+  spec is_listed = row.is_in(version) and not row.is_in(other) and not aside.has(row.text)
+
+  claim unlisting(marks([row], version, other), aside)
+    == if row.is_in(version) { [Mark { text: row.text, is_listed }] } else { [] }
+  claim listed_texts(marks([row], version, other), aside) == if is_listed { [row.text] } else { [] }
+}
+
+proof fn marks_join(a: [Row], b: [Row], version: Version, other: Version, aside: [List<u8>]) {
+  spec first = marks(a, version, other)
+  spec second = marks(b, version, other)
+  spec both = marks(a + b, version, other)
+
+  claim both == first + second
+  claim unlisting(both, aside) == unlisting(first, aside) + unlisting(second, aside)
+  claim listed_texts(both, aside) == listed_texts(first, aside) + listed_texts(second, aside)
+}
+
+proof fn same_picks_join(a: [Row], b: [Row], more: [Row], row: Row) {
+  claim every aside: AnyFile {
+    if has_same_picks(a, b, aside.lines) and has_same_picks(more, [row], aside.lines) {
+      has_same_picks(a + more, b + [row], aside.lines)
+    }
+  } by {
+    marks_join(a, more, :before, :middle, aside.lines)
+    marks_join(a, more, :middle, :before, aside.lines)
+    marks_join(a, more, :middle, :after, aside.lines)
+    marks_join(a, more, :after, :middle, aside.lines)
+    marks_join(b, [row], :before, :middle, aside.lines)
+    marks_join(b, [row], :middle, :before, aside.lines)
+    marks_join(b, [row], :middle, :after, aside.lines)
+    marks_join(b, [row], :after, :middle, aside.lines)
+  }
+}
+
+proof fn stand_in_has_same_picks(row: Row, ended: Row, unended: Row) {
+  require ended.fate == :temporary, unended.text == row.text
+  require (row.fate == :added_now and unended.fate == :added_later)
+    or (row.fate == :removed_later and unended.fate == :removed_now)
+  claim every aside: AnyFile {
+    if aside.lines.has(row.text) and aside.lines.has(ended.text) {
+      has_same_picks([ended, unended], [row], aside.lines)
+    }
+  }
+}
+
+proof fn same_rows_same_picks(a: [Row], b: [Row], aside: [List<u8>]) {
+  require has_same_rows(a, b), are_lasting(a), are_lasting(b)
+  claim has_same_picks(a, b, aside)
+  claim sets_aside(aside, a) == sets_aside(aside, b)
+
+  ends_tell_all(a, aside)
+  ends_tell_all(b, aside)
+}
+
+// Without temporary rows, what the middle has can be read from the old and the new file's rows.
+proof fn ends_tell_all(rows: [Row], aside: [List<u8>]) {
+  require are_lasting(rows)
+  claim listed_texts(marks(rows, :middle, :before), aside)
+    == listed_texts(marks(rows_in(rows, :after), :middle, :before), aside)
+  claim listed_texts(marks(rows, :middle, :after), aside)
+    == listed_texts(marks(rows_in(rows, :before), :middle, :after), aside)
+  claim sets_aside(aside, rows)
+    == (sets_aside(aside, rows_in(rows, :before)) and sets_aside(aside, rows_in(rows, :after)))
+
+  if rows.size > 0 { ends_tell_all(rows[..rows.size - 1], aside) }
+}
+
+proof fn rows_join(a: [Row], b: [Row], version: Version) {
+  claim rows_in(a + b, version) == rows_in(a, version) + rows_in(b, version)
 }
 
 proof fn change_keeps_ends(
@@ -254,17 +450,17 @@ proof fn change_keeps_ends(
   removed_end: Int,
   added_end: Int,
 ) {
-  require 0 <= at <= removed_end <= added_end <= rows.size, has_same_ends(out, rows[..at])
+  require 0 <= at <= removed_end <= added_end <= rows.size, has_same_rows(out, rows[..at])
   require every row in rows[at..removed_end] { not row.is_in(:after) }
   require every row in rows[removed_end..added_end] { not row.is_in(:before) }
-  require side(change, :before) == side(rows[at..removed_end], :before)
-  require side(change, :after) == side(rows[removed_end..added_end], :after)
-  claim has_same_ends(out + change, rows[..added_end])
+  require rows_in(change, :before) == rows_in(rows[at..removed_end], :before)
+  require rows_in(change, :after) == rows_in(rows[removed_end..added_end], :after)
+  claim has_same_rows(out + change, rows[..added_end])
 
   (head, removed, added) = (rows[..at], rows[at..removed_end], rows[removed_end..added_end])
-  prove side(removed, :after).size == 0 and side(added, :before).size == 0
-  side_joins(head, removed + added, :before)
-  side_joins(head, removed + added, :after)
+  prove rows_in(removed, :after).size == 0 and rows_in(added, :before).size == 0
+  rows_join(head, removed + added, :before)
+  rows_join(head, removed + added, :after)
 }
 
 // A row with no newline is the last one in its version of the file.
