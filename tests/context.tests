@@ -65,3 +65,9 @@ test "at the end of the file, there's context before a change even with none aft
   picker.pick_hunk(1)
   expect picker.parts(context: 3).chosen.hunks == [hunk(2, 2, "c -d e"), hunk(8, 7, "i -j")]
 }
+
+// This is all of a short file, but it could as well be the top of a long one, with -U1.
+test "a file isn't taken to end just because it may" {
+  parts = picking("-c d d b b c +d c", []).parts(context: 2)
+  expect parts.remainder.hunks == [hunk(0, 0, "-c d d"), hunk(5, 4, "c +d c")]
+}

@@ -61,6 +61,25 @@ test "diff -N's way of saying that there's no file is understood" {
   expect Patch.parse("{text}{change}").file?.action == :modify
 }
 
+test "diff -N's way of saying that a file is new is understood" {
+  text = "--- a/x\t1970-01-01 00:00:00.000000000 +0000\n+++ b/x\t2027-01-06 09:00:00\n"
+  expect Patch.parse("{text}@@ -0,0 +1 @@\n+a\n").file?.action == :create
+  expect Patch.parse("{text}{change}").file?.action == :modify
+}
+
+test "a new file that has no git header goes by its one name" {
+  parts = parts_of("--- /dev/null\n+++ x\n@@ -0,0 +1,2 @@\n+a\n+b\n", [0])
+  expect parts.chosen.format() == "--- /dev/null\n+++ x\n@@ -0,0 +1 @@\n+a\n"
+  expect parts.remainder.format() == "--- x\n+++ x\n@@ -1 +1,2 @@\n a\n+b\n"
+}
+
+test "a new file whose names disagree is refused" {
+  expect Patch.parse("{git}--- /dev/null\n+++ b/y\n@@ -0,0 +1 @@\n+a\n") fails ParseError {
+    line_number: 1,
+    problem: :bad_file_header,
+  }
+}
+
 test "a change that isn't made of lines is refused, and not dropped" {
   other = each(
     "{git}old mode 100644\nnew mode 100755\n{names}{change}",

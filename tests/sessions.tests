@@ -106,6 +106,28 @@ fn expect_valid(patch: Patch, before: [u8], after: [u8]) {
   }
 }
 
+// Returns how many lines of context a hunk has before its changes, and after them.
+fn edges(each: Hunk) -> (Int, Int) {
+  runs = each.lines.split_where(line => line.kind != :context)
+  (runs[0].size, runs[runs.size - 1].size)
+}
+
+// `given` is the context that the diff was made with, and `wanted` is what the caller asked for.
+fn expect_context(patch: Patch, whole: Patch, before: [u8], given: Size, wanted: Size) {
+  // A hunk that runs from the top of a file to its end may show less than it was made with.
+  shown = whole.hunks.map(each => max(edges(each).0, edges(each).1)).max() else 0
+  line_count = before.split_inclusive('\n').size
+  for each in patch.hunks {
+    (above, below) = edges(each)
+    is_at_end = each.old_offset + each.old_count() == line_count
+    expect above <= wanted and below <= wanted
+    expect above >= min(shown, wanted) or each.old_offset == 0
+    expect below >= min(given, wanted) or is_at_end
+    expect above <= below or is_at_end  // GNU patch would refuse it otherwise.
+    expect each.lines.split_where(line => line.kind != :context).all(run => run.size <= 2 * wanted)
+  }
+}
+
 fn sorted_words(parts: [List<u8>]) -> List<Text> {
   parts.flat_map(part => part.words().map(word => word.utf8_lossy())).sorted()
 }
@@ -150,6 +172,32 @@ test "the rules hold after every step" (
     wanted = goal(original, model, before.bytes())
     expect_rules(picker, model, before.bytes(), wanted, wanted_context.map(size => Size(size)))
   }
+}
+
+test "the parts have the context that was asked for, as far as it can be had" (
+  before: Sample,
+  after: Sample,
+  given: Context,
+  wanted: Context,
+  picks: List<Bool>,
+) {
+  var picker = Picker(Patch.parse(diff.unified(before.bytes(), after.bytes(), given))), next = 0
+  for at, each in shown_hunks(picker) {
+    for i, line in each.lines {
+      if line.kind == :context { continue }
+      picker.pick_line(at, i, picks.get(next) else false)
+      next += 1
+    }
+  }
+
+  // NOTES.md has the caller ask for no context if a -U0 diff could be taken for a whole file.
+  is_ambiguous = given == 0 and picker.whole.hunks is [only] and only.old_offset == 0
+  context: Size = if is_ambiguous { 0 } else { wanted }
+  parts = picker.parts(context)
+  middle = parts.chosen.apply(before.bytes())
+  expect_context(parts.chosen, picker.whole, before.bytes(), given, context)
+  expect_context(parts.remainder, picker.whole, middle, given, context)
+  expect_context(parts.undo, picker.whole, middle, given, context)
 }
 
 fn expect_rules_for_every_pick(lines: [Line], context: Size) {

@@ -1,5 +1,5 @@
 import diff
-import patchpick { ParseError, Patch }
+import patchpick { DoesNotApply, InvalidHunk, ParseError, Patch }
 import ./helpers { Context, Sample, hunk }
 
 test "hunks are read and written" {
@@ -97,4 +97,18 @@ test "damaged text is refused, or is a valid patch" (
   patch = Patch.parse(text) catch _ { return }
   expect Patch.parse(patch.format()) == patch
   _ = patch.apply(before.bytes()) catch _ { return }
+}
+
+test "a hunk that's cut off anywhere is refused" {
+  text = "--- a/x\n+++ b/x\n@@ -1,4 +1,4 @@\n a\n-b\n+B\n c\n-d\n+D\n"
+  expect Patch.parse(text).hunks.size == 1
+  expect Patch.parse(text[..each(1..text.size)]) fails ParseError { .. }
+}
+
+test "a message counts from 1" {
+  expect "{InvalidHunk { hunk: 0, flaw: :bad_position }}"
+    == "hunk 1 is invalid: its position is out of range"
+  expect "{DoesNotApply { hunk: 1 }}" == "hunk 2 doesn't match the file"
+  expect "{ParseError { line_number: 3, problem: :cut_short }}"
+    == "line 3: the patch stops in the middle of a line"
 }
