@@ -1,7 +1,7 @@
 // The package's rules about several calls, stated on the bytes that a user has.
 
 import ./src/contents { bytes_of, lines_of, one_way_to_cut }
-import ./src/meaning { AnyFile, one_result, patched }
+import ./src/meaning { one_result, patched }
 import ./src/parts { Parts }
 import ./src/patches { Patch }
 import ./src/picker { Picker }
@@ -31,9 +31,9 @@ proof fn lines_lead_on(whole: Patch, parts: Parts, file: [u8]) {
   claim patched(parts.remainder.hunks, middle) == after
     and patched(parts.undo.hunks, middle) == before
 
-  (first, last) = (AnyFile { lines: before }, AnyFile { lines: after })
-  prove parts.lead_from(first.lines, last.lines)
   one_way_to_cut(middle)
+
+  // The remainder and the undo each give only one result for those lines.
   one_result(parts.remainder.hunks, middle, after)
   one_result(parts.undo.hunks, middle, before)
 }

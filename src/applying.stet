@@ -80,11 +80,7 @@ proof fn must_fit(hunks: [Hunk], index: Int, before: [List<u8>], after: [List<u8
   require turns(hunks, before, after), is_file(before), is_file(after)
   claim can_go_in(hunks[index], before)
 
-  hunk = hunks[index]
   is_in_place(hunks, index, before, after)
-  prove old_side(hunk.lines).size + new_side(hunk.lines).size > 0
-  prove every i, text in old_side(hunk.lines) { before[hunk.old_offset + i] == text }
-  prove every i, text in new_side(hunk.lines) { after[hunk.new_offset + i] == text }
 }
 
 // Each hunk is where it says in both files, after the same line, and it ends both or neither.
@@ -102,6 +98,5 @@ proof fn is_in_place(hunks: [Hunk], index: Int, before: [List<u8>], after: [List
 
   n = hunks.size - 1
   (old_head, new_head) = (before[..hunks[n].old_offset], after[..hunks[n].new_offset])
-  prove old_head.last() == new_head.last()
   if index < n { is_in_place(hunks[..n], index, old_head, new_head) }
 }

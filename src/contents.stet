@@ -52,7 +52,4 @@ internal fn cut_into_lines(file: [u8]) -> List<List<u8>> {
 internal proof fn lines_join(a: [List<u8>], b: [List<u8>], may_end: Bool) {
   claim are_lines(a + b, may_end)
     == (are_lines(a, may_end and b.size == 0) and are_lines(b, may_end))
-
-  prove every i, text in a { (a + b)[i] == text }
-  prove every i, text in b { (a + b)[a.size + i] == text }
 }

@@ -59,8 +59,6 @@ internal fn trimmed(hunks: [Hunk], context: Size, ends_file: Bool) -> List<Hunk>
     invariant every k in 0..i { does_the_same(groups[k], hunks[k]) }
     invariant if is_orderly(hunks) { is_orderly(out) and stays_within(out, hunks[..i]) }
     invariant if are_sound(hunks) { are_sound_pieces(out, i == hunks.size) }
-    invariant every piece in out { has_change(piece) }
-    invariant have_same_changes(out, hunks[..i])
 
     pieces = pieces_of(hunk, context, ends_file and i == hunks.size - 1)
     spec groups = groups + [pieces]
@@ -91,8 +89,11 @@ fn pieces_of(hunk: Hunk, context: Size, ends_file: Bool) -> List<Hunk> {
   loop {
     // The pieces so far do all that the lines so far do.
     invariant covers(pieces, hunk, done)
+
+    // They also have those lines' changes, at the same positions.
     invariant has_changes_up_to(pieces, hunk, done, :removed)
       and has_changes_up_to(pieces, hunk, done, :added)
+
     invariant old_end == hunk.old_offset + old_side(hunk.lines[..done]).size
     invariant new_end == hunk.new_offset + new_side(hunk.lines[..done]).size
     invariant are_inside(pieces, hunk, old_end, new_end)
@@ -102,8 +103,6 @@ fn pieces_of(hunk: Hunk, context: Size, ends_file: Bool) -> List<Hunk> {
         are_sound_pieces(pieces, may_end and done == hunk.lines.size)
       }
     }
-
-    invariant every piece in pieces { has_change(piece) }
 
     first = next_change(hunk.lines, done)
     if first == hunk.lines.size {
@@ -125,13 +124,9 @@ fn pieces_of(hunk: Hunk, context: Size, ends_file: Bool) -> List<Hunk> {
 
     proof skip_context(pieces, hunk, done, start)
     proof add_piece(pieces, hunk, start, end, piece)
-    proof context_has_no_changes(pieces, hunk, done, start, :removed)
-    proof context_has_no_changes(pieces, hunk, done, start, :added)
     proof add_changes(pieces, hunk, start, end, piece, :removed)
     proof add_changes(pieces, hunk, start, end, piece, :added)
     proof slice_is_sound(hunk.lines, start, end, true)
-    proof slice_is_sound(hunk.lines, start, end, false)
-    prove piece.lines[first - start].kind != :context
     (done, old_end, new_end) = (end, piece.old_end(), piece.new_end())
     pieces.push(piece)
   }
@@ -228,14 +223,8 @@ proof fn slice_is_sound(lines: [Line], start: Int, end: Int, may_end: Bool) {
   claim if is_sound(lines, may_end) { is_sound(lines[start..end], may_end and end == lines.size) }
 
   (head, piece, tail) = (lines[..start], lines[start..end], lines[end..])
-  prove lines == head + (piece + tail)
   sides_join(head, piece + tail)
   sides_join(piece, tail)
-  if end < lines.size { sides_join([lines[end]], lines[end + 1..]) }
-  lines_join(old_side(head), old_side(piece + tail), may_end)
-  lines_join(new_side(head), new_side(piece + tail), may_end)
-  lines_join(old_side(piece), old_side(tail), may_end)
-  lines_join(new_side(piece), new_side(tail), may_end)
 }
 
 // Whether the pieces have the changes of this kind that the hunk's first `done` lines have.
@@ -268,11 +257,7 @@ proof fn add_changes(
   claim has_changes_up_to(pieces + [piece], hunk, end, kind)
 
   head = hunk.lines[..start]
-  prove hunk.lines[..end] == head + piece.lines
   prove marks_of(head + piece.lines, kind) == marks_of(head, kind) + marks_of(piece.lines, kind)
-  prove offset_of(piece, kind) == offset_of(hunk, kind) + marks_of(head, kind).size by {
-    cases kind
-  }
 
   numbered_joins(marks_of(head, kind), marks_of(piece.lines, kind), offset_of(hunk, kind))
 }

@@ -49,8 +49,6 @@ DoesNotApply is Shown {
 pub fn Patch.new(hunks: [Hunk]) -> Patch fails InvalidHunk {
   var joiner = Joiner {}
   for index, hunk in hunks {
-    invariant every each in joiner.hunks { has_change(each) }
-
     if hunk.lines.all(line => line.kind == :context) { continue }
     joiner.add(hunk) catch flaw { fail InvalidHunk { hunk: index, flaw } }
   }
@@ -97,8 +95,6 @@ fn Joiner.add(edit self, hunk: Hunk) fails Flaw {
   if not shares_context(@hunks[@hunks.size - 1].lines, hunk.lines, shared) { fail :overlap }
   spec started = @hunks
   for i, line in hunk.lines[shared..] {
-    invariant @hunks.size == started.size
-      and @hunks[..@hunks.size - 1] == started[..started.size - 1]
     invariant @hunks[@hunks.size - 1].lines
       == started[started.size - 1].lines + hunk.lines[shared..shared + i]
 
@@ -171,8 +167,6 @@ proof fn edit_is_sound(was: [Line], now: [Line], at: Int, may_end: Bool) {
   prove old_side(was) == old_side(head) + old_side(tail) == old_side(now)
   prove new_side(was) == new_side(head) + [was[at].text] + new_side(tail)
   prove new_side(now) == new_side(head) + [now[at].text] + new_side(tail)
-  lines_join(new_side(head) + [was[at].text], new_side(tail), may_end)
-  lines_join(new_side(head), [was[at].text], may_end and new_side(tail).size == 0)
 }
 
 // Reads a unified diff of one file, with or without its header.

@@ -109,7 +109,6 @@ pub fn Picker.pick_hunk(edit self, hunk: Int, is_picked: Bool = true) fails Pick
 
   view = @view(hunk)
   for at in view.start..view.end {
-    invariant @picks.size == old @picks.size
     invariant every source, flags in @picks {
       flags.size == (old @picks)[source].size and every i, flag in flags {
         flag

@@ -116,8 +116,6 @@ internal fn rows_of(lines: [Line], picks: [Bool]) -> List<Row> {
 
   var out = arranged(rows[..movable])
   out.extend(rows[movable..])
-  proof rows_join(rows[..movable], rows[movable..], :before)
-  proof rows_join(rows[..movable], rows[movable..], :after)
   prove has_same_rows(out, rows)
   proof fates_keep_ends(rows, lines)
   prove every aside: AnyFile {
@@ -164,8 +162,8 @@ fn arranged(rows: [Row]) -> List<Row> {
 
   var out = List<Row>(), at = 0
   while at < rows.size {
+    // Rows only move past those of the other file, so each file keeps its order.
     invariant 0 <= at <= rows.size and has_same_rows(out, rows[..at])
-    invariant are_lasting(out)
 
     if rows[at].fate == :kept {
       out.push(rows[at])
@@ -460,7 +458,6 @@ proof fn change_keeps_ends(
   (head, removed, added) = (rows[..at], rows[at..removed_end], rows[removed_end..added_end])
   prove rows_in(removed, :after).size == 0 and rows_in(added, :before).size == 0
   rows_join(head, removed + added, :before)
-  rows_join(head, removed + added, :after)
 }
 
 // A row with no newline is the last one in its version of the file.
@@ -470,12 +467,5 @@ proof fn row_is_line(rows: [Row], at: Int, version: Version, may_end: Bool) {
     is_line(rows[at].text)
       and (is_ended(rows[at].text)
         or (may_end and every i in at + 1..rows.size { not rows[i].is_in(version) }))
-  }
-
-  (head, tail) = (side(rows[..at], version), side(rows[at + 1..], version))
-  if rows[at].is_in(version) {
-    prove rows == rows[..at] + [rows[at]] + rows[at + 1..]
-    prove side(rows, version) == head + [rows[at].text] + tail
-    prove side(rows, version)[head.size] == rows[at].text
   }
 }

@@ -39,9 +39,6 @@ internal fn View.split(self, hunks: [Hunk]) -> List<View> {
   var views = List<View>(), view = copy self
   loop {
     invariant view.source == @source and @start <= view.start <= @end
-    invariant every each in views {
-      each.source == @source and @start <= each.start <= each.end <= @end
-    }
 
     invariant every at, line in hunks[@source].lines {
       if line.kind != :context {
