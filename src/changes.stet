@@ -4,6 +4,7 @@ part lemmas/changes
 
 import ./contents { is_ended }
 import ./hunks { Hunk, Line, LineKind }
+import ./meaning { old_end_of }
 
 // The chosen part has the changes that are picked, in order, and the remainder has the others.
 // Positions are compared in the two files that the whole patch describes, and not in the middle.
@@ -62,6 +63,16 @@ pub spec data Change { offset: Int, text: List<u8> }
 // The lines that the hunks remove from the old file, or add to the new one.
 pub spec fn changes(hunks: [Hunk], kind: LineKind) -> [Change] {
   hunks.flat_map(hunk => numbered(marks_of(hunk.lines, kind), offset_of(hunk, kind)))
+}
+
+// Whether two lists of hunks remove the same lines of the old file, and add the same texts in the
+// same order.
+pub spec fn have_same_lines_changed(a: [Hunk], b: [Hunk]) -> Bool {
+  changes(a, :removed) == changes(b, :removed) and added_lines(a) == added_lines(b)
+}
+
+pub spec fn added_lines(hunks: [Hunk]) -> [Line] {
+  hunks.flat_map(hunk => hunk.lines.filter(line => line.kind == :added))
 }
 
 // Those of them that are picked, or those that aren't.

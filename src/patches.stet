@@ -1,6 +1,7 @@
 // A patch, which is a list of hunks that have been checked, and how it applies to a file.
 
 import ./applying { patch_lines }
+import ./changes { context_changes_nothing, have_same_lines_changed, joining_keeps_changes }
 import ./contents {
   is_file, are_lines, bytes_of, cut_into_lines, is_ended, is_line, lines_join, lines_of,
 }
@@ -47,9 +48,17 @@ DoesNotApply is Shown {
 // Checks some hunks, joins those that touch or share context, and drops those that change nothing.
 // The new offsets follow from the old ones, so they're worked out and not read.
 pub fn Patch.new(hunks: [Hunk]) -> Patch fails InvalidHunk {
+  claim if succeeds { have_same_lines_changed(result.hunks, hunks) }
+
   var joiner = Joiner {}
   for index, hunk in hunks {
-    if hunk.lines.all(line => line.kind == :context) { continue }
+    invariant have_same_lines_changed(joiner.hunks, hunks[..index])
+
+    if hunk.lines.all(line => line.kind == :context) {
+      proof context_changes_nothing(hunk.lines, hunk.old_offset)
+      continue
+    }
+
     joiner.add(hunk) catch flaw { fail InvalidHunk { hunk: index, flaw } }
   }
 
@@ -81,6 +90,8 @@ fn Joiner.add(edit self, hunk: Hunk) fails Flaw {
     every each in @hunks { has_change(each) }
   }
 
+  claim if succeeds { have_same_lines_changed(@hunks, old @hunks + [hunk]) }
+
   if not 0 <= hunk.old_offset <= max_offset { fail :bad_position }
 
   gap = hunk.old_offset - @old_end
@@ -95,11 +106,17 @@ fn Joiner.add(edit self, hunk: Hunk) fails Flaw {
   if not shares_context(@hunks[@hunks.size - 1].lines, hunk.lines, shared) { fail :overlap }
   spec started = @hunks
   for i, line in hunk.lines[shared..] {
+    invariant @hunks.size == started.size
+      and @hunks[..@hunks.size - 1] == started[..started.size - 1]
+    invariant @hunks[@hunks.size - 1].old_offset == started[started.size - 1].old_offset
     invariant @hunks[@hunks.size - 1].lines
       == started[started.size - 1].lines + hunk.lines[shared..shared + i]
 
     @add_line(line)
   }
+
+  prove have_same_lines_changed(started, old @hunks)
+  proof joining_keeps_changes(started, hunk, shared, @hunks)
 }
 
 fn Joiner.add_line(edit self, line: Line) fails Flaw {

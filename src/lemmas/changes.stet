@@ -105,3 +105,35 @@ internal proof fn add_hunk(
   numbered_without(has, offset_of(next, kind), aside)
   numbered_without(wants, offset_of(whole[n], kind), aside)
 }
+
+internal proof fn context_changes_nothing(lines: [Line], offset: Int) {
+  require every line in lines { line.kind == :context }
+  claim numbered(marks_of(lines, :removed), offset).size == 0
+    and marks_of(lines, :removed).size == lines.size
+  claim lines.filter(line => line.kind == :added).size == 0
+
+  if lines.size > 0 { context_changes_nothing(lines[..lines.size - 1], offset) }
+}
+
+// `now` is `was` with the lines of `next` put on its last hunk, apart from the context they share.
+internal proof fn joining_keeps_changes(was: [Hunk], next: Hunk, shared: Int, now: [Hunk]) {
+  require 0 < was.size == now.size, 0 <= shared <= next.lines.size
+
+  spec n = was.size - 1
+
+  require now[..n] == was[..n], now[n].old_offset == was[n].old_offset
+  require now[n].lines == was[n].lines + next.lines[shared..]
+  require old_end_of(was[n]) == next.old_offset + shared
+  require every line in next.lines[..shared] { line.kind == :context }
+
+  claim have_same_lines_changed(now, was + [next])
+
+  (common, rest) = (next.lines[..shared], next.lines[shared..])
+  prove next.lines == common + rest and now == was[..n] + [now[n]] and was == was[..n] + [was[n]]
+  context_changes_nothing(common, next.old_offset)
+  marks_of_join(common, rest)
+  marks_of_join(was[n].lines, rest)
+  prove was[n].old_offset + marks_of(was[n].lines, :removed).size == old_end_of(was[n])
+  numbered_joins(marks_of(common, :removed), marks_of(rest, :removed), next.old_offset)
+  numbered_joins(marks_of(was[n].lines, :removed), marks_of(rest, :removed), was[n].old_offset)
+}
