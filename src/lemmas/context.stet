@@ -102,7 +102,6 @@ proof fn add_changes(
   claim has_changes_up_to(pieces + [piece], hunk, end, kind)
 
   head = hunk.lines[..start]
-  prove marks_of(head + piece.lines, kind) == marks_of(head, kind) + marks_of(piece.lines, kind)
 
   numbered_joins(marks_of(head, kind), marks_of(piece.lines, kind), offset_of(hunk, kind))
 }
