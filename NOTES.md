@@ -19,9 +19,10 @@
 - In a run of changes, each run of picked additions takes the place of the next run of picked removals. If none is left, it goes after the lines that stay.
 - In the parts, each change lists its removals before its additions.
 - Context comes only from lines that the patch shows, so asking for more than it has may give less.
-- A hunk has no more context before its changes than after them, unless the patch shows that the file ends there. It shows that by a missing newline, or by a last hunk with less context after it than before it.
+- A hunk has no more context before its changes than after them, unless the patch shows that the file ends there. It shows that by a missing newline, by a last hunk with less context after it than before it, or by being taken for the whole file.
 - A line with no newline gains one for as long as other lines follow it. So a part may change a line that wasn't picked, in its newline alone.
 - If a diff replaces the last line just to give it a newline, and you pick only lines that it appends, that change comes with them, and they go after it.
+- The newline that a line gains is LF, even in a file whose lines end in CR LF.
 - An edit is one line. It can't hold a line break, or empty a last line that has no newline.
 - A new file is created by the first part that has any of it. A file is deleted by the part that removes its last line.
 - The new-file positions in a given patch are ignored and worked out again, so a patch from which hunks were cut by hand is accepted. Wrong counts are refused.
