@@ -34,3 +34,13 @@ test "an edit that would spoil the patch is refused" {
   expect picker.edit_line(0, 3, "Z") fails :no_such_line
   expect picker.whole.hunks == [hunk(0, 0, "a -b +X$")]
 }
+
+test "an edit can't turn a line's LF into CR LF" {
+  var picker = Picker(Patch.parse("@@ -0,0 +1,2 @@\n+a\n+b\r\n"))
+  expect picker.edit_line(0, 0, "X\r") fails :line_break
+
+  // Anywhere else, a CR is just content.
+  picker.edit_line(0, 0, "X\rY")
+  picker.edit_line(0, 1, "Z\r")
+  expect picker.whole.apply("") == "X\rY\nZ\r\r\n"
+}
