@@ -180,6 +180,11 @@ pub fn Picker.edit_line(edit self, hunk: Int, line: Int, content: [u8]) fails Pi
     }
   }
 
+  // Whatever the content is, the line is still read as having the ending that it had.
+  claim if (old self).shown_line(hunk, line) is some(was) {
+    @shown_line(hunk, line) is some(now) and ending_of(now.text) == ending_of(was.text)
+  }
+
   (source, at) = @locate(hunk, line)
   original = @whole.hunks[source].lines[at]
   if original.kind != :added { fail :not_added }
