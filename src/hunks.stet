@@ -17,6 +17,8 @@ pub fn Line.content(self) -> [u8] {
   @text.strip_suffix("\r\n") else @text.strip_suffix("\n") else @text[..]
 }
 
+internal fn Line.ending(self) -> [u8] { @text[@content().size..] }
+
 // An offset is the number of lines that come before the hunk, in the old file or in the new one.
 pub data Hunk { old_offset: Int, new_offset: Int, lines: List<Line> }
 

@@ -163,6 +163,7 @@ pub fn Picker.edit_line(edit self, hunk: Int, line: Int, content: [u8]) fails Pi
     == ((old self).shown_line(hunk, line) is some(shown)
       and shown.kind == :added
       and not content.has('\n')
+      and not (content.last() == '\r' and ending_of(shown.text) == ['\n'])
       and content.size + ending_of(shown.text).size > 0)
   claim if fails { self == old self }
   claim @views == old @views and @whole.file == old @whole.file
@@ -188,9 +189,12 @@ pub fn Picker.edit_line(edit self, hunk: Int, line: Int, content: [u8]) fails Pi
   (source, at) = @locate(hunk, line)
   original = @whole.hunks[source].lines[at]
   if original.kind != :added { fail :not_added }
-  if content.has('\n') { fail :line_break }
 
-  text = concat([content, original.text[original.content().size..]])
+  // A CR just before an LF would become part of the ending.
+  ending = original.ending()
+  if content.has('\n') or (content.last() == '\r' and ending == "\n") { fail :line_break }
+
+  text = concat([content, ending])
   if text.is_empty() { fail :empty_last_line }
   @whole.replace_added_line(source, at, text)
 }
