@@ -1,3 +1,4 @@
+import patchpick { Patch, Picker }
 import ./helpers { hunk, picking }
 
 test "a last line that stays gains a newline if something is added after it" {
@@ -29,4 +30,11 @@ test "a line that's still last gains no newline" {
   parts = picking("-a +A b -c$ +c +X", [0, 1]).parts(context: 3)
   expect parts.chosen.hunks == [hunk(0, 0, "-a +A b c$")]
   expect parts.remainder.hunks == [hunk(0, 0, "A b -c$ +c +X")]
+}
+
+test "in a CR LF file, the last line gains CR LF" {
+  text = "@@ -1,2 +1,3 @@\n a\r\n-b\n\\ No newline at end of file\n+{each("b", "B")}\r\n+X\r\n"
+  var picker = Picker(Patch.parse(text))
+  picker.pick_line(0, 3)
+  expect picker.parts().chosen.apply("a\r\nb") == "a\r\nb\r\nX\r\n"
 }
