@@ -46,6 +46,20 @@ pub fn shown_hunks(picker: Picker) -> List<Hunk> {
   hunks
 }
 
+// Picks the changed lines whose flags are set, in order. Any that have no flag wait.
+pub fn picking_by(take patch: Patch, flags: [Bool]) -> Picker {
+  var picker = Picker(patch), next = 0
+  for at, each in shown_hunks(picker) {
+    for i, shown in each.lines {
+      if shown.kind == :context { continue }
+      picker.pick_line(at, i, flags.get(next) else false)
+      next += 1
+    }
+  }
+
+  picker
+}
+
 // Starts on a patch of one hunk, at the top of a file, and picks the lines with these indexes.
 pub fn picking(words: Str, lines: [Int]) -> Picker {
   var picker = Picker(Patch([hunk(0, 0, words)]))

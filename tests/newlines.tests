@@ -1,5 +1,6 @@
+import diff
 import patchpick { Patch, Picker }
-import ./helpers { hunk, picking }
+import ./helpers { Context, Sample, hunk, picking, picking_by }
 
 test "a last line that stays gains a newline if something is added after it" {
   parts = picking("a -b$ +X", [2]).parts()
@@ -37,4 +38,20 @@ test "in a CR LF file, the last line gains CR LF" {
   var picker = Picker(Patch.parse(text))
   picker.pick_line(0, 3)
   expect picker.parts().chosen.apply("a\r\nb") == "a\r\nb\r\nX\r\n"
+}
+
+fn with_crlf(text: [u8]) -> List<u8> { text.replace("\n", "\r\n") }
+
+test "the same picks do the same to a CR LF file as to an LF one" (
+  before: Sample,
+  after: Sample,
+  context: Context,
+  picks: List<Bool>,
+) {
+  lf = Patch.parse(diff.unified(before.bytes(), after.bytes(), context))
+  crlf = Patch.parse(diff.unified(with_crlf(before.bytes()), with_crlf(after.bytes()), context))
+  if crlf == lf { return }  // The patch shows no ending to go by.
+
+  expect picking_by(crlf, picks).parts().chosen.apply(with_crlf(before.bytes()))
+    == with_crlf(picking_by(lf, picks).parts().chosen.apply(before.bytes()))
 }

@@ -3,7 +3,7 @@
 
 import diff
 import patchpick { Hunk, Line, LineKind, Patch, Picker }
-import ./helpers { Context, Sample, Word, file, hunk, shown_hunks }
+import ./helpers { Context, Sample, Word, file, hunk, picking_by, shown_hunks }
 import ./middle { Marked, middle_of }
 
 // A step's numbers are wrapped around to name a hunk and a line that exist.
@@ -181,14 +181,7 @@ test "the parts have the context that was asked for, as far as it can be had" (
   wanted: Context,
   picks: List<Bool>,
 ) {
-  var picker = Picker(Patch.parse(diff.unified(before.bytes(), after.bytes(), given))), next = 0
-  for at, each in shown_hunks(picker) {
-    for i, line in each.lines {
-      if line.kind == :context { continue }
-      picker.pick_line(at, i, picks.get(next) else false)
-      next += 1
-    }
-  }
+  picker = picking_by(Patch.parse(diff.unified(before.bytes(), after.bytes(), given)), picks)
 
   // NOTES.md has the caller ask for no context if a -U0 diff could be taken for a whole file.
   is_ambiguous = given == 0 and picker.whole.hunks is [only] and only.old_offset == 0
