@@ -40,9 +40,11 @@ pub spec fn loose_ends(hunks: [Hunk]) -> [List<u8>] {
 }
 
 pub spec fn has_loose_ends(aside: [List<u8>], lines: [Line]) -> Bool {
-  every line in lines {
-    is_ended(line.text) or (aside.has(line.text) and aside.has(line.text + ['\n']))
-  }
+  every line in lines { is_ended(line.text) or has_each_ending(aside, line.text) }
+}
+
+pub spec fn has_each_ending(aside: [List<u8>], text: List<u8>) -> Bool {
+  aside.has(text) and aside.has(text + ['\n']) and aside.has(text + ['\r', '\n'])
 }
 
 pub spec fn are_same(a: [Change], b: [Change], aside: [List<u8>]) -> Bool {

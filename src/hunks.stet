@@ -9,6 +9,11 @@ pub table LineKind | mark: u8 | is_in_old: Bool | is_in_new: Bool {
   added            | '+'      | false           | true
 }
 
+internal table Newline | text: Str {
+  lf                   | "\n"
+  crlf                 | "\r\n"
+}
+
 // The text includes the line's ending, which only the last line of a file can lack.
 pub data Line { kind: LineKind, text: List<u8> }
 
@@ -46,3 +51,13 @@ internal fn Hunk.old_end(self) -> Int { @old_offset + @old_count() }
 internal fn Hunk.new_end(self) -> Int { @new_offset + @new_count() }
 
 internal fn has_newline(text: [u8]) -> Bool { text.last() == '\n' }
+
+// Returns the last line ending that the hunks show, or LF if they show none.
+internal fn last_newline(hunks: [Hunk]) -> Newline {
+  for hunk in reverse hunks {
+    line = hunk.lines.last_where(each => has_newline(each.text)) else continue
+    return if line.ending() == "\r\n" { :crlf } else { :lf }
+  }
+
+  :lf
+}

@@ -5,7 +5,7 @@ part lemmas/parts
 import ./changes { add_hunk, follow_picks, follow_picks_but, loose_ends }
 import ./contents { are_lines, is_file, lines_join }
 import ./context { reaches_end_of_file, trimmed }
-import ./hunks { Hunk }
+import ./hunks { Hunk, last_newline }
 import ./meaning {
   AnyFile, has_change, old_end_of, are_sound, is_sound, goes_by, is_division, is_orderly, new_side,
   old_side, one_result, patched, turns,
@@ -55,6 +55,7 @@ fn divide_hunks(whole: Patch, picks: [List<Bool>], context: Size) -> Parts {
   claim follow_picks(whole.hunks, picks, result.chosen.hunks, result.remainder.hunks)
 
   spec aside = AnyFile { lines: loose_ends(whole.hunks) }
+  newline = last_newline(whole.hunks)
   var chosen = List<Hunk>(), remainder = List<Hunk>(), undo = List<Hunk>()
   var growth = 0  // How many lines the chosen patch has added so far, less those that it removed.
   for i, hunk in whole.hunks {
@@ -64,7 +65,7 @@ fn divide_hunks(whole: Patch, picks: [List<Bool>], context: Size) -> Parts {
     invariant every k, now in chosen { are_lines(new_side(now.lines), k == whole.hunks.size - 1) }
     invariant every k, now in chosen { is_as_sound(now, whole.hunks[k]) }
 
-    rows = rows_of(hunk.lines, picks[i])
+    rows = rows_of(hunk.lines, picks[i], newline)
     (before, middle, after) = (hunk.old_offset, hunk.old_offset + growth, hunk.new_offset)
     now = Hunk {
       old_offset: before,

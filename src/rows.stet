@@ -4,11 +4,11 @@
 part lemmas/rows
 
 import ./changes {
-  Mark, has_loose_ends, last_picked_mark, listed_texts, marks_of, marks_of_join, picked_marks,
-  unlisting,
+  Mark, has_each_ending, has_loose_ends, last_picked_mark, listed_texts, marks_of, marks_of_join,
+  picked_marks, unlisting,
 }
 import ./contents { are_lines, is_ended, is_line, lines_join }
-import ./hunks { Line, LineKind, has_newline }
+import ./hunks { Line, LineKind, Newline, has_newline }
 import ./meaning { AnyFile, is_sound, new_side, old_side }
 
 internal type Version = before | middle | after
@@ -65,7 +65,8 @@ table fate_of(kind: LineKind, is_picked: Bool) -> Fate {
   :added   | false => :added_later
 }
 
-internal fn rows_of(lines: [Line], picks: [Bool]) -> List<Row> {
+// `newline` is what a line that has none gains, if others follow it in the middle.
+internal fn rows_of(lines: [Line], picks: [Bool], newline: Newline) -> List<Row> {
   require picks.size == lines.size
   claim side(result, :before) == old_side(lines) and side(result, :after) == new_side(lines)
   claim every may_end: Bool {
@@ -97,7 +98,7 @@ internal fn rows_of(lines: [Line], picks: [Bool]) -> List<Row> {
     same_rows_same_picks(out, rows, aside.lines)
   }
 
-  with_newlines(out)
+  with_newlines(out, newline)
 }
 
 // A diff that appends to a file with no final newline first replaces the last line, just to give it
@@ -105,9 +106,13 @@ internal fn rows_of(lines: [Line], picks: [Bool]) -> List<Row> {
 // this returns where the change is.
 fn needed_newline(lines: [Line], picks: [Bool]) -> Size? {
   at = try lines.find_where(line => line.kind == :removed and not has_newline(line.text))
-  gains_newline = lines.get(at + 1) == Line { kind: :added, text: concat([lines[at].text, "\n"]) }
+  gains_newline = lines.get(at + 1) is some(next) and adds_with_newline(next, lines[at].text)
   is_needed = gains_newline and not picks[at] and not picks[at + 1] and picks[at + 2..].has(true)
   if is_needed { at } else { none }
+}
+
+fn adds_with_newline(line: Line, text: [u8]) -> Bool {
+  line.kind == :added and Newline.all.any(newline => line.text == concat([text, newline.text]))
 }
 
 fn with_fates(lines: [Line], picks: [Bool]) -> List<Row> {
@@ -194,7 +199,7 @@ fn run_end(rows: [Row], start: Size, is_in_run: fn(Row) -> Bool) -> Size {
 
 // The last line of the old or the new file may have no newline, and yet not be last in the middle.
 // It would then run into the next line, so the middle gets a copy of it that has one.
-fn with_newlines(take rows: List<Row>) -> List<Row> {
+fn with_newlines(take rows: List<Row>, newline: Newline) -> List<Row> {
   proved require are_lasting(rows)
   claim has_same_ends(result, old rows)
   claim every aside: AnyFile {
@@ -227,7 +232,7 @@ fn with_newlines(take rows: List<Row>) -> List<Row> {
       continue
     }
 
-    ended = Row { fate: :temporary, text: concat([row.text, "\n"]) }
+    ended = Row { fate: :temporary, text: concat([row.text, newline.text]) }
     unended = Row { ..row, fate: if row.fate == :added_now { :added_later } else { :removed_now } }
     proof same_picks_join(out, (old rows)[..i], [ended, unended], (old rows)[i])
     proof stand_in_has_same_picks((old rows)[i], ended, unended)

@@ -7,7 +7,11 @@ spec fn loose_ends_in(lines: [Line]) -> [List<u8>] {
 
   last = lines.last() else return []
   loose_ends_in(lines[..lines.size - 1])
-    + if is_ended(last.text) { [] } else { [last.text, last.text + ['\n']] }
+    + if is_ended(last.text) {
+      []
+    } else {
+      [last.text, last.text + ['\n'], last.text + ['\r', '\n']]
+    }
 }
 
 internal spec fn have_same_changes(a: [Hunk], b: [Hunk]) -> Bool {

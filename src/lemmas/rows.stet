@@ -16,9 +16,7 @@ spec fn has_same_picks(a: [Row], b: [Row], aside: [List<u8>]) -> Bool {
 }
 
 spec fn sets_aside(aside: [List<u8>], rows: [Row]) -> Bool {
-  every row in rows {
-    is_ended(row.text) or (aside.has(row.text) and aside.has(row.text + ['\n']))
-  }
+  every row in rows { is_ended(row.text) or has_each_ending(aside, row.text) }
 }
 
 spec fn has_same_ends(a: [Row], b: [Row]) -> Bool {
