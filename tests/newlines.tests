@@ -1,6 +1,6 @@
 import diff
 import patchpick { Patch, Picker }
-import ./helpers { Context, Sample, hunk, picking, picking_by }
+import ./helpers { Context, Sample, file, hunk, picking, picking_by }
 
 test "a last line that stays gains a newline if something is added after it" {
   parts = picking("a -b$ +X", [2]).parts()
@@ -31,6 +31,23 @@ test "a line that's still last gains no newline" {
   parts = picking("-a +A b -c$ +c +X", [0, 1]).parts(context: 3)
   expect parts.chosen.hunks == [hunk(0, 0, "-a +A b c$")]
   expect parts.remainder.hunks == [hunk(0, 0, "A b -c$ +c +X")]
+}
+
+test "a picked line stays on its side of a line that only gains or loses its newline" {
+  (words, picks, before, middle) = each(
+    ("a -c$ +W +c", [2].list(), "a c$", "a W c$"),
+    ("a -c +W +c$", [2].list(), "a c", "a W c"),
+    ("a -b -c$ +B +c +X", [1, 5].list(), "a b c$", "a c X"),
+    ("-a -b -c$ +c", [0, 2, 3].list(), "a b c$", "b c"),
+  )
+
+  expect picking(words, picks).parts().chosen.apply(file(before)) == file(middle)
+}
+
+test "the newline comes along even if other additions are listed before it" {
+  parts = picking("a -b -c$ +B +c +X", [5]).parts()
+  expect parts.chosen.hunks == [hunk(1, 1, "b -c$ +c +X")]
+  expect parts.remainder.hunks == [hunk(0, 0, "a -b +B c")]
 }
 
 test "in a CR LF file, the last line gains CR LF" {
