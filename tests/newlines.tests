@@ -1,5 +1,5 @@
 import diff
-import patchpick { Patch, Picker }
+import patchpick { LineKind, Patch, Picker }
 import ./helpers { Context, Sample, file, hunk, picking, picking_by }
 
 test "a last line that stays gains a newline if something is added after it" {
@@ -48,6 +48,43 @@ test "the newline comes along even if other additions are listed before it" {
   parts = picking("a -b -c$ +B +c +X", [5]).parts()
   expect parts.chosen.hunks == [hunk(1, 1, "b -c$ +c +X")]
   expect parts.remainder.hunks == [hunk(0, 0, "a -b +B c")]
+}
+
+// A line in the words of `hunk`, and whether it's picked.
+type Choice = (Text, Bool)
+
+fn choices(prefix: Str, flags: [Bool]) -> List<Choice> {
+  List.filled_by(flags.size, i => ("{prefix}{i}", flags[i]))
+}
+
+// Returns the lines that the chosen part leaves, without their endings.
+fn lines_left(all: [Choice]) -> List<Text> {
+  given = hunk(0, 0, all.map(choice => choice.0).join(" "))
+  var picker = Picker(Patch([given]))
+  for at, (_, is_picked) in all {
+    if is_picked { picker.pick_line(0, at) }
+  }
+
+  before = given.lines.filter(line => line.kind != :added).flat_map(line => line.text)
+  picker.parts().chosen.apply(before).words().map(word => word.utf8_lossy())
+}
+
+test "picks land as they would if the line that gains or loses its newline were context" (
+  removed: List<Bool>,
+  added: List<Bool>,
+  below: List<Bool>,
+  is_gained: Bool,
+  is_picked: Bool,
+) {
+  (gone, fresh) = (choices("-r", removed), choices("+a", added))
+  rest = choices(if is_gained { "+z" } else { "-z" }, below)
+  listed = if is_gained {
+    gone + [("-c$", is_picked)] + fresh + [("+c", is_picked)] + rest
+  } else {
+    gone + [("-c", is_picked)] + rest + fresh + [("+c$", is_picked)]
+  }
+
+  expect lines_left(listed) == lines_left(gone + fresh + [("c", false)] + rest)
 }
 
 test "in a CR LF file, the last line gains CR LF" {
