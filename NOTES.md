@@ -21,7 +21,7 @@
 - Context comes only from lines that the patch shows, so asking for more than it has may give less.
 - A hunk has no more context before its changes than after them, unless the patch shows that the file ends there. It shows that by a missing newline, by a last hunk with less context after it than before it, or by being taken for the whole file.
 - A line with no newline gains one for as long as other lines follow it. So a part may change a line that wasn't picked, in its newline alone.
-- If a diff replaces the last line just to give it a newline, and you pick only lines that it appends, that change comes with them, and they go after it.
+- A last line that a diff replaces just to add or drop its newline divides a run of changes as context would, so no picked line crosses it. If you pick a line that's appended after it, and neither of its own two lines, they come along.
 - The newline that a line gains is the last one that the patch shows, LF or CR LF. If the patch shows none, it's LF.
 - An edit is one line. It can't hold a line break, end in CR on a line whose ending is a bare LF, or empty a last line that has no newline.
 - A new file is created by the first part that has any of it. A file is deleted by the part that removes its last line.

@@ -77,16 +77,18 @@ internal fn rows_of(lines: [Line], picks: [Bool], newline: Newline) -> List<Row>
     if has_loose_ends(aside.lines, lines) { has_picks(result, lines, picks, aside.lines) }
   }
 
-  var rows = with_fates(lines, picks), movable = rows.size
-  if needed_newline(lines, picks) is some(at) {
-    // The last line wasn't picked, so it stays after the lines before it, and replaces only itself.
-    rows[at].fate = :removed_now
-    rows[at + 1].fate = :added_now
-    movable = at
+  var rows = with_fates(lines, picks)
+  change = newline_change(lines)
+  if change is some((was, now))
+      and not picks[was]
+      and not picks[now]
+      and rows[now + 1..].any(row => row.fate == :added_now) {
+    // An appended line can't be had without the newline before it.
+    rows[was].fate = :removed_now
+    rows[now].fate = :added_now
   }
 
-  var out = arranged(rows[..movable])
-  out.extend(rows[movable..])
+  out = if change is some((was, now)) { arranged_around(rows, was, now) } else { arranged(rows) }
   prove has_same_rows(out, rows)
   proof fates_keep_ends(rows, lines)
   prove every aside: AnyFile {
@@ -101,18 +103,42 @@ internal fn rows_of(lines: [Line], picks: [Bool], newline: Newline) -> List<Row>
   with_newlines(out, newline)
 }
 
-// A diff that appends to a file with no final newline first replaces the last line, just to give it
-// one. An appended line can't be had without that change, so if one is picked and the change isn't,
-// this returns where the change is.
-fn needed_newline(lines: [Line], picks: [Bool]) -> Size? {
-  at = try lines.find_where(line => line.kind == :removed and not has_newline(line.text))
-  gains_newline = lines.get(at + 1) is some(next) and adds_with_newline(next, lines[at].text)
-  is_needed = gains_newline and not picks[at] and not picks[at + 1] and picks[at + 2..].has(true)
-  if is_needed { at } else { none }
+// A diff shows a line that gains or loses its newline as a removal and an addition, in its last run
+// of changes. This returns their indexes.
+fn newline_change(lines: [Line]) -> (Size, Size)? {
+  claim if result is some((was, now)) {
+    was < now < lines.size
+      and lines[was].kind == :removed
+      and lines[now].kind == :added
+      and every i in was..now + 1 { lines[i].kind != :context }
+  }
+
+  claim every aside: AnyFile {
+    if result is some((was, now)) and has_loose_ends(aside.lines, lines) {
+      aside.lines.has(lines[was].text) and aside.lines.has(lines[now].text)
+    }
+  }
+
+  start = (lines.find_last_where(line => line.kind == :context) else -1) + 1
+  for at in start..lines.size {
+    line = lines[at]
+    if has_newline(line.text) { continue }
+    if line.kind == :removed and find_ended(lines[at + 1..], :added, line.text) is some(i) {
+      return (at, at + 1 + i)
+    }
+
+    if line.kind == :added and find_ended(lines[start..at], :removed, line.text) is some(i) {
+      return (start + i, at)
+    }
+  }
+
+  none
 }
 
-fn adds_with_newline(line: Line, text: [u8]) -> Bool {
-  line.kind == :added and Newline.all.any(newline => line.text == concat([text, newline.text]))
+// Finds the first line of this kind that's `text` and a newline.
+fn find_ended(lines: [Line], kind: LineKind, text: [u8]) -> Size? {
+  (lf, crlf) = (concat([text, "\n"]), concat([text, "\r\n"]))
+  lines.find_where(line => line.kind == kind and (line.text == lf or line.text == crlf))
 }
 
 fn with_fates(lines: [Line], picks: [Bool]) -> List<Row> {
@@ -155,6 +181,24 @@ fn arranged(rows: [Row]) -> List<Row> {
   }
 
   out
+}
+
+// To a user, rows `was` and `now` are one line that stays, so like context they divide the change.
+// The diff may list others between them: additions that go above it, and removals from below it.
+fn arranged_around(rows: [Row], was: Size, now: Size) -> List<Row> {
+  proved require are_lasting(rows), was < now < rows.size
+  proved require rows[was].fate is :removed_now | :removed_later,
+    rows[now].fate is :added_now | :added_later
+  proved require every row in rows[was + 1..now] { row.fate != :kept }
+  claim has_same_rows(result, rows) and are_lasting(result)
+
+  between = rows[was + 1..now]
+  above = rows[..was].list() + between.filter(row => row.is_in(:after))
+  below = between.filter(row => row.is_in(:before)) + rows[now + 1..].list()
+  (top, bottom) = (arranged(above), arranged(below))
+  proof pair_keeps_order(rows, was, now, top, bottom, :before)
+  proof pair_keeps_order(rows, was, now, top, bottom, :after)
+  top + [rows[was], rows[now]] + bottom
 }
 
 // Puts each run of picked additions where the next run of picked removals was, or after all of the

@@ -6,8 +6,19 @@ import patchpick { Line }
 pub data Marked { line: Line, is_picked: Bool = false }
 
 pub fn middle_of(marked: [Marked]) -> List<u8> {
+  texts = texts_around_last_line(marked) else texts_left(marked)
+  var bytes = List<u8>()
+  for text in texts {
+    if not bytes.is_empty() and not bytes.ends_with("\n") { bytes.push('\n') }
+    bytes.extend(text)
+  }
+
+  bytes
+}
+
+fn texts_left(marked: [Marked]) -> List<List<u8>> {
   var texts = List<List<u8>>(), removed = List<Marked>(), added = List<Marked>()
-  for each in with_last_line_kept(marked) {
+  for each in marked {
     if each.line.kind == :context or (each.line.kind == :removed and not added.is_empty()) {
       texts.append(replaced(replace(edit removed, []), replace(edit added, [])))
     }
@@ -19,14 +30,7 @@ pub fn middle_of(marked: [Marked]) -> List<u8> {
     }
   }
 
-  texts.append(replaced(removed, added))
-  var bytes = List<u8>()
-  for text in texts {
-    if not bytes.is_empty() and not bytes.ends_with("\n") { bytes.push('\n') }
-    bytes.extend(text)
-  }
-
-  bytes
+  texts + replaced(removed, added)
 }
 
 // Returns what's left of one run of changes.
@@ -46,19 +50,31 @@ fn replaced(removed: [Marked], added: [Marked]) -> List<List<u8>> {
 
 fn texts_of(run: [Marked]) -> List<List<u8>> { run.map(each => each.line.text) }
 
-// To a user who picks a line after "-b$ +b", and neither of those, b is a line that stays.
-fn with_last_line_kept(marked: [Marked]) -> List<Marked> {
-  for at in 1..marked.size {
-    (was, now) = (marked[at - 1], marked[at])
-    if was.line.kind == :removed
-        and now.line.kind == :added
-        and now.line.text.strip_suffix("\n") == was.line.text[..]
-        and not (was.is_picked or now.is_picked)
-        and marked[at..].any(each => each.is_picked) {
-      kept = Marked { line: Line { kind: :context, text: now.line.text } }
-      return marked[..at - 1].list() + [kept] + marked[at + 1..].list()
+// To a user, "-b$ … +b" or "-b … +b$" is one line, with some changes above it and the rest below.
+fn texts_around_last_line(marked: [Marked]) -> List<List<u8>>? {
+  var pairs = List<(Int, Int)>()
+  for i, was in marked {
+    for j in i + 1..marked.size {
+      now = marked[j]
+      if was.line.kind != :removed or now.line.kind == :context { break }
+      if now.line.kind == :added and differ_by_newline(was.line.text, now.line.text) {
+        pairs.push((i, j))
+      }
     }
   }
 
-  marked.list()
+  // If both files' last lines are such a line, it's the one whose missing newline is listed first.
+  (i, j) = try pairs.min_by(((a, b)) => if marked[a].line.text.ends_with("\n") { b } else { a })
+  (was, now, between) = (marked[i], marked[j], marked[i + 1..j])
+  above = marked[..i].list() + between.filter(each => each.line.kind == :added)
+  below = between.filter(each => each.line.kind == :removed) + marked[j + 1..].list()
+  is_appending = below.any(each => each.line.kind == :added and each.is_picked)
+  comes_along = is_appending and not was.is_picked and not now.is_picked
+  own = if comes_along { texts_of([now]) } else { texts_left([was, now]) }
+  texts_left(above) + own + texts_left(below)
+}
+
+fn differ_by_newline(a: [u8], b: [u8]) -> Bool {
+  rest = a.strip_prefix(b) else b.strip_prefix(a) else return false
+  rest == "\n" or rest == "\r\n"
 }

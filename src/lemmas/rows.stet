@@ -189,6 +189,36 @@ proof fn change_keeps_ends(
   rows_join(head, removed + added, :before)
 }
 
+// Each row between a removal and an addition moves past just the one that isn't in its own file.
+proof fn pair_keeps_order(
+  rows: [Row],
+  was: Int,
+  now: Int,
+  top: [Row],
+  bottom: [Row],
+  version: Version,
+) {
+  require 0 <= was < now < rows.size, version != :middle
+
+  spec between = rows[was + 1..now]
+
+  require not rows[was].is_in(:after), not rows[now].is_in(:before)
+  require every row in between { row.fate != :kept }
+  require has_same_rows(top, rows[..was] + rows_in(between, :after))
+  require has_same_rows(bottom, rows_in(between, :before) + rows[now + 1..])
+
+  claim rows_in(top + [rows[was], rows[now]] + bottom, version) == rows_in(rows, version)
+
+  prove rows_in(rows_in(between, :after), :before).size == 0
+  prove rows_in(rows_in(between, :before), :after).size == 0
+  prove rows_in(rows_in(between, version), version) == rows_in(between, version)
+  prove rows == rows[..was] + [rows[was]] + between + [rows[now]] + rows[now + 1..]
+  rows_join(rows[..was] + [rows[was]] + between + [rows[now]], rows[now + 1..], version)
+  rows_join(rows[..was] + [rows[was]] + between, [rows[now]], version)
+  rows_join(rows[..was] + [rows[was]], between, version)
+  rows_join(rows[..was], [rows[was]], version)
+}
+
 // A row with no newline is the last one in its version of the file.
 proof fn row_is_line(rows: [Row], at: Int, version: Version, may_end: Bool) {
   require 0 <= at < rows.size
