@@ -5,6 +5,8 @@ const names = "--- a/x\n+++ b/x\n"
 const change = "@@ -1 +1 @@\n-a\n+b\n"
 const creation = "{git}new file mode 100755\n--- /dev/null\n+++ b/x\n"
 const deletion = "{git}deleted file mode 100755\n--- a/x\n+++ /dev/null\n"
+const today = "2027-01-06 09:00:00.123456789 -0500"
+const never_made = "1970-01-01 00:00:00 +0000"
 
 fn parts_of(text: Str, lines: [Int]) -> Parts {
   var picker = Picker(Patch.parse(text))
@@ -71,6 +73,22 @@ test "a new file that has no git header goes by its one name" {
   parts = parts_of("--- /dev/null\n+++ x\n@@ -0,0 +1,2 @@\n+a\n+b\n", [0])
   expect parts.chosen.format() == "--- /dev/null\n+++ x\n@@ -0,0 +1 @@\n+a\n"
   expect parts.remainder.format() == "--- x\n+++ x\n@@ -1 +1,2 @@\n a\n+b\n"
+}
+
+test "a part that creates or deletes a file keeps both of diff -N's names" {
+  parts = parts_of("--- d.orig/x\t{today}\n+++ d/x\t{never_made}\n@@ -1 +0,0 @@\n-a\n", [0])
+  expect parts.chosen.format() == "--- d.orig/x\n+++ d/x\t{never_made}\n@@ -1 +0,0 @@\n-a\n"
+  expect parts.undo.format() == "--- d.orig/x\t{never_made}\n+++ d/x\n@@ -0,0 +1 @@\n+a\n"
+}
+
+test "a time isn't part of a name, even if spaces have replaced the tab before it" {
+  stamp = each(today, "2027-01-06 09:00:00")
+  expect Patch.parse("--- a/x   {stamp}\n+++ b/x {stamp}\n{change}").format() == "{names}{change}"
+}
+
+test "a header keeps its CR LF" {
+  text = "--- a/x\r\n+++ b/x\r\n@@ -1 +1 @@\r\n-a\r\n+b\r\n"
+  expect parts_of(text, [1]).chosen.format().starts_with("--- a/x\r\n+++ b/x\r\n")
 }
 
 test "a new file whose names disagree is refused" {
