@@ -12,6 +12,7 @@ from pathlib import Path
 
 NAMES = ["plain", "with space", "café", "folder/inner", "tool.sh"]
 PARTS = ["chosen", "remainder", "undo"]
+STYLES = ["for -p0", "without tabs", "with CR LF"]  # These are besides "git" and "diff".
 DRAFTS = [b"draft\n", b"draft\r\n", b"-- draft\n"]  # The driver edits "draft" to "a".
 ENV = {**os.environ, "GIT_CONFIG_GLOBAL": os.devnull, "GIT_CONFIG_NOSYSTEM": "1", "LC_ALL": "C"}
 
@@ -69,19 +70,35 @@ def large_trees():
     return before, after
 
 
-def check(folder, driver, seed, before, after, context, wanted, is_git):
-    folder.mkdir()
+def make_diff(folder, before, after, context, style):
+    """Returns a diff for the files in folder/a, as it might reach a user."""
     work = folder / "a"
     write_tree(work, before)
     run(work, "git", "init", "-q")
-    if is_git:
+    if style == "git":
         run(work, "git", "add", "-A")
         write_tree(work, after)
         run(work, "git", "add", "--intent-to-add", "--ignore-removal", ".")
-        given = run(work, "git", "diff", "--no-renames", f"-U{context}")
-    else:
-        write_tree(folder / "b", after)
-        given = run(folder, "diff", "-rN", "-x", ".git", f"-U{context}", "a", "b", codes=(0, 1))
+        return run(work, "git", "diff", "--no-renames", f"-U{context}")
+
+    old, new = ("a.orig", "a") if style == "for -p0" else ("a", "b")
+    write_tree(folder / old, before)
+    write_tree(folder / new, after)
+    given = run(folder, "diff", "-rN", "-x", ".git", f"-U{context}", old, new, codes=(0, 1))
+    if style == "for -p0":
+        shutil.rmtree(folder / old)
+    if style == "without tabs":
+        return given.replace(b"\t", b"  ")
+    if style == "with CR LF":
+        return given.replace(b"\n", b"\r\n")
+    return given
+
+
+def check(folder, driver, seed, before, after, context, wanted, style):
+    folder.mkdir()
+    work = folder / "a"
+    top, strip = (folder, "-p0") if style == "for -p0" else (work, "-p1")
+    given = make_diff(folder, before, after, context, style)
     (folder / "given.patch").write_bytes(given)
     run(folder, driver, str(seed), str(context), str(wanted))
     lacks_context = 0 in (context, wanted)
@@ -89,7 +106,7 @@ def check(folder, driver, seed, before, after, context, wanted, is_git):
     def apply(tool, part):
         path = folder / f"{part}.patch"
         if path.stat().st_size > 0:
-            said = run(work, *tool, path)
+            said = run(top, *tool, path)
             # Both tools mention a hunk only if it wasn't exactly where its header said. But git
             # looks a line too early for a bare removal, even in the patches that it wrote itself.
             if "--unidiff-zero" in tool:
@@ -97,22 +114,25 @@ def check(folder, driver, seed, before, after, context, wanted, is_git):
             assert b"Hunk" not in said, said
         return read_tree(work)
 
-    git = ["git", "apply", "-v", "--whitespace=nowarn"] + ["--unidiff-zero"] * lacks_context
-    patch = ["patch", "-p1", "--force", "--fuzz=0", "--binary", "-i"]
+    git = ["git", "apply", strip, "-v", "--whitespace=nowarn"] + ["--unidiff-zero"] * lacks_context
+    patch = ["patch", strip, "--force", "--fuzz=0", "--binary", "-i"]
     # Looking a line early, git also takes "x\n" to match a last line "x". So it misapplies a bare
     # removal of such a line, in its own patches too, and only GNU patch can judge one.
     parts = b"".join((folder / f"{part}.patch").read_bytes() for part in PARTS)
     misleads_git = lacks_context and re.search(rb"\+[1-9]\d*,0 @@\n(-.*\n)+\\", parts)
+    tools = [patch] if misleads_git else [git, patch]
+    if style == "with CR LF":  # Only GNU patch takes the CRs off again.
+        tools = [[word for word in patch if word != "--binary"]]
 
     edited = {name: contents.replace(b"draft", b"a") for name, contents in after.items()}
     middles = []
-    for tool in [patch] if misleads_git else [git, patch]:
+    for tool in tools:
         write_tree(work, before)
         middles.append(apply(tool, "chosen"))
         assert apply(tool, "undo") == before, tool
         assert apply(tool, "chosen") == middles[0], tool
         assert apply(tool, "remainder") == edited, tool
-        if is_git and "tool.sh" in after:
+        if style == "git" and "tool.sh" in after:
             assert os.access(work / "tool.sh", os.X_OK), tool
     shutil.rmtree(folder)
 
@@ -131,8 +151,9 @@ def main():
             rng = random.Random(seed)
             trees, context = random_trees(rng), rng.choice([0, 1, 3, 3, 5])
             for wanted in "same", rng.choice([0, 1, 2, 4, 10]):
-                check(folder, driver, seed, *trees, context, wanted, seed % 3 > 0)
-        check(folder, driver, 0, *large_trees(), 3, "same", True)
+                check(folder, driver, seed, *trees, context, wanted, "git" if seed % 3 else "diff")
+            check(folder, driver, seed, *trees, context, "same", STYLES[seed % len(STYLES)])
+        check(folder, driver, 0, *large_trees(), 3, "same", "git")
 
 
 main()
