@@ -28,5 +28,6 @@
 - The new-file positions in a given patch are ignored and worked out again, so a patch from which hunks were cut by hand is accepted. Wrong counts are refused.
 - Given hunks have to be in order, and may share only context. One that changes nothing is dropped.
 - Commit messages, `index` lines, timestamps and the headings after `@@` are read past, and aren't in the parts.
+- A part says that a file is missing with /dev/null. But if it isn't a git diff and its two names differ, it keeps both, and gives the missing one the start of 1970 as its time.
 - An empty line in a hunk is an empty line of context. A patch that stops in the middle of a line is refused.
 - Each file's patch is divided by itself, even if a text has two for the same file.

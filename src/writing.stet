@@ -17,13 +17,21 @@ internal fn write_header(edit out: List<u8>, file: File) {
     ]))
   }
 
-  write_name(edit out, "--- ", if file.action == :create { "/dev/null" } else { file.old_name })
-  write_name(edit out, "+++ ", if file.action == :delete { "/dev/null" } else { file.new_name })
+  out.append(concat(["--- ", side(file, file.old_name, file.action != :create), "\n"]))
+  out.append(concat(["+++ ", side(file, file.new_name, file.action != :delete), "\n"]))
 }
 
-fn write_name(edit out: List<u8>, prefix: [u8], name: [u8]) {
+// Returns what follows --- or +++.
+fn side(file: File, name: [u8], exists: Bool) -> List<u8> {
   // Without a tab after it, `patch` would end the name at its first space.
-  out.append(concat([prefix, name, if name.has(' ') { "\t\n" } else { "\n" }]))
+  if exists {
+    return concat([name, if name.has(' ') { "\t" } else { "" }])
+  }
+
+  if file.is_git or file.old_name == file.new_name { return copy "/dev/null".bytes }
+
+  // The file may go by either name, so this keeps both, and says that it's missing as diff -N does.
+  concat([name, "\t1970-01-01 00:00:00 +0000"])
 }
 
 internal fn write_hunk(edit out: List<u8>, hunk: Hunk) {
