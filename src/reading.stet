@@ -1,10 +1,12 @@
 // Reads a unified diff.
 
+import time
 import ./files { Action, File }
 import ./hunks { Hunk, Line, LineKind, has_newline }
 import ./patches { Flaw, Patch }
 
 const line_endings = ascii_set("\r\n")
+const local_time_size = "1970-01-01 00:00:00".size
 
 pub type Problem =
   | no_patch
@@ -126,11 +128,29 @@ fn Reader.read_file(edit self) -> Patch fails ParseError {
 type Side { name: List<u8>?, is_at_epoch: Bool }
 
 fn parse_side(line: [u8]) -> Side {
-  (name, time) = line["--- ".size..].trim_end_chars(line_endings).cut('\t')
+  (name, stamp) = cut_stamp(line["--- ".size..].trim_end_chars(line_endings))
   Side {
     name: if name == "/dev/null" { none } else { copy name },
-    is_at_epoch: time is some(t) and (t.starts_with("1970-01-01") or t.starts_with("1969-12-31")),
+    is_at_epoch: stamp is some(t) and (t.starts_with("1970-01-01") or t.starts_with("1969-12-31")),
   }
+}
+
+// Separates a name from any timestamp. The tab between them is spaces in a diff that was copied
+// from a terminal.
+fn cut_stamp(field: [u8]) -> ([u8], [u8]?) {
+  if field.has('\t') { return field.cut('\t') }
+  for at in reverse 0..field.size {
+    if field[at] == ' ' and local_time(field[at + 1..]) is not none {
+      return (field[..at].trim_end(), field[at + 1..])
+    }
+  }
+
+  (field, none)
+}
+
+// Reads the date and time that a timestamp starts with, as if they were in UTC.
+fn local_time(stamp: [u8]) -> Moment? {
+  time.parse(concat([(try stamp.slice(0, local_time_size)).replace(" ", "T"), "Z"]))
 }
 
 fn action_of(before: Side, after: Side, hunks: [Hunk]) -> Action? {
