@@ -29,5 +29,6 @@
 - Given hunks have to be in order, and may share only context. One that changes nothing is dropped.
 - Commit messages, `index` lines, timestamps and the headings after `@@` are read past, and aren't in the parts.
 - A part says that a file is missing with /dev/null. But if it isn't a git diff and its two names differ, it keeps both, and gives the missing one the start of 1970 as its time.
+- A header's lines keep their CR LF. A CR in a hunk is always part of its line, as it is to git, though GNU patch strips it after such a header.
 - An empty line in a hunk is an empty line of context. A patch that stops in the middle of a line is refused.
 - Each file's patch is divided by itself, even if a text has two for the same file.

@@ -1,5 +1,7 @@
 // What a patch's header says about its file.
 
+import ./hunks { Newline }
+
 pub type Action = modify | create | delete
 
 // The names are as the header spells them, with any a/ or b/ and any quotes. Neither is /dev/null,
@@ -11,6 +13,9 @@ pub type File {
   pub readonly action: Action,
   internal is_git: Bool,
   internal git_mode: List<u8>?,
+
+  // If the header's lines end in CR LF, GNU patch takes a CR off each line of the hunks.
+  internal newline: Newline,
 }
 
 File is Equal
@@ -21,8 +26,9 @@ internal fn File.of(
   action: Action,
   is_git: Bool,
   take git_mode: List<u8>?,
+  newline: Newline,
 ) -> File {
-  File { old_name, new_name, action, is_git, git_mode }
+  File { old_name, new_name, action, is_git, git_mode, newline }
 }
 
 // Returns the headers for the chosen part, the remainder and the undo. A new file is created by

@@ -2,7 +2,7 @@
 
 import time
 import ./files { Action, File }
-import ./hunks { Hunk, Line, LineKind, has_newline }
+import ./hunks { Hunk, Line, LineKind, Newline, has_newline }
 import ./patches { Flaw, Patch }
 
 const line_endings = ascii_set("\r\n")
@@ -113,6 +113,7 @@ fn Reader.read_file(edit self) -> Patch fails ParseError {
 
   before = parse_side(@lines[@at])
   after = parse_side(@lines[@at + 1])
+  newline: Newline = if @lines[@at + 1].ends_with("\r\n") { :crlf } else { :lf }
   @at += 2
   if not @is_at("@@") { fail error_at(start, :bad_file_header) }
 
@@ -120,7 +121,7 @@ fn Reader.read_file(edit self) -> Patch fails ParseError {
   action = action_of(before, after, patch.hunks) else fail error_at(start, :not_whole_file)
   (old_name, new_name) =
     names_of(before.name, after.name, git_names) else fail error_at(start, :bad_file_header)
-  patch.with_file(File.of(old_name, new_name, action, git_names is not none, git_mode))
+  patch.with_file(File.of(old_name, new_name, action, git_names is not none, git_mode, newline))
 }
 
 // A --- or +++ line. It says that there's no file by the name /dev/null, or as `diff -N` does, by

@@ -4,8 +4,9 @@ import ./files { File }
 import ./hunks { Hunk, has_newline }
 
 internal fn write_header(edit out: List<u8>, file: File) {
+  newline = file.newline.text
   if file.is_git {
-    out.append(concat(["diff --git ", file.old_name, " ", file.new_name, "\n"]))
+    out.append(concat(["diff --git ", file.old_name, " ", file.new_name, newline]))
   }
 
   if file.git_mode is some(mode) and file.action != :modify {
@@ -13,12 +14,12 @@ internal fn write_header(edit out: List<u8>, file: File) {
       if file.action == :create { "new" } else { "deleted" },
       " file mode ",
       mode,
-      "\n",
+      newline,
     ]))
   }
 
-  out.append(concat(["--- ", side(file, file.old_name, file.action != :create), "\n"]))
-  out.append(concat(["+++ ", side(file, file.new_name, file.action != :delete), "\n"]))
+  out.append(concat(["--- ", side(file, file.old_name, file.action != :create), newline]))
+  out.append(concat(["+++ ", side(file, file.new_name, file.action != :delete), newline]))
 }
 
 // Returns what follows --- or +++.
