@@ -69,6 +69,14 @@ test "diff -N's way of saying that a file is new is understood" {
   expect Patch.parse("{text}{change}").file?.action == :modify
 }
 
+// Every file in a Nix store has this time.
+test "a file from the first day of 1970 isn't taken to be missing" {
+  stamp = "1970-01-01 00:00:01.000000000 +0000"
+  text = "--- a/x\t{stamp}\n+++ b/x\t{stamp}\n"
+  expect Patch.parse("{text}@@ -1 +0,0 @@\n-a\n").format() == "{names}@@ -1 +0,0 @@\n-a\n"
+  expect Patch.parse("{text}@@ -0,0 +1 @@\n+a\n").apply("b\n") == "a\nb\n"
+}
+
 test "a new file that has no git header goes by its one name" {
   parts = parts_of("--- /dev/null\n+++ x\n@@ -0,0 +1,2 @@\n+a\n+b\n", [0])
   expect parts.chosen.format() == "--- /dev/null\n+++ x\n@@ -0,0 +1 @@\n+a\n"
