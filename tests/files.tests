@@ -1,4 +1,5 @@
 import patchpick { DoesNotApply, ParseError, Parts, Patch, Picker }
+import time
 
 const git = "diff --git a/x b/x\n"
 const names = "--- a/x\n+++ b/x\n"
@@ -75,6 +76,24 @@ test "a file from the first day of 1970 isn't taken to be missing" {
   text = "--- a/x\t{stamp}\n+++ b/x\t{stamp}\n"
   expect Patch.parse("{text}@@ -1 +0,0 @@\n-a\n").format() == "{names}@@ -1 +0,0 @@\n-a\n"
   expect Patch.parse("{text}@@ -0,0 +1 @@\n+a\n").apply("b\n") == "a\nb\n"
+}
+
+test "only the epoch itself says that a file is missing, in any time zone" {
+  seconds = each(0, 1, -1, 60, 3600, -3600, 86_400)
+  zone = 15 * each(-48..=56)  // In minutes.
+  local = time.format(Moment.from_seconds(seconds + 60 * zone))[..19].replace("T", " ")
+  sign = if zone < 0 { "-" } else { "+" }
+  offset = "{sign}{(zone.abs() / 60).zero_pad(2)}{each("", ":")}{(zone.abs() % 60).zero_pad(2)}"
+  expect says_missing("{local} {offset}") == (seconds == 0)
+  expect says_missing("{local}.000000000 {offset}") == (seconds == 0)
+  expect not says_missing("{local}.500000000 {offset}")
+
+  // If the zone is left out, an hour could be the zone's, but a minute couldn't.
+  if seconds.abs() <= 60 { expect says_missing(local) == (seconds == 0) }
+}
+
+fn says_missing(stamp: Str) -> Bool {
+  Patch.parse("--- a/x\t{stamp}\n+++ b/x\t{today}\n@@ -0,0 +1 @@\n+a\n").file?.action == :create
 }
 
 test "a new file that has no git header goes by its one name" {
