@@ -132,7 +132,7 @@ fn parse_side(line: [u8]) -> Side {
   (name, stamp) = cut_stamp(line["--- ".size..].trim_end_chars(line_endings))
   Side {
     name: if name == "/dev/null" { none } else { copy name },
-    is_at_epoch: stamp is some(t) and (t.starts_with("1970-01-01") or t.starts_with("1969-12-31")),
+    is_at_epoch: stamp is some(t) and is_epoch(t),
   }
 }
 
@@ -152,6 +152,17 @@ fn cut_stamp(field: [u8]) -> ([u8], [u8]?) {
 // Reads the date and time that a timestamp starts with, as if they were in UTC.
 fn local_time(stamp: [u8]) -> Moment? {
   time.parse(concat([(try stamp.slice(0, local_time_size)).replace(" ", "T"), "Z"]))
+}
+
+fn is_epoch(stamp: [u8]) -> Bool {
+  local = local_time(stamp) else return false
+  (fraction, zone) = stamp[local_time_size..].trim_end().cut(' ')
+  if local.seconds() % 60 != 0 or fraction.any(byte => byte is '1'..='9') { return false }
+
+  // At the epoch, a clock shows just its zone's offset. If no zone is given, any real one will do.
+  minutes = local.seconds() / 60
+  offset = zone else return minutes % 15 == 0 and minutes.abs() <= 14 * 60
+  offset.replace(":", "").to_int() == minutes / 60 * 100 + minutes % 60
 }
 
 fn action_of(before: Side, after: Side, hunks: [Hunk]) -> Action? {
