@@ -140,6 +140,14 @@ test "a change that isn't made of lines is refused, and not dropped" {
   }
 }
 
+test "a symbolic link's new target is refused" {
+  target = "@@ -1 +1 @@\n-old\n\\ No newline at end of file\n+new\n\\ No newline at end of file\n"
+  expect Patch.parse("{git}index 489ce0f..3e5126c 120000\n{names}{target}") fails ParseError {
+    line_number: 1,
+    problem: :not_only_lines,
+  }
+}
+
 test "a damaged file is refused" {
   expect Patch.parse_files("1c1\n< a\n---\n> b\n") fails ParseError { problem: :no_patch, .. }
   expect Patch.parse("hello\n") fails ParseError { problem: :no_patch, .. }
