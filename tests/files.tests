@@ -148,6 +148,23 @@ test "a symbolic link's new target is refused" {
   }
 }
 
+// These are all the modes that git writes. The last two are a link's and a submodule's.
+test "only a plain file's change is divided, but anything can be created or deleted" {
+  (mode, is_plain) =
+    each(("100644", true), ("100755", true), ("100664", true), ("120000", false), ("160000", false))
+  changed = "{git}index 1234567..89abcde {mode}\n{names}{change}"
+  if is_plain {
+    expect Patch.parse(changed).format() == "{git}{names}{change}"
+  } else {
+    expect Patch.parse(changed) fails ParseError { line_number: 1, problem: :not_only_lines }
+  }
+
+  created = "{creation}@@ -0,0 +1 @@\n+a\n".replace("100755", mode)
+  deleted = "{deletion}@@ -1 +0,0 @@\n-a\n".replace("100755", mode)
+  expect parts_of(created, [0]).undo.format() == deleted
+  expect parts_of(deleted, [0]).undo.format() == created
+}
+
 test "a damaged file is refused" {
   expect Patch.parse_files("1c1\n< a\n---\n> b\n") fails ParseError { problem: :no_patch, .. }
   expect Patch.parse("hello\n") fails ParseError { problem: :no_patch, .. }
