@@ -3,7 +3,7 @@
 ## Open questions
 - **Are the spec's "items" always lines?** Taken as yes. A line is any bytes, so a file needn't be UTF-8.
 - **Where does an edited line go if it isn't picked?** Taken as the remainder. Editing a line changes the whole patch, and doesn't pick it.
-- **Should renames, copies, mode changes, and binary or empty files be pickable?** The spec speaks only of hunks, so a diff that has one is refused, and the change is never silently dropped.
+- **Should renames, copies, mode changes, changed links and submodules, and binary or empty files be pickable?** The spec speaks only of hunks, so a diff that has one is refused, and the change is never silently dropped.
 - **Is one hunk with no context, at the top of a file, the whole file?** The text can't say. It's taken to be, and its parts get three lines of context, which `git apply` needs. If it came from `-U0`, the caller has to ask for no context, or GNU patch may refuse a part or put it at the end of the file.
 
 ## Rules that must always hold

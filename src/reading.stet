@@ -29,7 +29,8 @@ ParseError is Shown {
       :no_patch => "this isn't a unified diff"
       :several_files => "another file starts here, so use Patch.parse_files"
       :bad_file_header => "this file header can't be read, or has no hunks"
-      :not_only_lines => "a rename, a copy, a new mode, or a binary or empty file can't be divided"
+      :not_only_lines => "a rename, a copy, a new mode, a changed link or submodule, "
+        + "or a binary or empty file can't be divided"
       :not_whole_file => "this creates or deletes a file, but doesn't hold all of it"
       :bad_hunk_header => "this hunk header can't be read"
       :wrong_counts => "this hunk's counts don't match its lines"
@@ -108,7 +109,12 @@ fn Reader.read_file(edit self) -> Patch fails ParseError {
   start = @at
   git_names = @read_field("diff --git ")
   git_mode = @read_field("new file mode ") else @read_field("deleted file mode ")
-  _ = @read_field("index ")  // Its hashes would be wrong for the parts.
+
+  // This line's hashes would be wrong for the parts, so only its mode matters.
+  if @read_field("index ") is some(index) and not is_plain_file(index) {
+    fail error_at(start, :not_only_lines)
+  }
+
   if not @is_at_names() { fail error_at(start, :not_only_lines) }
 
   before = parse_side(@lines[@at])
@@ -122,6 +128,13 @@ fn Reader.read_file(edit self) -> Patch fails ParseError {
   (old_name, new_name) =
     names_of(before.name, after.name, git_names) else fail error_at(start, :bad_file_header)
   patch.with_file(File.of(old_name, new_name, action, git_names is not none, git_mode, newline))
+}
+
+// git shows a link's target or a submodule's commit as a line, but half of such a change is no
+// good.
+fn is_plain_file(index: [u8]) -> Bool {
+  mode = index.cut(' ').1 else return true
+  mode.starts_with("100")
 }
 
 // A --- or +++ line. It says that there's no file by the name /dev/null, or as `diff -N` does, by
