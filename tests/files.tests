@@ -140,6 +140,15 @@ test "a change that isn't made of lines is refused, and not dropped" {
   }
 }
 
+test "a diff that's all lines isn't refused for what's said about it" {
+  text = each(
+    "Subject: Mend\n\nBinary files are now skipped.\n\n{git}{names}{change}",
+    "{git}dissimilarity index 100%\nindex 1234567..89abcde 100644\n{names}{change}",
+  )
+
+  expect Patch.parse(text).format() == "{git}{names}{change}"
+}
+
 test "a symbolic link's new target is refused" {
   target = "@@ -1 +1 @@\n-old\n\\ No newline at end of file\n+new\n\\ No newline at end of file\n"
   expect Patch.parse("{git}index 489ce0f..3e5126c 120000\n{names}{target}") fails ParseError {
