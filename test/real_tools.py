@@ -12,9 +12,23 @@ from pathlib import Path
 
 NAMES = ["plain", "with space", "café", "folder/inner", "tool.sh"]
 PARTS = ["chosen", "remainder", "undo"]
-STYLES = ["for -p0", "without tabs", "with CR LF"]  # These are besides "git" and "diff".
+STYLES = ["mail", "for -p0", "without tabs", "with CR LF"]  # Besides "git" and "diff".
 DRAFTS = [b"draft\n", b"draft\r\n", b"-- draft\n"]  # The driver edits "draft" to "a".
 ENV = {**os.environ, "GIT_CONFIG_GLOBAL": os.devnull, "GIT_CONFIG_NOSYSTEM": "1", "LC_ALL": "C"}
+
+# Each of these lines starts as some line of a diff does.
+MESSAGE = """Mend it
+
+Binary files are now skipped.
+Only in the tests, though.
+index the new file mode too:
+- one
++ two
+--- three
+@@
+ rename from here
+\\ on
+"""
 
 
 def run(folder, *command, codes=(0,)):
@@ -75,6 +89,15 @@ def make_diff(folder, before, after, context, style):
     work = folder / "a"
     write_tree(work, before)
     run(work, "git", "init", "-q")
+    if style == "mail":
+        for tree in before, after:
+            write_tree(work, tree)
+            run(work, "git", "add", "-A")
+            run(work, "git", "-c", "user.name=A", "-c", "user.email=a@example.org",
+                "commit", "-q", "--allow-empty", "-m", MESSAGE)
+        return run(work, "git", "format-patch", "-1", "--stdout", "--no-renames", "-B",
+                   f"-U{context}") if before != after else b""
+
     if style == "git":
         run(work, "git", "add", "-A")
         write_tree(work, after)
@@ -132,7 +155,7 @@ def check(folder, driver, seed, before, after, context, wanted, style):
         assert apply(tool, "undo") == before, tool
         assert apply(tool, "chosen") == middles[0], tool
         assert apply(tool, "remainder") == edited, tool
-        if style == "git" and "tool.sh" in after:
+        if style in ("git", "mail") and "tool.sh" in after:
             assert os.access(work / "tool.sh", os.X_OK), tool
     shutil.rmtree(folder)
 
@@ -154,6 +177,9 @@ def main():
                 check(folder, driver, seed, *trees, context, wanted, "git" if seed % 3 else "diff")
             check(folder, driver, seed, *trees, context, "same", STYLES[seed % len(STYLES)])
         check(folder, driver, 0, *large_trees(), 3, "same", "git")
+
+        # git's -B only marks a file as rewritten if it has some hundreds of bytes.
+        check(folder, driver, 0, {"plain": b"a\n" * 300}, {"plain": b"b\n" * 300}, 3, "same", "mail")
 
 
 main()
