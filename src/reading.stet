@@ -98,7 +98,10 @@ fn Reader.find_file(edit self) -> Bool fails ParseError {
   while @at < @lines.size {
     if @is_at("diff --git ") or @is_at_names() { return true }
     if @is_at("@@ -") { fail error_at(@at, :unexpected_line) }
-    if @is_at("Binary files ") { fail error_at(@at, :not_only_lines) }
+    if @is_at("Binary files ") and @lines[@at].trim_end().ends_with(" differ") {
+      fail error_at(@at, :not_only_lines)
+    }
+
     @at += 1
   }
 
@@ -109,6 +112,7 @@ fn Reader.read_file(edit self) -> Patch fails ParseError {
   start = @at
   git_names = @read_field("diff --git ")
   git_mode = @read_field("new file mode ") else @read_field("deleted file mode ")
+  _ = @read_field("dissimilarity index ")
 
   // This line's hashes would be wrong for the parts, so only its mode matters.
   if @read_field("index ") is some(index) and not is_plain_file(index) {
