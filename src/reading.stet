@@ -46,8 +46,14 @@ ParseError is Shown {
 // `at` is the index of the next line to read.
 type Reader { lines: List<[u8]>, at: Size = 0 }
 
+fn Reader.new(text: [u8]) -> Reader fails ParseError {
+  lines = text.split_inclusive('\n')
+  if not text.is_empty() and not has_newline(text) { fail error_at(lines.size - 1, :cut_short) }
+  Reader { lines }
+}
+
 internal fn read_patch(text: [u8]) -> Patch fails ParseError {
-  var reader = Reader { lines: text.split_inclusive('\n') }
+  var reader = Reader(text)
   if reader.is_blank_from_here() or reader.is_at("@@") {
     patch = reader.read_hunks()
     if not reader.is_blank_from_here() { fail error_at(reader.at, :unexpected_line) }
@@ -61,7 +67,7 @@ internal fn read_patch(text: [u8]) -> Patch fails ParseError {
 }
 
 internal fn read_patches(text: [u8]) -> List<Patch> fails ParseError {
-  var reader = Reader { lines: text.split_inclusive('\n') }, patches = List<Patch>()
+  var reader = Reader(text), patches = List<Patch>()
   if reader.is_at("@@") { return [read_patch(text)] }
   while reader.find_file() { patches.push(reader.read_file()) }
   if patches.is_empty() and not is_blank(text) { fail error_at(0, :no_patch) }
@@ -72,16 +78,17 @@ fn error_at(index: Size, problem: Problem) -> ParseError {
   ParseError { line_number: index + 1, problem }
 }
 
-fn Reader.is_at(self, prefix: [u8]) -> Bool {
-  @lines.get(@at) is some(line) and line.starts_with(prefix)
-}
+// Returns the next line, or a later one. It's empty past the end of the text.
+fn Reader.peek(self, ahead: Size = 0) -> [u8] { @lines.get(@at + ahead) else "".bytes }
+
+fn Reader.is_at(self, prefix: [u8]) -> Bool { @peek().starts_with(prefix) }
 
 fn is_blank(text: [u8]) -> Bool { text.trim().is_empty() }
 
 fn Reader.is_blank_from_here(self) -> Bool { @lines[@at..].all(line => is_blank(line)) }
 
-fn Reader.is_at_names(self) -> Bool {
-  @is_at("--- ") and @lines.get(@at + 1) is some(next) and next.starts_with("+++ ")
+fn Reader.is_at_names(self, ahead: Size = 0) -> Bool {
+  @peek(ahead).starts_with("--- ") and @peek(ahead + 1).starts_with("+++ ")
 }
 
 // If the next line has this prefix, returns the rest of it without its ending.
@@ -129,6 +136,7 @@ fn Reader.read_file(edit self) -> Patch fails ParseError {
 
   patch = @read_hunks()
   action = action_of(before, after, patch.hunks) else fail error_at(start, :not_whole_file)
+  if git_mode is not none and action == :modify { fail error_at(start, :bad_file_header) }
   (old_name, new_name) =
     names_of(before.name, after.name, git_names) else fail error_at(start, :bad_file_header)
   patch.with_file(File.of(old_name, new_name, action, git_names is not none, git_mode, newline))
@@ -213,6 +221,8 @@ fn Reader.read_hunks(edit self) -> Patch fails ParseError {
     hunks.push(@read_hunk())
   }
 
+  // What's left of a hunk's header would otherwise be skipped as a message, and so would the hunk.
+  if @is_at_damaged_hunk() { fail error_at(@at, :bad_hunk_header) }
   Patch(hunks) catch e { fail error_at(starts[e.hunk], :invalid_hunk(e.flaw)) }
 }
 
@@ -237,14 +247,26 @@ fn Reader.read_hunk(edit self) -> Hunk fails ParseError {
 }
 
 fn Reader.is_at_hunk_line(self) -> Bool {
-  is_at_signature = @is_at("-- \n") or @is_at("-- \r\n")  // This ends a patch that's sent by mail.
-  (@is_at("+") or @is_at("-") or @is_at(" ")) and not is_at_signature and not @is_at_names()
+  has_mark(@peek()) and not @is_at_signature() and not @is_at_names()
+}
+
+fn has_mark(line: [u8]) -> Bool { LineKind.all.any(kind => line.first() == kind.mark) }
+
+// "-- " ends a patch that's sent by mail. With no signature after it, it's the removal of "- ".
+fn Reader.is_at_signature(self) -> Bool {
+  next = @peek(1)
+  (@is_at("-- \n") or @is_at("-- \r\n"))
+    and not next.is_empty()
+    and not ["+", "-", "diff "].any(prefix => next.starts_with(prefix))
+}
+
+fn Reader.is_at_damaged_hunk(self) -> Bool {
+  @peek().contains("@@") and has_mark(@peek(1)) and not @is_at_names() and not @is_at_names(1)
 }
 
 // Returns none if the next line can't be part of a hunk.
 fn Reader.read_line(edit self) -> Line? fails ParseError {
   raw = try @lines.get(@at)
-  if not has_newline(raw) { fail error_at(@at, :cut_short) }
 
   // Editors and mailers strip the space from an empty line of context.
   var line = if raw == "\n" or raw == "\r\n" {

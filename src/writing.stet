@@ -9,7 +9,7 @@ internal fn write_header(edit out: List<u8>, file: File) {
     out.append(concat(["diff --git ", file.old_name, " ", file.new_name, newline]))
   }
 
-  if file.git_mode is some(mode) and file.action != :modify {
+  if file.git_mode is some(mode) {
     out.append(concat([
       if file.action == :create { "new" } else { "deleted" },
       " file mode ",

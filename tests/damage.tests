@@ -45,3 +45,9 @@ test "a patch that stops in the middle of any line is refused" {
   text = mail[..each(1..mail.size)]
   if not text.ends_with("\n") { expect Patch.parse_files(text) fails ParseError { .. } }
 }
+
+test "a name or a subject may have @@ in it" {
+  heading = each("", "diff -u a/y@@1 b/y@@2\n", "1234567 Read @@ lines\ndiff --git a/y@@1 b/y@@2\n")
+  text = "{first}{heading}--- a/y@@1\n+++ b/y@@2\n@@ -1 +1 @@\n-a\n+b\n"
+  expect Patch.parse_files(text).size == 2
+}
