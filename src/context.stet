@@ -35,7 +35,9 @@ fn looks_like_whole_file(hunks: [Hunk]) -> Bool {
 fn context_before(hunk: Hunk) -> Size { next_change(hunk.lines, 0) }
 
 fn context_after(hunk: Hunk) -> Size {
-  hunk.lines.size - 1 - (hunk.lines.find_last_where(line => line.kind != :context) else -1)
+  last = hunk.lines.find_last_where(line => line.kind != :context)
+    else panic("each of a patch's hunks has a change")
+  hunk.lines.size - 1 - last
 }
 
 // Leaves at most `context` lines around each change. Changes stay in one hunk if their context
