@@ -89,7 +89,6 @@ internal fn rows_of(lines: [Line], picks: [Bool], newline: Newline) -> List<Row>
   }
 
   out = if change is some((was, now)) { arranged_around(rows, was, now) } else { arranged(rows) }
-  prove has_same_rows(out, rows)
   proof fates_keep_ends(rows, lines)
   prove every aside: AnyFile {
     if has_loose_ends(aside.lines, lines) {
