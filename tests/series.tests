@@ -1,0 +1,34 @@
+import patchpick { ParseError, Patch }
+
+const four = "@@ -1,7 +1,7 @@\n 1\n 2\n 3\n-4\n+four\n 5\n 6\n 7\n"
+const six = "@@ -3,7 +3,7 @@\n 3\n four\n 5\n-6\n+six\n 7\n 8\n 9\n"
+
+// One commit, as `git format-patch` writes it. Its "diff --git" is on line 10 of 25.
+fn mail(name: Str, hunk: Str) -> Text {
+  "From e467e9b1ffeb3103a88f92453137b893520a66d4 Mon Sep 17 00:00:00 2001\n"
+    + "From: A <a@example.org>\nDate: Wed, 6 Jan 2027 15:37:31 +0000\nSubject: [PATCH] Mend\n\n"
+    + "---\n {name} | 2 +-\n 1 file changed, 1 insertion(+), 1 deletion(-)\n\n"
+    + "diff --git a/{name} b/{name}\nindex 0719398..e0376f4 100644\n--- a/{name}\n+++ b/{name}\n"
+    + "{hunk}-- \n2.39.5\n\n"
+}
+
+test "two commits to one file are refused, but each is accepted by itself" {
+  (first, second) = (mail("f", four), mail("f", six))
+  expect Patch.parse_files(first).size == 1
+  expect Patch.parse_files(second).size == 1
+  expect Patch.parse_files("{first}\n{second}") fails ParseError { line_number: 36, .. }
+}
+
+test "a series is accepted until it comes back to a file" {
+  two = "{mail("f", four)}\n{mail("g", four)}"
+  expect Patch.parse_files(two) == [Patch.parse(mail("f", four)), Patch.parse(mail("g", four))]
+  expect Patch.parse_files("{two}\n{mail("f", six)}") fails ParseError { line_number: 62, .. }
+}
+
+test "a file that turns into a symbolic link is refused" {
+  text = "diff --git a/f b/f\ndeleted file mode 100644\nindex 7898192..0000000\n"
+    + "--- a/f\n+++ /dev/null\n@@ -1 +0,0 @@\n-a\n"
+    + "diff --git a/f b/f\nnew file mode 120000\nindex 0000000..7937c68\n"
+    + "--- /dev/null\n+++ b/f\n@@ -0,0 +1 @@\n+g\n\\ No newline at end of file\n"
+  expect Patch.parse_files(text) fails ParseError { line_number: 8, .. }
+}
