@@ -190,7 +190,22 @@ proof fn edit_is_sound(was: [Line], now: [Line], at: Int, may_end: Bool) {
 pub fn Patch.parse(text: [u8]) -> Patch fails ParseError { reading.read_patch(text) }
 
 // Reads a unified diff of any number of files, such as `git diff` writes, as a patch for each.
-pub fn Patch.parse_files(text: [u8]) -> List<Patch> fails ParseError { reading.read_patches(text) }
+pub fn Patch.parse_files(text: [u8]) -> List<Patch> fails ParseError {
+  claim if succeeds { are_for_different_files(result) }
+
+  reading.read_patches(text)
+}
+
+// Whether no two of the patches have the same old name, and no two have the same new name.
+internal spec fn are_for_different_files(patches: [Patch]) -> Bool {
+  every j in 0..patches.size {
+    every i in 0..j {
+      if patches[i].file is some(earlier) and patches[j].file is some(later) {
+        earlier.old_name != later.old_name and earlier.new_name != later.new_name
+      }
+    }
+  }
+}
 
 // Writes the patch as a unified diff, which is empty if the patch is.
 pub fn Patch.format(self) -> List<u8> {

@@ -32,3 +32,49 @@ test "a file that turns into a symbolic link is refused" {
     + "--- /dev/null\n+++ b/f\n@@ -0,0 +1 @@\n+g\n\\ No newline at end of file\n"
   expect Patch.parse_files(text) fails ParseError { line_number: 8, .. }
 }
+
+// There are few of these, so that they often repeat. All but the last may be one path.
+table Name | text: Str {
+  plain    | "f"
+  dotted   | "./f"
+  quoted   | "\"f\""
+  capital  | "F"
+  other    | "g"
+}
+
+type Form = changed | dated | unchanged | created | deleted
+data Diff { before: Name, after: Name, form: Form, is_git: Bool, is_crlf: Bool }
+
+fn Diff.text(self) -> Text {
+  (a, b) = (@before.text, @after.text)
+  rest: Text = match @form {
+    :changed => "--- {a}\n+++ {b}\n{four}"
+    :dated => "--- {a}\t2027-01-06 09:00:00\n+++ {b}\t2027-01-06 09:00:01\n{six}"
+    :unchanged => "--- {a}\n+++ {b}\n@@ -1 +1 @@\n a\n"
+    :created => "--- /dev/null\n+++ {b}\n@@ -0,0 +1 @@\n+a\n"
+    :deleted => "--- {a}\n+++ /dev/null\n@@ -1 +0,0 @@\n-a\n"
+  }
+
+  text = if @is_git { "diff --git {a} {b}\n{rest}" } else { rest }
+  if @is_crlf { text.replace("\n", "\r\n") } else { text }
+}
+
+test "diffs are read together as they are alone, until an old name or a new name repeats" (
+  diffs: List<Diff>,
+) {
+  var text = "", patches = List<Patch>()
+  for diff in diffs {
+    start = text.count("\n") + 1
+    text.add(diff.text())
+    patch = Patch.parse(diff.text())
+    is_repeat = patches.any(earlier => earlier.file?.old_name == patch.file?.old_name)
+      or patches.any(earlier => earlier.file?.new_name == patch.file?.new_name)
+    if is_repeat {
+      expect Patch.parse_files(text) fails ParseError { line_number: start, .. }
+      return
+    }
+
+    patches.push(patch)
+    expect Patch.parse_files(text) == patches
+  }
+}
