@@ -5,7 +5,6 @@
 - **Where does an edited line go if it isn't picked?** Taken as the remainder. Editing a line changes the whole patch, and doesn't pick it.
 - **Should renames, copies, mode changes, changed links and submodules, and binary or empty files be pickable?** The spec speaks only of hunks, so a diff that has one is refused, and the change is never silently dropped.
 - **Is one hunk with no context, at the top of a file, the whole file?** The text can't say. It's taken to be, and its parts get three lines of context, which `git apply` needs. If it came from `-U0`, the caller has to ask for no context, or GNU patch may refuse a part or silently put it at the end of the file. The alternative is for `parts` to fail there until the caller says which it is.
-- **Should a text with two patches for one file be refused?** A series of commits has them. Each is divided by itself, and the second's parts expect all of the first, so the chosen parts may not apply one after the other. Undos go in reverse order. The alternatives are to refuse the text, or to merge the two first.
 - **Is `git diff --no-index x y` a rename?** It's accepted, and each part has both names. GNU patch changes x, and all is well. `git apply` renames x to y with the chosen part, and then refuses the other two. The alternative is to refuse it like any rename.
 - **Should `diff -r`'s "Only in" lines be refused?** They're read past, as git and GNU patch do, so such a file is in no part. `diff -rN` includes it.
 
@@ -16,7 +15,8 @@
 4. Every hunk's positions and counts match its contents.
 5. No two hunks of a patch that I'm given overlap or touch. They're joined into one.
 6. A patch that's damaged or doesn't fit my file is refused, and never half used.
-7. If `git apply` and GNU patch take the patch that I gave, they take its parts, whatever context I ask for. With no context, git needs `--unidiff-zero`, and the open questions have three exceptions: `-U0` at the top of a file, two patches for one file, and `--no-index`.
+7. If `git apply` and GNU patch take the patch that I gave, they take its parts, whatever context I ask for. With no context, git needs `--unidiff-zero`, and the open questions have two exceptions: `-U0` at the top of a file, and `--no-index`.
+8. A text that's accepted never gives me two patches with the same old name, or two with the same new name.
 
 ## Other rules
 - In a run of changes, each run of picked additions takes the place of the next run of picked removals. If none is left, it goes after the lines that stay.
@@ -30,6 +30,8 @@
 - A new file is created by the first part that has any of it. A file is deleted by the part that removes its last line.
 - The new-file positions in a given patch are ignored and worked out again, so a patch from which hunks were cut by hand is accepted. Wrong counts are refused.
 - Given hunks have to be in order, and may share only context. One that changes nothing is dropped.
+- A patch that changes nothing still counts as its file's patch. A second patch that's damaged, or isn't lines, is refused for that.
+- `Patch.parse` stops at a text's second patch. It fails with `:repeated_file` if that's a sound patch for the same file, and otherwise with `:several_files`.
 - Commit messages, `index` lines, timestamps and the headings after `@@` are read past, and aren't in the parts.
 - A given file is missing if its name is /dev/null or its time is exactly the start of 1970, in its time zone.
 - A part says that a file is missing with /dev/null. But if it isn't a git diff and its two names differ, it keeps both, and gives the missing one the start of 1970 as its time.

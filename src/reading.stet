@@ -3,7 +3,7 @@
 import time
 import ./files { Action, File }
 import ./hunks { Hunk, Line, LineKind, Newline, has_newline }
-import ./patches { Flaw, Patch }
+import ./patches { Flaw, Patch, are_for_different_files }
 
 const line_endings = ascii_set("\r\n")
 const local_time_size = "1970-01-01 00:00:00".size
@@ -11,6 +11,7 @@ const local_time_size = "1970-01-01 00:00:00".size
 pub type Problem =
   | no_patch
   | several_files
+  | repeated_file
   | bad_file_header
   | not_only_lines
   | not_whole_file
@@ -28,6 +29,7 @@ ParseError is Shown {
     reason = match @problem {
       :no_patch => "this isn't a unified diff"
       :several_files => "another file starts here, so use Patch.parse_files"
+      :repeated_file => "this file already has a patch, so each commit has to be divided by itself"
       :bad_file_header => "this file header can't be read, or has no hunks"
       :not_only_lines => "a rename, a copy, a new mode, a changed link or submodule, "
         + "or a binary or empty file can't be divided"
@@ -62,16 +64,47 @@ internal fn read_patch(text: [u8]) -> Patch fails ParseError {
 
   if not reader.find_file() { fail error_at(0, :no_patch) }
   patch = reader.read_file()
-  if reader.find_file() { fail error_at(reader.at, :several_files) }
-  patch
+  if not reader.find_file() { return patch }
+
+  // A second patch is refused either way, but Patch.parse_files is no help if it's for this file.
+  start = reader.at
+  second = reader.read_file() catch _ { fail error_at(start, :several_files) }
+  var seen = SeenNames {}
+  are_different = seen.add(patch) and seen.add(second)
+  fail error_at(start, if are_different { :several_files } else { :repeated_file })
 }
 
 internal fn read_patches(text: [u8]) -> List<Patch> fails ParseError {
-  var reader = Reader(text), patches = List<Patch>()
+  claim if succeeds { are_for_different_files(result) }
+
+  var reader = Reader(text), patches = List<Patch>(), seen = SeenNames {}
   if reader.is_at("@@") { return [read_patch(text)] }
-  while reader.find_file() { patches.push(reader.read_file()) }
+  while reader.find_file() {
+    invariant are_for_different_files(patches)
+    invariant every earlier in patches { seen.has(earlier) }
+
+    start = reader.at
+    patch = reader.read_file()
+
+    // The parts of a file's second patch would expect all of its first, and not just a chosen part.
+    if not seen.add(patch) { fail error_at(start, :repeated_file) }
+    patches.push(patch)
+  }
+
   if patches.is_empty() and not is_blank(text) { fail error_at(0, :no_patch) }
   patches
+}
+
+type SeenNames { old_names: Set<List<u8>> = Set(), new_names: Set<List<u8>> = Set() }
+
+spec fn SeenNames.has(self, patch: Patch) -> Bool {
+  patch.file is some(file) and @old_names.has(file.old_name) and @new_names.has(file.new_name)
+}
+
+// Returns false if an earlier patch had the same old name, or the same new name.
+fn SeenNames.add(edit self, patch: Patch) -> Bool {
+  file = patch.file else panic("it was read with a header")
+  @old_names.add(file.old_name) and @new_names.add(file.new_name)
 }
 
 fn error_at(index: Size, problem: Problem) -> ParseError {

@@ -16,13 +16,38 @@ test "two commits to one file are refused, but each is accepted by itself" {
   (first, second) = (mail("f", four), mail("f", six))
   expect Patch.parse_files(first).size == 1
   expect Patch.parse_files(second).size == 1
-  expect Patch.parse_files("{first}\n{second}") fails ParseError { line_number: 36, .. }
+  expect Patch.parse_files("{first}\n{second}") fails ParseError {
+    line_number: 36,
+    problem: :repeated_file,
+  }
+}
+
+test "Patch.parse doesn't take a file's second patch for another file" {
+  first = mail("f", four)
+  expect Patch.parse("{first}\n{mail("f", six)}") fails ParseError {
+    line_number: 36,
+    problem: :repeated_file,
+  }
+
+  other = mail("g", each(six, "@@ damaged\n"))
+  expect Patch.parse("{first}\n{other}") fails ParseError {
+    line_number: 36,
+    problem: :several_files,
+  }
+}
+
+test "the error says what to do" {
+  expect "{ParseError { line_number: 36, problem: :repeated_file }}"
+    == "line 36: this file already has a patch, so each commit has to be divided by itself"
 }
 
 test "a series is accepted until it comes back to a file" {
   two = "{mail("f", four)}\n{mail("g", four)}"
   expect Patch.parse_files(two) == [Patch.parse(mail("f", four)), Patch.parse(mail("g", four))]
-  expect Patch.parse_files("{two}\n{mail("f", six)}") fails ParseError { line_number: 62, .. }
+  expect Patch.parse_files("{two}\n{mail("f", six)}") fails ParseError {
+    line_number: 62,
+    problem: :repeated_file,
+  }
 }
 
 test "a file that turns into a symbolic link is refused" {
@@ -30,7 +55,7 @@ test "a file that turns into a symbolic link is refused" {
     + "--- a/f\n+++ /dev/null\n@@ -1 +0,0 @@\n-a\n"
     + "diff --git a/f b/f\nnew file mode 120000\nindex 0000000..7937c68\n"
     + "--- /dev/null\n+++ b/f\n@@ -0,0 +1 @@\n+g\n\\ No newline at end of file\n"
-  expect Patch.parse_files(text) fails ParseError { line_number: 8, .. }
+  expect Patch.parse_files(text) fails ParseError { line_number: 8, problem: :repeated_file }
 }
 
 // There are few of these, so that they often repeat. All but the last may be one path.
@@ -70,7 +95,11 @@ test "diffs are read together as they are alone, until an old name or a new name
     is_repeat = patches.any(earlier => earlier.file?.old_name == patch.file?.old_name)
       or patches.any(earlier => earlier.file?.new_name == patch.file?.new_name)
     if is_repeat {
-      expect Patch.parse_files(text) fails ParseError { line_number: start, .. }
+      expect Patch.parse_files(text) fails ParseError {
+        line_number: start,
+        problem: :repeated_file,
+      }
+
       return
     }
 
