@@ -160,6 +160,21 @@ def check(folder, driver, seed, before, after, context, wanted, style):
     shutil.rmtree(folder)
 
 
+def check_many_files(folder, driver):
+    """A diff of 50,000 files is divided, and refused if it then comes back to the first."""
+    patches = [b"--- a/%05d\n+++ b/%05d\n@@ -1 +1,2 @@\n a\n+b\n" % (i, i) for i in range(50_000)]
+    folder.mkdir()
+    (folder / "given.patch").write_bytes(b"".join(patches))
+    run(folder, driver, "0", "3", "same")
+    parts = (folder / "chosen.patch").read_bytes() + (folder / "remainder.patch").read_bytes()
+    assert sorted(re.split(rb"(?=--- )", parts)[1:]) == patches
+
+    (folder / "given.patch").write_bytes(b"".join(patches) + patches[0])
+    said = run(folder, driver, "0", "3", "same", codes=(1,))
+    assert b"line 250001: this file already has a patch" in said, said
+    shutil.rmtree(folder)
+
+
 def main():
     if not all(shutil.which(tool) for tool in ["git", "diff", "patch"]):
         Path(os.environ["SKIP_FILE"]).write_text("this needs git, diff and patch")
@@ -177,6 +192,7 @@ def main():
                 check(folder, driver, seed, *trees, context, wanted, "git" if seed % 3 else "diff")
             check(folder, driver, seed, *trees, context, "same", STYLES[seed % len(STYLES)])
         check(folder, driver, 0, *large_trees(), 3, "same", "git")
+        check_many_files(folder, driver)
 
         # git's -B only marks a file as rewritten if it has some hundreds of bytes.
         check(folder, driver, 0, {"plain": b"a\n" * 300}, {"plain": b"b\n" * 300}, 3, "same", "mail")
