@@ -1,6 +1,8 @@
-import patchpick { Action, LineKind, ParseError, Patch }
+import patchpick { Action, Line, LineKind, ParseError, Patch }
+import ./helpers { with_crlf }
 
-const first = "--- a/x\n+++ b/x\n@@ -1 +1 @@\n-a\n+b\n"
+const header = "--- a/f\n+++ b/f\n"
+const first = "{header}@@ -1 +1 @@\n-a\n+A\n"
 
 test "damage after a hunk isn't taken for a message" {
   rest = each(
@@ -9,7 +11,29 @@ test "damage after a hunk isn't taken for a message" {
     "-- \n-c\n",  // The count is too low, and the next removed line looks like a signature.
   )
 
-  expect Patch.parse_files("{first}{rest}") fails ParseError { .. }
+  text = "{first}{rest}".replace("\n", each("\n", "\r\n"))
+  expect Patch.parse_files(text) fails ParseError { .. }
+}
+
+test "a binary file isn't lost from a diff with CR LF" {
+  text = with_crlf("{first}Binary files a/p and b/p differ\n")
+  expect Patch.parse_files(text) fails ParseError { line_number: 6, problem: :not_only_lines }
+}
+
+test "a change after an empty line isn't lost from a diff with CR LF" {
+  text = with_crlf("{first}\n+B\n")
+  expect Patch.parse_files(text) fails ParseError { line_number: 3, problem: :wrong_counts }
+}
+
+test "a mail with CR LF may have an empty line of context, and a signature" {
+  text = with_crlf("{header}@@ -1,2 +1,2 @@\n-a\n+A\n\n-- \n2.39.5\n")
+  patches = Patch.parse_files(text)
+  expect patches.size == 1 and patches[0].hunks.size == 1
+  expect patches[0].hunks[0].lines == [
+    Line { kind: :removed, text: "a\r\n".bytes },
+    Line { kind: :added, text: "A\r\n".bytes },
+    Line { kind: :context, text: "\r\n".bytes },
+  ]
 }
 
 const mail = [
@@ -33,16 +57,18 @@ fn outline(patches: [Patch]) -> List<(Action?, List<LineKind>)> {
 }
 
 test "if any one byte is damaged, the patch is refused or still has every change" {
-  at = each(0..mail.size)
+  whole = mail.replace("\n", each("\n", "\r\n"))
+  at = each(0..whole.size)
   byte = each("", "x", "1", " ", "@", "-")
-  text = "{mail[..at]}{byte}{mail[at + each(0, 1)..]}"
-  expected = outline(Patch.parse_files(mail))
+  text = "{whole[..at]}{byte}{whole[at + each(0, 1)..]}"
+  expected = outline(Patch.parse_files(whole))
   patches = Patch.parse_files(text) catch _ { return }
   expect outline(patches) == expected
 }
 
 test "a patch that stops in the middle of any line is refused" {
-  text = mail[..each(1..mail.size)]
+  whole = mail.replace("\n", each("\n", "\r\n"))
+  text = whole[..each(1..whole.size)]
   if not text.ends_with("\n") { expect Patch.parse_files(text) fails ParseError { .. } }
 }
 
@@ -50,4 +76,35 @@ test "a name or a subject may have @@ in it" {
   heading = each("", "diff -u a/y@@1 b/y@@2\n", "1234567 Read @@ lines\ndiff --git a/y@@1 b/y@@2\n")
   text = "{first}{heading}--- a/y@@1\n+++ b/y@@2\n@@ -1 +1 @@\n-a\n+b\n"
   expect Patch.parse_files(text).size == 2
+}
+
+// What a diff, a mail or the rest of a hunk may have after a hunk's counts run out.
+const later_lines: List<Text> = [
+  "",
+  "\n",
+  " c\n",
+  "+B\n",
+  "-b\n",
+  "-- \n",
+  "2.39.5\n",
+  "\\ No newline at end of file\n",
+  "@ -9 +9 @@\n",
+  "@@ -9 +9 @@\n",
+  "Binary files a/p and b/p differ\n",
+  "diff --git a/g b/g\n",
+  "--- a/g\n+++ b/g\n@@ -1,2 +1 @@\n\n-a\n",
+]
+
+test "whatever follows a hunk, CR LF changes nothing about what's read or refused" {
+  text = "{first}{each(later_lines)}{each(later_lines)}{each(later_lines)}"
+  patches = Patch.parse_files(text) catch e {
+    expect Patch.parse_files(with_crlf(text)) fails ParseError {
+      line_number: e.line_number,
+      problem: e.problem,
+    }
+
+    return
+  }
+
+  expect outline(Patch.parse_files(with_crlf(text))) == outline(patches)
 }

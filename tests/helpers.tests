@@ -27,6 +27,8 @@ pub fn file(words: Str) -> List<u8> {
   bytes
 }
 
+pub fn with_crlf(text: [u8]) -> List<u8> { text.replace("\n", "\r\n") }
+
 // There are few of these, so that generated files have many lines in common.
 pub type Word = a | b | c | d
 

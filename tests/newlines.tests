@@ -1,6 +1,6 @@
 import diff
 import patchpick { LineKind, Patch, Picker }
-import ./helpers { Context, Sample, file, hunk, picking, picking_by }
+import ./helpers { Context, Sample, file, hunk, picking, picking_by, with_crlf }
 
 test "a last line that stays gains a newline if something is added after it" {
   parts = picking("a -b$ +X", [2]).parts()
@@ -93,8 +93,6 @@ test "in a CR LF file, the last line gains CR LF" {
   picker.pick_line(0, 3)
   expect picker.parts().chosen.apply("a\r\nb") == "a\r\nb\r\nX\r\n"
 }
-
-fn with_crlf(text: [u8]) -> List<u8> { text.replace("\n", "\r\n") }
 
 test "the same picks do the same to a CR LF file as to an LF one" (
   before: Sample,
