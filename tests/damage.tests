@@ -36,6 +36,11 @@ test "a mail with CR LF may have an empty line of context, and a signature" {
   ]
 }
 
+test "a removed line isn't taken for a signature if an addition follows it" {
+  text = "{first}-- \n+B\n".replace("\n", each("\n", "\r\n"))
+  expect Patch.parse_files(text) fails ParseError { line_number: 3, problem: :wrong_counts }
+}
+
 const mail = [
   "Subject: Mend\n\n---\n x | 5 ++---\n\n",
   "diff --git a/x b/x\nindex 1234567..89abcde 100644\n--- a/x\n+++ b/x\n",
