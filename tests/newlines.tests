@@ -107,3 +107,27 @@ test "the same picks do the same to a CR LF file as to an LF one" (
   expect picking_by(crlf, picks).parts().chosen.apply(with_crlf(before.bytes()))
     == with_crlf(picking_by(lf, picks).parts().chosen.apply(before.bytes()))
 }
+
+test "a line gains the last newline that the patch shows" {
+  text = "--- a/f\n+++ b/f\n@@ -1,2 +1,2 @@\n-a\n+A\n b\n"
+    + "@@ -5,2 +5,2 @@\n e\n-f\n\\ No newline at end of file\n+g\r\n"
+  var picker = Picker(Patch.parse(text))
+  picker.pick_line(1, 2)
+  expect picker.parts().chosen.apply("a\nb\nc\nd\ne\nf") == "a\nb\nc\nd\ne\nf\r\ng\r\n"
+}
+
+test "a line gains the last newline however the endings are mixed, even from an earlier hunk" {
+  (a, b, e) = (each("\n", "\r\n"), each("\n", "\r\n"), each("\n", "\r\n"))
+  g = each("\n", "\r\n", "")
+  shows_e = each(true, false)
+
+  no_newline = "\n\\ No newline at end of file\n"
+  var text = "@@ -1,2 +1 @@\n-a{a} b{b}"
+  text.add(if shows_e { "@@ -5,2 +4,2 @@\n e{e}" } else { "@@ -6 +5 @@\n" })
+  text.add("-f{no_newline}+g{if g.is_empty() { no_newline } else { g }}")
+
+  before = "a{a}b{b}c\nd\ne{e}f"
+  gained = if not g.is_empty() { g } else if shows_e { e } else { b }
+  chosen = picking_by(Patch.parse(text), [false, false, true]).parts().chosen
+  expect chosen.apply(before) == "{before}{gained}g{g}"
+}
