@@ -41,6 +41,11 @@ test "a removed line isn't taken for a signature if an addition follows it" {
   expect Patch.parse_files(text) fails ParseError { line_number: 3, problem: :wrong_counts }
 }
 
+test "a removed line isn't taken for a signature if context and then a change follow it" {
+  text = "{first}-- \n c\n+B\n"
+  expect Patch.parse_files(text) fails ParseError { line_number: 3, problem: :wrong_counts }
+}
+
 const mail = [
   "Subject: Mend\n\n---\n x | 5 ++---\n\n",
   "diff --git a/x b/x\nindex 1234567..89abcde 100644\n--- a/x\n+++ b/x\n",
