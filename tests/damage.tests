@@ -46,6 +46,27 @@ test "a removed line isn't taken for a signature if context and then a change fo
   expect Patch.parse_files(text) fails ParseError { line_number: 3, problem: :wrong_counts }
 }
 
+const hunk_lines: List<Text> = ["", "\n", " c\n", "+B\n", "-b\n", "-- \n"]
+
+test "counts that leave out a change are refused, whatever lines are around it" {
+  rest = "{each(hunk_lines)}{each(hunk_lines)}{each(hunk_lines)}{each(hunk_lines)}"
+  other = first.replace("/f", "/g")
+  after = each("", "-- \n2.39.5\n", other, "diff --git a/g b/g\n{other}")
+  changes = rest.lines().filter(line => line.starts_with("+") or line.starts_with("-"))
+
+  // The second of these can't be told from a mail with an indented signature.
+  if changes.is_empty() or (changes == ["-- "] and after.is_empty()) { return }
+
+  text = "{first}{rest}{after}".replace("\n", each("\n", "\r\n"))
+  expect Patch.parse_files(text) fails ParseError { line_number: 3, problem: :wrong_counts }
+}
+
+test "a signature may be indented, or start with an empty line" {
+  signature = each(" Ann\n", "\nAnn\n", " Ann\n\nFrom: Bo\n\n---\n", "Ann\n+1 555 0100\n")
+  text = "{first}-- \n{signature}".replace("\n", each("\n", "\r\n"))
+  expect outline(Patch.parse_files(text)) == outline(Patch.parse_files(first))
+}
+
 const mail = [
   "Subject: Mend\n\n---\n x | 5 ++---\n\n",
   "diff --git a/x b/x\nindex 1234567..89abcde 100644\n--- a/x\n+++ b/x\n",
