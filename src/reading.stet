@@ -287,10 +287,12 @@ fn has_mark(line: [u8]) -> Bool { LineKind.all.any(kind => line.first() == kind.
 
 // "-- " ends a patch that's sent by mail. With no signature after it, it's the removal of "- ".
 fn Reader.is_at_signature(self) -> Bool {
-  next = @peek(1)
-  (@is_at("-- \n") or @is_at("-- \r\n"))
-    and not next.is_empty()
-    and not ["+", "-", "diff "].any(prefix => next.starts_with(prefix))
+  if not (@is_at("-- \n") or @is_at("-- \r\n")) or @peek(1).is_empty() { return false }
+
+  // An indented or empty line could be a signature's or a hunk's, so the first other one decides.
+  next = @lines[@at + 1..].first_where(line => not line.starts_with(" ") and not is_blank(line))
+    else return true
+  not ["+", "-", "diff "].any(prefix => next.starts_with(prefix))
 }
 
 fn Reader.is_at_damaged_hunk(self) -> Bool {
