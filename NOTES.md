@@ -1,12 +1,7 @@
 # Notes
 
 ## Open questions
-- **Are the spec's "items" always lines?** Taken as yes. A line is any bytes, so a file needn't be UTF-8.
-- **Where does an edited line go if it isn't picked?** Taken as the remainder. Editing a line changes the whole patch, and doesn't pick it.
-- **Should renames, copies, mode changes, changed links and submodules, and binary or empty files be pickable?** The spec speaks only of hunks, so a diff that has one is refused, and the change is never silently dropped.
-- **Is one hunk with no context, at the top of a file, the whole file?** The text can't say. It's taken to be, and its parts get three lines of context, which `git apply` needs. If it came from `-U0`, the caller has to ask for no context, or GNU patch may refuse a part or silently put it at the end of the file. The alternative is for `parts` to fail there until the caller says which it is.
-- **Is `git diff --no-index x y` a rename?** It's accepted, and each part has both names. GNU patch changes x, and all is well. `git apply` renames x to y with the chosen part, and then refuses the other two. The alternative is to refuse it like any rename.
-- **Should `diff -r`'s "Only in" lines be refused?** They're read past, as git and GNU patch do, so such a file is in no part. `diff -rN` includes it.
+- **Should other spellings of one path be noticed, to keep rule 7?** Names are compared byte for byte, as the owner asked. So a diff from `v1/f` to `v2/f`, followed by one from `v2/f` to `v3/f`, is accepted. `git apply` and `patch -p1` both take that text, and both can refuse its chosen part. That breaks rule 7, and isn't one of its two exceptions. Refusing a patch whose old name is an earlier one's new name would catch this text, but not `f` and `./f`.
 
 ## Rules that must always hold
 1. Applying the chosen patch and then the remainder gives me exactly what the whole patch would, with my edits.
@@ -14,11 +9,12 @@
 3. What I picked is in the chosen patch, and what I didn't pick isn't.
 4. Every hunk's positions and counts match its contents.
 5. No two hunks of a patch that I'm given overlap or touch. They're joined into one.
-6. A patch that's damaged or doesn't fit my file is refused, and never half used.
-7. If `git apply` and GNU patch take the patch that I gave, they take its parts, whatever context I ask for. With no context, git needs `--unidiff-zero`, and the open questions have two exceptions: `-U0` at the top of a file, and `--no-index`.
+6. A patch that's damaged or doesn't fit my file is refused, and never half used, whether its lines end in LF or CR LF.
+7. If `git apply` and GNU patch take the patch that I gave, they take its parts, whatever context I ask for. With no context, git needs `--unidiff-zero`. There are just two exceptions, which README.md describes: `-U0` at the top of a file, and `--no-index`.
 8. A text that's accepted never gives me two patches with the same old name, or two with the same new name.
 
 ## Other rules
+- The spec's items are lines.
 - In a run of changes, each run of picked additions takes the place of the next run of picked removals. If none is left, it goes after the lines that stay.
 - In the parts, each change lists its removals before its additions.
 - Context comes only from lines that the patch shows, so asking for more than it has may give less.

@@ -149,6 +149,16 @@ test "a diff that's all lines isn't refused for what's said about it" {
   expect Patch.parse(text).format() == "{git}{names}{change}"
 }
 
+test "diff -r's lines about a file that's only on one side are read past" {
+  text = "Only in a: w\n{names}{change}Only in b: y\n"
+  expect Patch.parse_files(text) == [Patch.parse("{names}{change}")]
+}
+
+test "a diff from git diff --no-index is accepted, and keeps both names" {
+  text = "diff --git a/x b/y\n--- a/x\n+++ b/y\n{change}"
+  expect parts_of(text, [0, 1]).chosen.format() == text
+}
+
 test "a symbolic link's new target is refused" {
   target = "@@ -1 +1 @@\n-old\n\\ No newline at end of file\n+new\n\\ No newline at end of file\n"
   expect Patch.parse("{git}index 489ce0f..3e5126c 120000\n{names}{target}") fails ParseError {
