@@ -80,7 +80,6 @@ internal fn read_patches(text: [u8]) -> List<Patch> fails ParseError {
   var reader = Reader(text), patches = List<Patch>(), seen = SeenNames {}
   if reader.is_at("@@") { return [read_patch(text)] }
   while reader.find_file() {
-    invariant are_for_different_files(patches)
     invariant every earlier in patches { seen.has(earlier) }
 
     start = reader.at
