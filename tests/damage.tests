@@ -46,7 +46,7 @@ test "a removed line isn't taken for a signature if context and then a change fo
   expect Patch.parse_files(text) fails ParseError { line_number: 3, problem: :wrong_counts }
 }
 
-const hunk_lines: List<Text> = ["", "\n", " c\n", "+B\n", "-b\n", "-- \n"]
+const hunk_lines: List<Text> = ["", "\n", " c\n", "+B\n", "-b\n", "-- \n", "\\ No newline\n"]
 
 test "counts that leave out a change are refused, whatever lines are around it" {
   rest = "{each(hunk_lines)}{each(hunk_lines)}{each(hunk_lines)}{each(hunk_lines)}"
@@ -61,8 +61,8 @@ test "counts that leave out a change are refused, whatever lines are around it" 
   expect Patch.parse_files(text) fails ParseError { line_number: 3, problem: :wrong_counts }
 }
 
-test "a signature may be indented, or start with an empty line" {
-  signature = each(" Ann\n", "\nAnn\n", " Ann\n\nFrom: Bo\n\n---\n", "Ann\n+1 555 0100\n")
+test "a signature that only looks a little like a hunk is accepted" {
+  signature = each(" Ann\n", "\nAnn\n", " Ann\n\nFrom: Bo\n\n---\n", "Ann\n+1 555 0100\n", "\\o/\n")
   text = "{first}-- \n{signature}".replace("\n", each("\n", "\r\n"))
   expect outline(Patch.parse_files(text)) == outline(Patch.parse_files(first))
 }
