@@ -33,5 +33,5 @@
 - A part says that a file is missing with /dev/null. But if it isn't a git diff and its two names differ, it keeps both, and gives the missing one the start of 1970 as its time.
 - A header's lines keep their CR LF. A CR in a hunk is always part of its line, as it is to git, though GNU patch strips it after such a header.
 - Text between files is taken for a message, unless it has a line that starts a file or a hunk, or it starts with what's left of a hunk. So a patch that's cut off just after a hunk is accepted, and so is a count that's too low by just a removed "- " and some context, at the end of the text or before a message, which reads as a mail's signature.
-- After a hunk, "-- " starts a signature unless nothing follows it, or the next line that's neither indented nor blank starts with "+", "-" or "diff ". Then the hunk is refused for wrong counts.
+- After a hunk, "-- " starts a signature unless nothing follows it, or the next line that's neither indented nor blank starts with "+", "-", "\ " or "diff ". Then the hunk is refused for wrong counts.
 - An empty line in a hunk is an empty line of context. A patch that stops in the middle of a line is refused.

@@ -279,7 +279,7 @@ fn Reader.read_hunk(edit self) -> Hunk fails ParseError {
 }
 
 fn Reader.is_at_hunk_line(self) -> Bool {
-  has_mark(@peek()) and not @is_at_signature() and not @is_at_names()
+  (has_mark(@peek()) or @is_at("\\ ")) and not @is_at_signature() and not @is_at_names()
 }
 
 fn has_mark(line: [u8]) -> Bool { LineKind.all.any(kind => line.first() == kind.mark) }
@@ -291,7 +291,7 @@ fn Reader.is_at_signature(self) -> Bool {
   // An indented or empty line could be a signature's or a hunk's, so the first other one decides.
   next = @lines[@at + 1..].first_where(line => not line.starts_with(" ") and not is_blank(line))
     else return true
-  not ["+", "-", "diff "].any(prefix => next.starts_with(prefix))
+  not ["+", "-", "\\ ", "diff "].any(prefix => next.starts_with(prefix))
 }
 
 fn Reader.is_at_damaged_hunk(self) -> Bool {

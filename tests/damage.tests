@@ -9,6 +9,8 @@ test "damage after a hunk isn't taken for a message" {
     "@ -9 +9 @@\n-c\n+d\n",  // The last hunk has lost an @.
     "diff --g",  // The text is cut off.
     "-- \n-c\n",  // The count is too low, and the next removed line looks like a signature.
+    "-- \n\\ No newline at end of file\n+c\n",  // The same, where that's the file's last line.
+    "\n\\ No newline at end of file\n+c\n",  // An empty line has parted this mark from its hunk.
   )
 
   text = "{first}{rest}".replace("\n", each("\n", "\r\n"))
