@@ -18,6 +18,7 @@
 - In a run of changes, each run of picked additions takes the place of the next run of picked removals. If none is left, it goes after the lines that stay.
 - In the parts, each change lists its removals before its additions.
 - Context comes only from lines that the patch shows, so asking for more than it has may give less.
+- A hunk with no context that's taken for the whole file gives parts with three lines of context, which `git apply` needs, unless you ask for another amount.
 - A hunk has no more context before its changes than after them, unless the patch shows that the file ends there. It shows that by a missing newline, by a last hunk with less context after it than before it, or by being taken for the whole file.
 - A line with no newline gains one for as long as other lines follow it. So a part may change a line that wasn't picked, in its newline alone.
 - A last line that a diff replaces just to add or drop its newline divides a run of changes as context would, so no picked line crosses it. If you pick a line that's appended after it, and neither of its own two lines, they come along.

@@ -183,7 +183,7 @@ test "the parts have the context that was asked for, as far as it can be had" (
 ) {
   picker = picking_by(Patch.parse(diff.unified(before.bytes(), after.bytes(), given)), picks)
 
-  // NOTES.md has the caller ask for no context if a -U0 diff could be taken for a whole file.
+  // README.md has the caller ask for no context if a -U0 diff could be taken for a whole file.
   is_ambiguous = given == 0 and picker.whole.hunks is [only] and only.old_offset == 0
   context: Size = if is_ambiguous { 0 } else { wanted }
   parts = picker.parts(context)
