@@ -1,7 +1,7 @@
 # Notes
 
 ## Open questions
-- **Should other spellings of one path be noticed, to keep rule 7?** Names are compared byte for byte, as the owner asked. So a diff from `v1/f` to `v2/f`, followed by one from `v2/f` to `v3/f`, is accepted. `git apply` and `patch -p1` both take that text, and both can refuse its chosen part. That breaks rule 7, and isn't one of its two exceptions. Refusing a patch whose old name is an earlier one's new name would catch this text, but not `f` and `./f`.
+None.
 
 ## Rules that must always hold
 1. Applying the chosen patch and then the remainder gives me exactly what the whole patch would, with my edits.
@@ -10,8 +10,10 @@
 4. Every hunk's positions and counts match its contents.
 5. No two hunks of a patch that I'm given overlap or touch. They're joined into one.
 6. A patch that's damaged or doesn't fit my file is refused, and never half used, whether its lines end in LF or CR LF.
-7. If `git apply` and GNU patch take the patch that I gave, they take its parts, whatever context I ask for. With no context, git needs `--unidiff-zero`. There are just two exceptions, which README.md describes: `-U0` at the top of a file, and `--no-index`.
-8. A text that's accepted never gives me two patches with the same old name, or two with the same new name.
+7. If `git apply` and GNU patch take the patch that I gave, they take its parts, whatever context I ask for. With no context, git needs `--unidiff-zero`. There are just three exceptions, which README.md describes: `-U0` at the top of a file, `--no-index`, and other spellings of one path.
+8. A text that's accepted never gives me two patches with the same old name, or two with the same new name, or a rename whose old path is another's new path.
+9. If `git apply` takes my git diff, it takes the whole diff's parts, with rule 7's exceptions. Chosen and then remainder give the same paths, modes and bytes as the whole, with my edits. The undo gives back those that I started with.
+10. Each rename, new mode and whole change is in the chosen patch if I picked it, and otherwise in the remainder, never in both.
 
 ## Other rules
 - The spec's items are lines.
@@ -27,12 +29,16 @@
 - A new file is created by the first part that has any of it. A file is deleted by the part that removes its last line.
 - The new-file positions in a given patch are ignored and worked out again, so a patch from which hunks were cut by hand is accepted. Wrong counts are refused.
 - Given hunks have to be in order, and may share only context. One that changes nothing is dropped.
-- A patch that changes nothing still counts as its file's patch. A second patch that's damaged, or isn't lines, is refused for that.
+- A patch that changes nothing still counts as its file's patch. A second patch that would be refused by itself is refused for that.
 - `Patch.parse` stops at a text's second patch. It fails with `:repeated_file` if that's a sound patch for the same file, and otherwise with `:several_files`.
-- Commit messages, `index` lines, timestamps and the headings after `@@` are read past, and aren't in the parts.
+- Commit messages, `index` lines, timestamps and the headings after `@@` are read past, and aren't in the parts. But a whole change keeps its `index` line, and so does the rename of a link that has one, since the tools need it.
 - A given file is missing if its name is /dev/null or its time is exactly the start of 1970, in its time zone.
 - A part says that a file is missing with /dev/null. But if it isn't a git diff and its two names differ, it keeps both, and gives the missing one the start of 1970 as its time.
 - A header's lines keep their CR LF. A CR in a hunk is always part of its line, as it is to git, though GNU patch strips it after such a header.
 - Text between files is taken for a message, unless it has a line that starts a file or a hunk, or it starts with what's left of a hunk. So a patch that's cut off just after a hunk is accepted, and so is a count that's too low by just a removed "- " and some context, at the end of the text or before a message, which reads as a mail's signature.
 - After a hunk, "-- " starts a signature unless nothing follows it, or the next line that's neither indented nor blank starts with "+", "-", "\ " or "diff ". Then the hunk is refused for wrong counts.
 - An empty line in a hunk is an empty line of context. A patch that stops in the middle of a line is refused.
+- A file's rename, its new mode and its contents are picked independently, and start unpicked. Each part names the file as it is when that part is applied.
+- An empty file's creation or deletion, any change to a binary file, a link's new target and a submodule's new commit go whole. A link or a submodule that's created or deleted is lines.
+- The whole diff's parts keep the files' order, and leave out a file that they don't change. Asking for them fails if the picks need a file and a folder of one name at once.
+- Time grows in step with a diff's size, to 50,000 files.
