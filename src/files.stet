@@ -1,6 +1,7 @@
 // What a patch's header says about its file.
 
 import ./hunks { Newline }
+import ./names { path_in }
 
 pub type Action = modify | create | delete
 
@@ -30,6 +31,10 @@ internal fn File.of(
 ) -> File {
   File { old_name, new_name, action, is_git, git_mode, newline }
 }
+
+// The file's path before the patch and after it, without a prefix or quotes.
+pub fn File.old_path(self) -> List<u8> { path_in(@old_name, @new_name) }
+pub fn File.new_path(self) -> List<u8> { path_in(@new_name, @old_name) }
 
 // Returns the headers for the chosen part, the remainder and the undo. A new file is created by
 // the first part that has any of it, and an old one is deleted by the last.

@@ -1,0 +1,46 @@
+// How a diff spells a path: after a prefix such as a/, and in quotes if it has unusual bytes.
+
+// Inside quotes, each of these bytes is written as a backslash and the letter at the same index.
+const escaped_bytes: List<u8> = [7, 8, '\t', '\n', 11, 12, '\r', '"', '\\']
+const escape_letters = "abtnvfr\"\\"
+
+// Returns the bytes that a name stands for. Like git, it takes a badly quoted one as it is.
+internal fn unquoted(name: [u8]) -> List<u8> {
+  if read_quoted(name) is some((bytes, end)) and end == name.size { bytes } else { copy name }
+}
+
+// Reads the quoted name that a text starts with, and returns its bytes and the index after it.
+fn read_quoted(text: [u8]) -> (List<u8>, Size)? {
+  if not text.starts_with("\"") { return none }
+
+  var bytes = List<u8>(), at = 1
+  loop {
+    byte = try text.get(at)
+    if byte == '"' { return (bytes, at + 1) }
+    if byte != '\\' {
+      bytes.push(byte)
+      at += 1
+    } else if escape_letters.bytes.find(try text.get(at + 1)) is some(i) {
+      bytes.push(escaped_bytes[i])
+      at += 2
+    } else {
+      octal = try text.slice(at + 1, at + 4)
+      bytes.push(try u8.of(try octal.parse_digits(8)))
+      at += 4
+    }
+  }
+}
+
+// Returns a name's path. Nothing marks where a prefix ends, so this is as many folders as the
+// file's other name also ends with, or all of the name if they have nothing in common.
+internal fn path_in(name: [u8], other_name: [u8]) -> List<u8> {
+  (full, other_full) = (unquoted(name), unquoted(other_name))
+  (steps, other_steps) = (full.split('/').list(), other_full.split('/').list())
+  var shared = 0
+  while shared < min(steps.size, other_steps.size)
+      and steps[steps.size - 1 - shared] == other_steps[other_steps.size - 1 - shared] {
+    shared += 1
+  }
+
+  if shared == 0 { copy full } else { steps.last_items(shared).join("/") }
+}
