@@ -16,6 +16,8 @@ pub type Hunk = hunks.Hunk
 pub type Patch = patches.Patch
 pub type File = files.File
 pub type Action = files.Action
+pub type FileChange = files.FileChange
+pub type Transition = files.Transition
 pub type Flaw = patches.Flaw
 pub type InvalidHunk = patches.InvalidHunk
 pub type DoesNotApply = patches.DoesNotApply

@@ -5,6 +5,17 @@ import ./names { path_in }
 
 pub type Action = modify | create | delete
 
+// What something is before a patch, and what it is afterward.
+pub data Transition { before: List<u8>, after: List<u8> }
+
+fn Transition.reversed(self) -> Transition { Transition { before: @after, after: @before } }
+
+// The changes that a file can have besides its lines. Each is picked or left as one.
+pub type FileChange = mode
+
+// `names` is the rest of the "diff --git" line.
+internal data GitHeader { names: List<u8>?, file_mode: List<u8>?, mode_change: Transition? }
+
 // The names are as the header spells them, with any a/ or b/ and any quotes. Neither is /dev/null,
 // since a file that the whole patch creates is one that its remainder may modify. `git_mode` is
 // the mode, such as 100755, that git gave for a file that's created or deleted.
@@ -12,6 +23,7 @@ pub type File {
   pub readonly old_name: List<u8>,
   pub readonly new_name: List<u8>,
   pub readonly action: Action,
+  pub readonly mode_change: Transition?,
   internal is_git: Bool,
   internal git_mode: List<u8>?,
 
@@ -25,27 +37,75 @@ internal fn File.of(
   take old_name: List<u8>,
   take new_name: List<u8>,
   action: Action,
-  is_git: Bool,
-  take git_mode: List<u8>?,
+  header: GitHeader,
   newline: Newline,
 ) -> File {
-  File { old_name, new_name, action, is_git, git_mode, newline }
+  File {
+    old_name,
+    new_name,
+    action,
+    mode_change: header.mode_change,
+    is_git: header.names is not none,
+    git_mode: header.file_mode,
+    newline,
+  }
+}
+
+internal fn File.has(self, change: FileChange) -> Bool {
+  match change {
+    :mode => @mode_change is not none
+  }
 }
 
 // The file's path before the patch and after it, without a prefix or quotes.
 pub fn File.old_path(self) -> List<u8> { path_in(@old_name, @new_name) }
 pub fn File.new_path(self) -> List<u8> { path_in(@new_name, @old_name) }
 
+// How far a file has got, from its old state to its new one.
+type Stage { exists: Bool, has_new_mode: Bool }
+
 // Returns the headers for the chosen part, the remainder and the undo. A new file is created by
 // the first part that has any of it, and an old one is deleted by the last.
-internal fn File.divided(self, has_chosen: Bool, has_remainder: Bool) -> (File, File, File) {
-  before = @action != :create
-  after = @action != :delete
-  middle = if not has_chosen { before } else if not has_remainder { after } else { true }
+internal fn File.divided(
+  self,
+  picked: Set<FileChange>,
+  has_chosen: Bool,
+  has_remainder: Bool,
+) -> (File, File, File) {
+  before = Stage { exists: @action != :create, has_new_mode: false }
+  after = Stage { exists: @action != :delete, has_new_mode: true }
+  middle = Stage {
+    exists: if not has_chosen {
+      before.exists
+    } else if not has_remainder {
+      after.exists
+    } else {
+      true
+    },
+    has_new_mode: picked.has(:mode),
+  }
+
   (@between(before, middle), @between(middle, after), @between(middle, before))
 }
 
-fn File.between(self, exists_before: Bool, exists_after: Bool) -> File {
-  if exists_before == exists_after { return File { ..self, action: :modify, git_mode: none } }
-  File { ..self, action: if exists_after { :create } else { :delete } }
+fn File.between(self, from: Stage, to: Stage) -> File {
+  action: Action = if from.exists == to.exists {
+    :modify
+  } else if to.exists {
+    :create
+  } else {
+    :delete
+  }
+
+  File {
+    ..self,
+    action,
+    git_mode: if action == :modify { none } else { @git_mode },
+    mode_change: step(@mode_change, from.has_new_mode, to.has_new_mode),
+  }
+}
+
+// Returns what a part does about a change, given whether it's made before that part and after it.
+fn step(change: Transition?, was_made: Bool, is_made: Bool) -> Transition? {
+  if was_made == is_made { none } else if is_made { change } else { change?.reversed() }
 }

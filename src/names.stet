@@ -44,3 +44,50 @@ internal fn path_in(name: [u8], other_name: [u8]) -> List<u8> {
 
   if shared == 0 { copy full } else { steps.last_items(shared).join("/") }
 }
+
+// Puts any bytes in quotes, as git would if they needed them.
+internal fn quoted(bytes: [u8]) -> List<u8> {
+  var name: List<u8> = ['"']
+  for byte in bytes {
+    if escaped_bytes.find(byte) is some(i) {
+      name.extend(['\\', escape_letters[i]])
+    } else if byte is ' '..='~' {
+      name.push(byte)
+    } else {
+      name.extend("\\{Int(byte).to_radix(8, 3)}")
+    }
+  }
+
+  name.push('"')
+  name
+}
+
+// Separates the two names on a "diff --git" line, either of which may have spaces.
+internal fn split_names(both: [u8]) -> (List<u8>, List<u8>)? {
+  at = try (space_beside_quotes(both) else space_after_same_path(both))
+  if both.get(at) != ' ' { return none }
+  (copy both[..at], copy both[at + 1..])
+}
+
+fn space_beside_quotes(both: [u8]) -> Int? {
+  if read_quoted(both) is some((_, end)) { end } else { both.find_bytes(" \"") }
+}
+
+// The first name ends as the second does. If it could do so in several places, the right one
+// leaves them equally deep, since `git apply` takes as many folders off each. Where that doesn't
+// decide, each name gets half of the spaces.
+fn space_after_same_path(both: [u8]) -> Int? {
+  spaces = both.find_all_bytes(" ")
+  middle: Int? = if spaces.size % 2 == 1 { spaces[spaces.size / 2] } else { none }
+  steps = both.split('/').list()
+  ending = concat([steps[steps.size - 1], " "])
+  var choices = List<(Int, Int)>(), start = 0
+  for depth, step in steps {
+    unevenness = (2 * depth + 1 - steps.size).abs()
+    if step.starts_with(ending) { choices.push((start + ending.size - 1, unevenness)) }
+    start += step.size + 1
+  }
+
+  best = choices.min_by(((at, unevenness)) => (unevenness, middle != at)) else return middle
+  best.0
+}

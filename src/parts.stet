@@ -5,6 +5,7 @@ part lemmas/parts
 import ./changes { add_hunk, follow_picks, follow_picks_but, loose_ends }
 import ./contents { are_lines, is_file, lines_join }
 import ./context { reaches_end_of_file, trimmed }
+import ./files { FileChange }
 import ./hunks { Hunk, last_newline }
 import ./meaning {
   AnyFile, has_change, old_end_of, are_sound, is_sound, goes_by, is_division, is_orderly, new_side,
@@ -33,14 +34,20 @@ pub spec fn Parts.lead_from(self, before: [List<u8>], after: [List<u8>]) -> Bool
 }
 
 // `picks` has a flag for each line of each hunk.
-internal fn divide(whole: Patch, picks: [List<Bool>], context: Size) -> Parts {
+internal fn divide(
+  whole: Patch,
+  picks: [List<Bool>],
+  picked_changes: Set<FileChange>,
+  context: Size,
+) -> Parts {
   claim is_division(whole.hunks, result.chosen.hunks, result.remainder.hunks, result.undo.hunks)
   claim result.add_up_to(whole)
   claim follow_picks(whole.hunks, picks, result.chosen.hunks, result.remainder.hunks)
 
   Parts { chosen, remainder, undo } = divide_hunks(whole, picks, context)
   file = whole.file else return Parts { chosen, remainder, undo }
-  (now, later, back) = file.divided(not chosen.is_empty(), not remainder.is_empty())
+  (now, later, back) =
+    file.divided(picked_changes, not chosen.hunks.is_empty(), not remainder.hunks.is_empty())
   Parts {
     chosen: chosen.with_file(now),
     remainder: remainder.with_file(later),

@@ -5,7 +5,7 @@ import ./changes { context_changes_nothing, have_same_lines_changed, joining_kee
 import ./contents {
   is_file, are_lines, bytes_of, cut_into_lines, is_ended, is_line, lines_join, lines_of,
 }
-import ./files { File }
+import ./files { File, FileChange }
 import ./hunks { Hunk, Line, has_newline }
 import ./meaning {
   are_sound, has_change, is_orderly, is_sound, new_end_of, new_side, sides_join, old_end_of,
@@ -159,6 +159,8 @@ internal fn Patch.of_checked(take hunks: List<Hunk>) -> Patch {
   Patch { hunks }
 }
 
+internal fn Patch.of_file(take file: File) -> Patch { Patch { hunks: [], file } }
+
 internal fn Patch.with_file(take self, take file: File) -> Patch { Patch { hunks: @hunks, file } }
 
 internal fn Patch.replace_added_line(edit self, hunk: Size, line: Size, take text: List<u8>) {
@@ -210,12 +212,20 @@ internal spec fn are_for_different_files(patches: [Patch]) -> Bool {
 // Writes the patch as a unified diff, which is empty if the patch is.
 pub fn Patch.format(self) -> List<u8> {
   var out = List<u8>()
-  if @file is some(file) and not @is_empty() { writing.write_header(edit out, file) }
+  if @file is some(file) and not @is_empty() {
+    writing.write_header(edit out, file, not @hunks.is_empty())
+  }
+
   for hunk in @hunks { writing.write_hunk(edit out, hunk) }
   out
 }
 
-pub fn Patch.is_empty(self) -> Bool { @hunks.is_empty() }
+// Whether the patch changes nothing at all.
+pub fn Patch.is_empty(self) -> Bool {
+  @hunks.is_empty() and not FileChange.all.any(change => @has(change))
+}
+
+pub fn Patch.has(self, change: FileChange) -> Bool { @file is some(file) and file.has(change) }
 
 // Returns the patched file. Each hunk has to match exactly, at exactly its position.
 pub fn Patch.apply(self, file: [u8]) -> List<u8> fails DoesNotApply {

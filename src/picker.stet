@@ -2,6 +2,7 @@
 
 import ./changes { follow_picks }
 import ./context { context_of }
+import ./files { FileChange }
 import ./hunks { Hunk, Line }
 import ./meaning { ending_of, has_same_shape, is_division }
 import ./parts { Parts, divide }
@@ -12,6 +13,7 @@ import ./views { View, show_each_change_once, times_shown }
 pub table PickError | description: Str {
   no_such_hunk      | "there's no such hunk"
   no_such_line      | "the hunk has no such line"
+  no_such_change    | "the file has no such change"
   not_a_change      | "a line of context can't be picked"
   not_added         | "only an added line can be edited"
   line_break        | "the new text has a line break in it"
@@ -23,7 +25,12 @@ PickError is Shown {
 }
 
 // `picks` has a flag for each line of each of the whole patch's hunks.
-pub type Picker { pub readonly whole: Patch, picks: List<List<Bool>>, views: List<View> }
+pub type Picker {
+  pub readonly whole: Patch,
+  picks: List<List<Bool>>,
+  picked_changes: Set<FileChange> = Set(),
+  views: List<View>,
+}
   claim @picks.size == @whole.hunks.size
   claim every i in 0..@picks.size { @picks[i].size == @whole.hunks[i].lines.size }
   claim every view in @views { view.is_within(@whole.hunks) }
@@ -156,6 +163,17 @@ pub fn Picker.is_picked(self, hunk: Int, line: Int) -> Bool fails PickError {
   @picks[source][at]
 }
 
+// Picks a change that isn't lines, or with `is_picked: false`, leaves it for later.
+pub fn Picker.pick_change(edit self, change: FileChange, is_picked: Bool = true) fails PickError {
+  if not @whole.has(change) { fail :no_such_change }
+  if is_picked { @picked_changes.add(change) } else { @picked_changes.swap_remove(change) }
+}
+
+pub fn Picker.is_change_picked(self, change: FileChange) -> Bool fails PickError {
+  if not @whole.has(change) { fail :no_such_change }
+  @picked_changes.has(change)
+}
+
 // Replaces an added line's content, and keeps its ending. The edit becomes part of the whole patch,
 // and goes wherever the line does. It doesn't pick the line.
 pub fn Picker.edit_line(edit self, hunk: Int, line: Int, content: [u8]) fails PickError {
@@ -218,7 +236,7 @@ pub fn Picker.parts(self, context: Size? = none) -> Parts {
   claim result.add_up_to(@whole)
   claim follow_picks(@whole.hunks, @picks, result.chosen.hunks, result.remainder.hunks)
 
-  divide(@whole, @picks, context else context_of(@whole.hunks))
+  divide(@whole, @picks, @picked_changes, context else context_of(@whole.hunks))
 }
 
 // The line that the user sees at these indexes.

@@ -1,8 +1,11 @@
 // Reads a unified diff.
 
+part git_headers
+
 import time
-import ./files { Action, File }
+import ./files { Action, File, GitHeader, Transition }
 import ./hunks { Hunk, Line, LineKind, Newline, has_newline }
+import ./names { split_names }
 import ./patches { Flaw, Patch, are_for_different_files }
 
 const line_endings = ascii_set("\r\n")
@@ -13,6 +16,7 @@ pub type Problem =
   | several_files
   | repeated_file
   | bad_file_header
+  | half_mode
   | not_only_lines
   | not_whole_file
   | bad_hunk_header
@@ -31,7 +35,8 @@ ParseError is Shown {
       :several_files => "another file starts here, so use Patch.parse_files"
       :repeated_file => "this file already has a patch, so each commit has to be divided by itself"
       :bad_file_header => "this file header can't be read, or has no hunks"
-      :not_only_lines => "a rename, a copy, a new mode, a changed link or submodule, "
+      :half_mode => "this file has only one of \"old mode\" and \"new mode\""
+      :not_only_lines => "a rename, a copy, a changed link or submodule, "
         + "or a binary or empty file can't be divided"
       :not_whole_file => "this creates or deletes a file, but doesn't hold all of it"
       :bad_hunk_header => "this hunk header can't be read"
@@ -149,36 +154,29 @@ fn Reader.find_file(edit self) -> Bool fails ParseError {
 
 fn Reader.read_file(edit self) -> Patch fails ParseError {
   start = @at
-  git_names = @read_field("diff --git ")
-  git_mode = @read_field("new file mode ") else @read_field("deleted file mode ")
-  _ = @read_field("dissimilarity index ")
-
-  // This line's hashes would be wrong for the parts, so only its mode matters.
-  if @read_field("index ") is some(index) and not is_plain_file(index) {
-    fail error_at(start, :not_only_lines)
-  }
-
-  if not @is_at_names() { fail error_at(start, :not_only_lines) }
+  header = @read_git_header() catch problem { fail error_at(start, problem) }
+  if not @is_at_names() { return @read_without_hunks(start, header) }
 
   before = parse_side(@lines[@at])
   after = parse_side(@lines[@at + 1])
-  newline: Newline = if @lines[@at + 1].ends_with("\r\n") { :crlf } else { :lf }
+  newline = newline_of(@lines[@at + 1])
   @at += 2
   if not @is_at("@@") { fail error_at(start, :bad_file_header) }
 
   patch = @read_hunks()
   action = action_of(before, after, patch.hunks) else fail error_at(start, :not_whole_file)
-  if git_mode is not none and action == :modify { fail error_at(start, :bad_file_header) }
+  if header.file_mode is not none and action == :modify { fail error_at(start, :bad_file_header) }
   (old_name, new_name) =
-    names_of(before.name, after.name, git_names) else fail error_at(start, :bad_file_header)
-  patch.with_file(File.of(old_name, new_name, action, git_names is not none, git_mode, newline))
+    names_of(before.name, after.name, header.names) else fail error_at(start, :bad_file_header)
+
+  // Otherwise the hunks may be another file's, and the mode would go to that one.
+  is_same_file = action == :modify and header.names == concat([old_name, " ", new_name])
+  if header.mode_change is not none and not is_same_file { fail error_at(start, :bad_file_header) }
+  patch.with_file(File.of(old_name, new_name, action, header, newline))
 }
 
-// git shows a link's target or a submodule's commit as a line, but half of such a change is no
-// good.
-fn is_plain_file(index: [u8]) -> Bool {
-  mode = index.cut(' ').1 else return true
-  mode.starts_with("100")
+fn newline_of(line: [u8]) -> Newline {
+  if line.ends_with("\r\n") { :crlf } else { :lf }
 }
 
 // A --- or +++ line. It says that there's no file by the name /dev/null, or as `diff -N` does, by

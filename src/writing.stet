@@ -2,24 +2,39 @@
 
 import ./files { File }
 import ./hunks { Hunk, has_newline }
+import ./names { quoted, unquoted }
 
-internal fn write_header(edit out: List<u8>, file: File) {
-  newline = file.newline.text
+internal fn write_header(edit out: List<u8>, file: File, has_hunks: Bool) {
   if file.is_git {
-    out.append(concat(["diff --git ", file.old_name, " ", file.new_name, newline]))
+    write_field(edit out, file, "diff --git ", git_names(file, has_hunks))
   }
 
   if file.git_mode is some(mode) {
-    out.append(concat([
-      if file.action == :create { "new" } else { "deleted" },
-      " file mode ",
-      mode,
-      newline,
-    ]))
+    prefix = if file.action == :create { "new file mode " } else { "deleted file mode " }
+    write_field(edit out, file, prefix, mode)
   }
 
-  out.append(concat(["--- ", side(file, file.old_name, file.action != :create), newline]))
-  out.append(concat(["+++ ", side(file, file.new_name, file.action != :delete), newline]))
+  if file.mode_change is some(mode) {
+    write_field(edit out, file, "old mode ", mode.before)
+    write_field(edit out, file, "new mode ", mode.after)
+  }
+
+  if has_hunks {
+    write_field(edit out, file, "--- ", side(file, file.old_name, file.action != :create))
+    write_field(edit out, file, "+++ ", side(file, file.new_name, file.action != :delete))
+  }
+}
+
+fn write_field(edit out: List<u8>, file: File, prefix: Str, value: [u8]) {
+  out.append(concat([prefix, value, file.newline.text]))
+}
+
+// With no --- and +++ to go by, GNU patch needs quotes around a name that has a space, and git
+// needs them to tell a name from a CR after it.
+fn git_names(file: File, has_hunks: Bool) -> List<u8> {
+  is_unclear = file.old_name.has(' ') or file.new_name.has(' ') or file.newline == :crlf
+  if has_hunks or not is_unclear { return concat([file.old_name, " ", file.new_name]) }
+  concat([quoted(unquoted(file.old_name)), " ", quoted(unquoted(file.new_name))])
 }
 
 // Returns what follows --- or +++.

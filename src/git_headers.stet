@@ -1,0 +1,75 @@
+// Reads the lines that git writes between "diff --git" and a file's contents.
+
+part of reading
+
+table Field     | prefix: Str {
+  old_mode      | "old mode "
+  new_mode      | "new mode "
+  new_file      | "new file mode "
+  deleted_file  | "deleted file mode "
+  dissimilarity | "dissimilarity index "
+  index         | "index "
+}
+
+type Fields = Map<Field, List<u8>>
+
+fn field_of(line: [u8]) -> Field? {
+  Field.all.first_where(field => line.starts_with(field.prefix))
+}
+
+// The header is blank if this isn't a git diff. Like git, this takes its lines in any order.
+fn Reader.read_git_header(edit self) -> GitHeader fails Problem {
+  names = @read_field("diff --git ")
+  var fields = Fields()
+  while field_of(@peek()) is some(field) {
+    if fields.has(field) { fail :bad_file_header }
+    fields[field] = @read_field(field.prefix) else panic("the line has that prefix")
+  }
+
+  // A file that's created or deleted has only one mode.
+  mode_change = pair_in(fields, :old_mode, :new_mode, :half_mode)
+  if [fields.has(:new_file), fields.has(:deleted_file), mode_change is not none].count(x => x) > 1 {
+    fail :bad_file_header
+  }
+
+  if mode_change is some(mode) and not (is_mode(mode.before) and is_mode(mode.after)) {
+    fail :bad_file_header
+  }
+
+  // This line's hashes would be wrong for the parts, so only its mode matters.
+  if fields.get(:index) is some(index) and not is_plain_file(index) { fail :not_only_lines }
+
+  file_mode = fields.get(:new_file) else fields.get(:deleted_file)
+  GitHeader { names, file_mode, mode_change }
+}
+
+// Returns two fields that only come together, or fails with `half` if there's just one.
+fn pair_in(fields: Fields, first: Field, second: Field, half: Problem) -> Transition?
+    fails Problem {
+  if fields.has(first) != fields.has(second) { fail half }
+
+  // git would refuse a part that had nothing but a change to the same thing.
+  (before, after) = (try fields.get(first), try fields.get(second))
+  if before == after { fail :bad_file_header }
+  Transition { before, after }
+}
+
+fn is_mode(text: [u8]) -> Bool { text.parse_digits(8) is not none }
+
+// git shows a link's target or a submodule's commit as a line, but half of such a change is no
+// good.
+fn is_plain_file(index: [u8]) -> Bool {
+  mode = index.cut(' ').1 else return true
+  mode.starts_with("100")
+}
+
+// Reads the rest of a git patch that has no --- and +++ lines. `start` is its first line.
+fn Reader.read_without_hunks(edit self, start: Size, header: GitHeader) -> Patch fails ParseError {
+  if header.mode_change is none or @lines[start..@at].any(line => field_of(line) == :index) {
+    fail error_at(start, :not_only_lines)
+  }
+
+  both = header.names else panic("any other patch starts with --- and +++")
+  (old_name, new_name) = split_names(both) else fail error_at(start, :bad_file_header)
+  Patch.of_file(File.of(old_name, new_name, :modify, header, newline_of(@lines[start])))
+}
