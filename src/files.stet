@@ -1,7 +1,7 @@
 // What a patch's header says about its file.
 
 import ./hunks { Newline }
-import ./names { path_in }
+import ./names { moved, path_in }
 
 pub type Action = modify | create | delete
 
@@ -11,18 +11,26 @@ pub data Transition { before: List<u8>, after: List<u8> }
 fn Transition.reversed(self) -> Transition { Transition { before: @after, after: @before } }
 
 // The changes that a file can have besides its lines. Each is picked or left as one.
-pub type FileChange = mode
+pub type FileChange = rename | mode
 
 // `names` is the rest of the "diff --git" line.
-internal data GitHeader { names: List<u8>?, file_mode: List<u8>?, mode_change: Transition? }
+internal data GitHeader {
+  names: List<u8>?,
+  file_mode: List<u8>?,
+  rename: Transition?,
+  mode_change: Transition?,
+  has_new_contents: Bool,
+}
 
 // The names are as the header spells them, with any a/ or b/ and any quotes. Neither is /dev/null,
 // since a file that the whole patch creates is one that its remainder may modify. `git_mode` is
-// the mode, such as 100755, that git gave for a file that's created or deleted.
+// the mode, such as 100755, that git gave for a file that's created or deleted. A rename's paths
+// have no prefix or quotes.
 pub type File {
   pub readonly old_name: List<u8>,
   pub readonly new_name: List<u8>,
   pub readonly action: Action,
+  pub readonly rename: Transition?,
   pub readonly mode_change: Transition?,
   internal is_git: Bool,
   internal git_mode: List<u8>?,
@@ -44,6 +52,7 @@ internal fn File.of(
     old_name,
     new_name,
     action,
+    rename: header.rename,
     mode_change: header.mode_change,
     is_git: header.names is not none,
     git_mode: header.file_mode,
@@ -53,16 +62,17 @@ internal fn File.of(
 
 internal fn File.has(self, change: FileChange) -> Bool {
   match change {
+    :rename => @rename is not none
     :mode => @mode_change is not none
   }
 }
 
 // The file's path before the patch and after it, without a prefix or quotes.
-pub fn File.old_path(self) -> List<u8> { path_in(@old_name, @new_name) }
-pub fn File.new_path(self) -> List<u8> { path_in(@new_name, @old_name) }
+pub fn File.old_path(self) -> List<u8> { @rename?.before else path_in(@old_name, @new_name) }
+pub fn File.new_path(self) -> List<u8> { @rename?.after else path_in(@new_name, @old_name) }
 
 // How far a file has got, from its old state to its new one.
-type Stage { exists: Bool, has_new_mode: Bool }
+type Stage { exists: Bool, is_renamed: Bool, has_new_mode: Bool }
 
 // Returns the headers for the chosen part, the remainder and the undo. A new file is created by
 // the first part that has any of it, and an old one is deleted by the last.
@@ -72,19 +82,10 @@ internal fn File.divided(
   has_chosen: Bool,
   has_remainder: Bool,
 ) -> (File, File, File) {
-  before = Stage { exists: @action != :create, has_new_mode: false }
-  after = Stage { exists: @action != :delete, has_new_mode: true }
-  middle = Stage {
-    exists: if not has_chosen {
-      before.exists
-    } else if not has_remainder {
-      after.exists
-    } else {
-      true
-    },
-    has_new_mode: picked.has(:mode),
-  }
-
+  before = Stage { exists: @action != :create, is_renamed: false, has_new_mode: false }
+  after = Stage { exists: @action != :delete, is_renamed: true, has_new_mode: true }
+  exists = if not has_chosen { before.exists } else { has_remainder or after.exists }
+  middle = Stage { exists, is_renamed: picked.has(:rename), has_new_mode: picked.has(:mode) }
   (@between(before, middle), @between(middle, after), @between(middle, before))
 }
 
@@ -98,11 +99,26 @@ fn File.between(self, from: Stage, to: Stage) -> File {
   }
 
   File {
-    ..self,
+    old_name: @old_name_at(from),
+    new_name: @new_name_at(to),
     action,
-    git_mode: if action == :modify { none } else { @git_mode },
+    rename: step(@rename, from.is_renamed, to.is_renamed),
     mode_change: step(@mode_change, from.has_new_mode, to.has_new_mode),
+    is_git: @is_git,
+    git_mode: if action == :modify { none } else { @git_mode },
+    newline: @newline,
   }
+}
+
+// Each side of a part keeps its prefix, and has the path that the file has by then.
+fn File.old_name_at(self, stage: Stage) -> List<u8> {
+  rename = @rename else return @old_name
+  if stage.is_renamed { moved(@old_name, rename.before, rename.after) } else { @old_name }
+}
+
+fn File.new_name_at(self, stage: Stage) -> List<u8> {
+  rename = @rename else return @new_name
+  if stage.is_renamed { @new_name } else { moved(@new_name, rename.after, rename.before) }
 }
 
 // Returns what a part does about a change, given whether it's made before that part and after it.

@@ -7,6 +7,11 @@ table Field     | prefix: Str {
   new_mode      | "new mode "
   new_file      | "new file mode "
   deleted_file  | "deleted file mode "
+  rename_from   | "rename from "
+  rename_to     | "rename to "
+  copy_from     | "copy from "
+  copy_to       | "copy to "
+  similarity    | "similarity index "
   dissimilarity | "dissimilarity index "
   index         | "index "
 }
@@ -26,12 +31,10 @@ fn Reader.read_git_header(edit self) -> GitHeader fails Problem {
     fields[field] = @read_field(field.prefix) else panic("the line has that prefix")
   }
 
-  // A file that's created or deleted has only one mode.
-  mode_change = pair_in(fields, :old_mode, :new_mode, :half_mode)
-  if [fields.has(:new_file), fields.has(:deleted_file), mode_change is not none].count(x => x) > 1 {
-    fail :bad_file_header
-  }
+  if fields.has(:copy_from) or fields.has(:copy_to) { fail :copied_file }
 
+  rename = rename_in(fields)
+  mode_change = pair_in(fields, :old_mode, :new_mode, :half_mode)
   if mode_change is some(mode) and not (is_mode(mode.before) and is_mode(mode.after)) {
     fail :bad_file_header
   }
@@ -39,8 +42,29 @@ fn Reader.read_git_header(edit self) -> GitHeader fails Problem {
   // This line's hashes would be wrong for the parts, so only its mode matters.
   if fields.get(:index) is some(index) and not is_plain_file(index) { fail :not_only_lines }
 
+  // A file that's created or deleted has only one path and one mode.
+  is_kept = rename is not none or mode_change is not none
+  if [fields.has(:new_file), fields.has(:deleted_file), is_kept].count(is_so => is_so) > 1 {
+    fail :bad_file_header
+  }
+
   file_mode = fields.get(:new_file) else fields.get(:deleted_file)
-  GitHeader { names, file_mode, mode_change }
+  GitHeader { names, file_mode, rename, mode_change, has_new_contents: has_new_contents(fields) }
+}
+
+// Whether the header says that the contents change. If none follow it, they've been lost.
+fn has_new_contents(fields: Fields) -> Bool {
+  fields.has(:index)
+    or fields.has(:dissimilarity)
+    or (fields.get(:similarity) is some(share) and share != "100%")
+}
+
+fn rename_in(fields: Fields) -> Transition? fails Problem {
+  if fields.has(:similarity) and not fields.has(:rename_from) { fail :half_rename }
+  paths = try pair_in(fields, :rename_from, :rename_to, :half_rename)
+  rename = Transition { before: unquoted(paths.before), after: unquoted(paths.after) }
+  if rename.before.is_empty() or rename.after.is_empty() { fail :half_rename }
+  rename
 }
 
 // Returns two fields that only come together, or fails with `half` if there's just one.
@@ -65,11 +89,30 @@ fn is_plain_file(index: [u8]) -> Bool {
 
 // Reads the rest of a git patch that has no --- and +++ lines. `start` is its first line.
 fn Reader.read_without_hunks(edit self, start: Size, header: GitHeader) -> Patch fails ParseError {
-  if header.mode_change is none or @lines[start..@at].any(line => field_of(line) == :index) {
+  if header.has_new_contents or (header.rename is none and header.mode_change is none) {
     fail error_at(start, :not_only_lines)
   }
 
   both = header.names else panic("any other patch starts with --- and +++")
-  (old_name, new_name) = split_names(both) else fail error_at(start, :bad_file_header)
-  Patch.of_file(File.of(old_name, new_name, :modify, header, newline_of(@lines[start])))
+  (old_name, new_name) =
+    split_names(both, header.rename) else fail error_at(start, naming_problem(header))
+  file = File.of(old_name, new_name, :modify, header, newline_of(@lines[start]))
+  if not names_agree(file, header) { fail error_at(start, naming_problem(header)) }
+  Patch.of_file(file)
+}
+
+// Whether all of a patch's lines name the same file, so that its parts will. The hunks after a
+// rename or a new mode could otherwise be another file's.
+fn names_agree(file: File, header: GitHeader) -> Bool {
+  if file.rename is none and file.mode_change is none { return true }
+  if file.action != :modify or header.names != concat([file.old_name, " ", file.new_name]) {
+    return false
+  }
+
+  rename = file.rename else return true
+  are_names_for(rename, file.old_name, file.new_name)
+}
+
+fn naming_problem(header: GitHeader) -> Problem {
+  if header.rename is none { :bad_file_header } else { :rename_disagrees }
 }

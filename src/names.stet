@@ -1,5 +1,7 @@
 // How a diff spells a path: after a prefix such as a/, and in quotes if it has unusual bytes.
 
+import ./files { Transition }
+
 // Inside quotes, each of these bytes is written as a backslash and the letter at the same index.
 const escaped_bytes: List<u8> = [7, 8, '\t', '\n', 11, 12, '\r', '"', '\\']
 const escape_letters = "abtnvfr\"\\"
@@ -45,7 +47,12 @@ internal fn path_in(name: [u8], other_name: [u8]) -> List<u8> {
   if shared == 0 { copy full } else { steps.last_items(shared).join("/") }
 }
 
-// Puts any bytes in quotes, as git would if they needed them.
+// Returns a name or a path as git writes it, which is in quotes only if it needs them.
+internal fn spelled(bytes: [u8]) -> List<u8> {
+  name = quoted(bytes)
+  if name.has('\\') { name } else { copy bytes }
+}
+
 internal fn quoted(bytes: [u8]) -> List<u8> {
   var name: List<u8> = ['"']
   for byte in bytes {
@@ -62,15 +69,54 @@ internal fn quoted(bytes: [u8]) -> List<u8> {
   name
 }
 
+// Returns what comes before a path in a name, or none if the name doesn't end with it.
+fn prefix_in(name: [u8], path: [u8]) -> List<u8>? {
+  full = unquoted(name)
+  copy (try full.strip_suffix(path))
+}
+
+// Whether each name is a prefix and then the rename's path.
+internal fn are_names_for(rename: Transition, old_name: [u8], new_name: [u8]) -> Bool {
+  old_prefix = prefix_in(old_name, rename.before) else return false
+  new_prefix = prefix_in(new_name, rename.after) else return false
+  could_be_prefix(old_prefix, new_prefix) and could_be_prefix(new_prefix, old_prefix)
+}
+
+// A prefix is whole folders, or else a word such as "old_" if the other name has a prefix too. So
+// "a/xf" isn't a name for the path f.
+fn could_be_prefix(prefix: [u8], other: [u8]) -> Bool {
+  prefix.is_empty() or prefix.ends_with("/") or not (prefix.has('/') or other.is_empty())
+}
+
+// Returns the name that a file has at another path, with the same prefix.
+internal fn moved(name: [u8], path: [u8], new_path: [u8]) -> List<u8> {
+  prefix = prefix_in(name, path) else panic("a rename's names were checked when it was read")
+  spelled(concat([prefix, new_path]))
+}
+
 // Separates the two names on a "diff --git" line, either of which may have spaces.
-internal fn split_names(both: [u8]) -> (List<u8>, List<u8>)? {
-  at = try (space_beside_quotes(both) else space_after_same_path(both))
+internal fn split_names(both: [u8], rename: Transition?) -> (List<u8>, List<u8>)? {
+  at = try (space_beside_quotes(both)
+    else if rename is some(paths) {
+      space_in_rename(both, paths)
+    } else {
+      space_after_same_path(both)
+    })
+
   if both.get(at) != ' ' { return none }
   (copy both[..at], copy both[at + 1..])
 }
 
 fn space_beside_quotes(both: [u8]) -> Int? {
   if read_quoted(both) is some((_, end)) { end } else { both.find_bytes(" \"") }
+}
+
+// If the old path is there more than once, this leaves the two prefixes closest in size.
+fn space_in_rename(both: [u8], rename: Transition) -> Int? {
+  head = try both.strip_suffix(rename.after)
+  prefixes_size = head.size - rename.before.size - 1
+  starts = head.find_all_bytes(concat([rename.before, " "]))
+  (try starts.min_by(start => (2 * start - prefixes_size).abs())) + rename.before.size
 }
 
 // The first name ends as the second does. If it could do so in several places, the right one

@@ -5,7 +5,7 @@ part git_headers
 import time
 import ./files { Action, File, GitHeader, Transition }
 import ./hunks { Hunk, Line, LineKind, Newline, has_newline }
-import ./names { split_names }
+import ./names { are_names_for, split_names, unquoted }
 import ./patches { Flaw, Patch, are_for_different_files }
 
 const line_endings = ascii_set("\r\n")
@@ -16,6 +16,9 @@ pub type Problem =
   | several_files
   | repeated_file
   | bad_file_header
+  | copied_file
+  | half_rename
+  | rename_disagrees
   | half_mode
   | not_only_lines
   | not_whole_file
@@ -35,9 +38,12 @@ ParseError is Shown {
       :several_files => "another file starts here, so use Patch.parse_files"
       :repeated_file => "this file already has a patch, so each commit has to be divided by itself"
       :bad_file_header => "this file header can't be read, or has no hunks"
+      :copied_file => "a copy can't be divided, so make the diff without -C"
+      :half_rename => "this rename lacks its \"rename from\" or its \"rename to\""
+      :rename_disagrees => "this rename's lines disagree with the patch's other names"
       :half_mode => "this file has only one of \"old mode\" and \"new mode\""
-      :not_only_lines => "a rename, a copy, a changed link or submodule, "
-        + "or a binary or empty file can't be divided"
+      :not_only_lines =>
+        "a changed link or submodule, " + "or a binary or empty file can't be divided"
       :not_whole_file => "this creates or deletes a file, but doesn't hold all of it"
       :bad_hunk_header => "this hunk header can't be read"
       :wrong_counts => "this hunk's counts don't match its lines"
@@ -99,15 +105,28 @@ internal fn read_patches(text: [u8]) -> List<Patch> fails ParseError {
   patches
 }
 
-type SeenNames { old_names: Set<List<u8>> = Set(), new_names: Set<List<u8>> = Set() }
+// The paths are those of renames.
+type SeenNames {
+  old_names: Set<List<u8>> = Set(),
+  new_names: Set<List<u8>> = Set(),
+  old_paths: Set<List<u8>> = Set(),
+  new_paths: Set<List<u8>> = Set(),
+}
 
 spec fn SeenNames.has(self, patch: Patch) -> Bool {
   patch.file is some(file) and @old_names.has(file.old_name) and @new_names.has(file.new_name)
 }
 
-// Returns false if an earlier patch had the same old name, or the same new name.
+// Returns false if an earlier patch had the same old name or the same new name, or if one rename
+// starts where another ends.
 fn SeenNames.add(edit self, patch: Patch) -> Bool {
   file = patch.file else panic("it was read with a header")
+  if file.rename is some(rename) {
+    if @new_paths.has(rename.before) or @old_paths.has(rename.after) { return false }
+    @old_paths.add(rename.before)
+    @new_paths.add(rename.after)
+  }
+
   @old_names.add(file.old_name) and @new_names.add(file.new_name)
 }
 
@@ -166,13 +185,11 @@ fn Reader.read_file(edit self) -> Patch fails ParseError {
   patch = @read_hunks()
   action = action_of(before, after, patch.hunks) else fail error_at(start, :not_whole_file)
   if header.file_mode is not none and action == :modify { fail error_at(start, :bad_file_header) }
-  (old_name, new_name) =
-    names_of(before.name, after.name, header.names) else fail error_at(start, :bad_file_header)
-
-  // Otherwise the hunks may be another file's, and the mode would go to that one.
-  is_same_file = action == :modify and header.names == concat([old_name, " ", new_name])
-  if header.mode_change is not none and not is_same_file { fail error_at(start, :bad_file_header) }
-  patch.with_file(File.of(old_name, new_name, action, header, newline))
+  (old_name, new_name) = names_of(before.name, after.name, header.names)
+    else fail error_at(start, naming_problem(header))
+  file = File.of(old_name, new_name, action, header, newline)
+  if not names_agree(file, header) { fail error_at(start, naming_problem(header)) }
+  patch.with_file(file)
 }
 
 fn newline_of(line: [u8]) -> Newline {

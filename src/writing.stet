@@ -2,7 +2,7 @@
 
 import ./files { File }
 import ./hunks { Hunk, has_newline }
-import ./names { quoted, unquoted }
+import ./names { quoted, spelled, unquoted }
 
 internal fn write_header(edit out: List<u8>, file: File, has_hunks: Bool) {
   if file.is_git {
@@ -17,6 +17,11 @@ internal fn write_header(edit out: List<u8>, file: File, has_hunks: Bool) {
   if file.mode_change is some(mode) {
     write_field(edit out, file, "old mode ", mode.before)
     write_field(edit out, file, "new mode ", mode.after)
+  }
+
+  if file.rename is some(rename) {
+    write_field(edit out, file, "rename from ", spelled(rename.before))
+    write_field(edit out, file, "rename to ", spelled(rename.after))
   }
 
   if has_hunks {

@@ -58,6 +58,35 @@ test "a file that turns into a symbolic link is refused" {
   expect Patch.parse_files(text) fails ParseError { line_number: 8, problem: :repeated_file }
 }
 
+// Its "diff --git" is on line 4 of 10.
+fn renaming_mail(from: Str, to: Str) -> Text {
+  "Subject: [PATCH] Move\n\n---\ndiff --git a/{from} b/{to}\nsimilarity index 100%\n"
+    + "rename from {from}\nrename to {to}\n-- \n2.39.5\n\n"
+}
+
+test "two renames that share a path are refused, but each is accepted by itself" {
+  (from, to) = each(("g", "h"), ("e", "f"), ("g", "f"), ("f", "h"), ("e", "g"))
+  (first, second) = (renaming_mail("f", "g"), renaming_mail(from, to))
+  expect Patch.parse_files(first).size == 1 and Patch.parse_files(second).size == 1
+  expect Patch.parse_files(first + second) fails ParseError {
+    line_number: 14,
+    problem: :repeated_file,
+  }
+
+  expect Patch.parse(first + second) fails ParseError { line_number: 14, problem: :repeated_file }
+}
+
+test "a rename is refused beside a change to either of its paths" {
+  (rename, change) = (renaming_mail("f", "g"), mail(each("f", "g"), four))
+  text = each(rename + change, change + rename)
+  expect Patch.parse_files(text) fails ParseError { problem: :repeated_file, .. }
+}
+
+test "renames of different files are accepted" {
+  text = renaming_mail("f", "g") + renaming_mail("h", "f/g") + mail("i", four)
+  expect Patch.parse_files(text).size == 3
+}
+
 // There are few of these, so that they often repeat. All but the last may be one path.
 table Name | text: Str {
   plain    | "f"
