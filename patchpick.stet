@@ -18,6 +18,7 @@ pub type File = files.File
 pub type Action = files.Action
 pub type FileChange = files.FileChange
 pub type Transition = files.Transition
+pub type WholeChange = files.WholeChange
 pub type Flaw = patches.Flaw
 pub type InvalidHunk = patches.InvalidHunk
 pub type DoesNotApply = patches.DoesNotApply

@@ -11,14 +11,22 @@ pub data Transition { before: List<u8>, after: List<u8> }
 fn Transition.reversed(self) -> Transition { Transition { before: @after, after: @before } }
 
 // The changes that a file can have besides its lines. Each is picked or left as one.
-pub type FileChange = rename | mode
+pub type FileChange = rename | mode | whole_change
+
+// A change to a file's contents that can't be divided.
+pub type WholeChange = empty_file
+
+// git's "index" line, which has the hashes of a file's contents, and its mode if that stays.
+internal data Index { hashes: Transition, mode: List<u8>? }
 
 // `names` is the rest of the "diff --git" line.
 internal data GitHeader {
   names: List<u8>?,
+  action: Action,
   file_mode: List<u8>?,
   rename: Transition?,
   mode_change: Transition?,
+  index: Index?,
   has_new_contents: Bool,
 }
 
@@ -32,8 +40,12 @@ pub type File {
   pub readonly action: Action,
   pub readonly rename: Transition?,
   pub readonly mode_change: Transition?,
+  pub readonly whole_change: WholeChange? = none,
   internal is_git: Bool,
   internal git_mode: List<u8>?,
+
+  // A patch that has hunks drops this line, since its hashes would be wrong for the parts.
+  internal index: Index? = none,
 
   // If the header's lines end in CR LF, GNU patch takes a CR off each line of the hunks.
   internal newline: Newline,
@@ -60,10 +72,15 @@ internal fn File.of(
   }
 }
 
+internal fn File.with_whole_change(take self, take change: WholeChange, take index: Index) -> File {
+  File { ..self, whole_change: change, index }
+}
+
 internal fn File.has(self, change: FileChange) -> Bool {
   match change {
     :rename => @rename is not none
     :mode => @mode_change is not none
+    :whole_change => @whole_change is not none
   }
 }
 
@@ -71,21 +88,31 @@ internal fn File.has(self, change: FileChange) -> Bool {
 pub fn File.old_path(self) -> List<u8> { @rename?.before else path_in(@old_name, @new_name) }
 pub fn File.new_path(self) -> List<u8> { @rename?.after else path_in(@new_name, @old_name) }
 
-// How far a file has got, from its old state to its new one.
-type Stage { exists: Bool, is_renamed: Bool, has_new_mode: Bool }
+// How far a file has got from its old state to its new one, and which changes have been made.
+type Stage { exists: Bool, is_renamed: Bool, has_new_mode: Bool, has_whole_change: Bool }
+
+fn Stage.new(exists: Bool, is_made: fn(FileChange) -> Bool) -> Stage {
+  Stage {
+    exists,
+    is_renamed: is_made(:rename),
+    has_new_mode: is_made(:mode),
+    has_whole_change: is_made(:whole_change),
+  }
+}
 
 // Returns the headers for the chosen part, the remainder and the undo. A new file is created by
 // the first part that has any of it, and an old one is deleted by the last.
 internal fn File.divided(
   self,
   picked: Set<FileChange>,
-  has_chosen: Bool,
-  has_remainder: Bool,
+  has_chosen_lines: Bool,
+  has_remaining_lines: Bool,
 ) -> (File, File, File) {
-  before = Stage { exists: @action != :create, is_renamed: false, has_new_mode: false }
-  after = Stage { exists: @action != :delete, is_renamed: true, has_new_mode: true }
-  exists = if not has_chosen { before.exists } else { has_remainder or after.exists }
-  middle = Stage { exists, is_renamed: picked.has(:rename), has_new_mode: picked.has(:mode) }
+  has_chosen = has_chosen_lines or (@has(:whole_change) and picked.has(:whole_change))
+  before = Stage(@action != :create, _ => false)
+  after = Stage(@action != :delete, _ => true)
+  exists = if has_chosen { has_remaining_lines or after.exists } else { before.exists }
+  middle = Stage(exists, change => picked.has(change))
   (@between(before, middle), @between(middle, after), @between(middle, before))
 }
 
@@ -98,7 +125,7 @@ fn File.between(self, from: Stage, to: Stage) -> File {
     :delete
   }
 
-  File {
+  part = File {
     old_name: @old_name_at(from),
     new_name: @new_name_at(to),
     action,
@@ -108,6 +135,12 @@ fn File.between(self, from: Stage, to: Stage) -> File {
     git_mode: if action == :modify { none } else { @git_mode },
     newline: @newline,
   }
+
+  change = @whole_change else return part
+  index = @index else panic("a whole change comes with its index line")
+  if from.has_whole_change == to.has_whole_change { return part }
+  if to.has_whole_change { return part.with_whole_change(change, index) }
+  part.with_whole_change(change, Index { ..index, hashes: index.hashes.reversed() })
 }
 
 // Each side of a part keeps its prefix, and has the path that the file has by then.

@@ -16,6 +16,12 @@ table Field     | prefix: Str {
   index         | "index "
 }
 
+// The hash of no bytes, in a repository that uses SHA-1 and in one that uses SHA-256.
+const empty_hashes: List<Text> = [
+  "e69de29bb2d1d6434b8b29ae775ad8c2e48c5391",
+  "473a0f4c3be8a93681a267e3b1e9a7dcda1185436fe141f7749120a303721813",
+]
+
 type Fields = Map<Field, List<u8>>
 
 fn field_of(line: [u8]) -> Field? {
@@ -39,7 +45,6 @@ fn Reader.read_git_header(edit self) -> GitHeader fails Problem {
     fail :bad_file_header
   }
 
-  // This line's hashes would be wrong for the parts, so only its mode matters.
   if fields.get(:index) is some(index) and not is_plain_file(index) { fail :not_only_lines }
 
   // A file that's created or deleted has only one path and one mode.
@@ -49,7 +54,23 @@ fn Reader.read_git_header(edit self) -> GitHeader fails Problem {
   }
 
   file_mode = fields.get(:new_file) else fields.get(:deleted_file)
-  GitHeader { names, file_mode, rename, mode_change, has_new_contents: has_new_contents(fields) }
+  action: Action = if file_mode is none {
+    :modify
+  } else if fields.has(:new_file) {
+    :create
+  } else {
+    :delete
+  }
+
+  GitHeader {
+    names,
+    action,
+    file_mode,
+    rename,
+    mode_change,
+    index: index_in(fields),
+    has_new_contents: has_new_contents(fields),
+  }
 }
 
 // Whether the header says that the contents change. If none follow it, they've been lost.
@@ -57,6 +78,12 @@ fn has_new_contents(fields: Fields) -> Bool {
   fields.has(:index)
     or fields.has(:dissimilarity)
     or (fields.get(:similarity) is some(share) and share != "100%")
+}
+
+fn index_in(fields: Fields) -> Index? {
+  (hashes, mode) = (try fields.get(:index)).cut(' ')
+  (before, after) = hashes.cut_bytes("..")
+  Index { hashes: Transition { before, after: try after }, mode }
 }
 
 fn rename_in(fields: Fields) -> Transition? fails Problem {
@@ -89,16 +116,28 @@ fn is_plain_file(index: [u8]) -> Bool {
 
 // Reads the rest of a git patch that has no --- and +++ lines. `start` is its first line.
 fn Reader.read_without_hunks(edit self, start: Size, header: GitHeader) -> Patch fails ParseError {
+  both = header.names else panic("any other patch starts with --- and +++")
+  (old_name, new_name) =
+    split_names(both, header.rename) else fail error_at(start, naming_problem(header))
+  file = File.of(old_name, new_name, header.action, header, newline_of(@lines[start]))
+  if not names_agree(file, header) { fail error_at(start, naming_problem(header)) }
+  if header.index is some(index) and is_empty_file(header.action, index.hashes) {
+    return Patch.of_file(file.with_whole_change(:empty_file, index))
+  }
+
   if header.has_new_contents or (header.rename is none and header.mode_change is none) {
     fail error_at(start, :not_only_lines)
   }
 
-  both = header.names else panic("any other patch starts with --- and +++")
-  (old_name, new_name) =
-    split_names(both, header.rename) else fail error_at(start, naming_problem(header))
-  file = File.of(old_name, new_name, :modify, header, newline_of(@lines[start]))
-  if not names_agree(file, header) { fail error_at(start, naming_problem(header)) }
   Patch.of_file(file)
+}
+
+// Only its hash tells an empty file from one whose hunks were cut off.
+fn is_empty_file(action: Action, hashes: Transition) -> Bool {
+  hash = if action == :create { hashes.after } else { hashes.before }
+  action != :modify
+    and not hash.is_empty()
+    and empty_hashes.any(empty => empty.bytes.starts_with(hash))
 }
 
 // Whether all of a patch's lines name the same file, so that its parts will. The hunks after a

@@ -3,7 +3,7 @@
 part git_headers
 
 import time
-import ./files { Action, File, GitHeader, Transition }
+import ./files { Action, File, GitHeader, Index, Transition }
 import ./hunks { Hunk, Line, LineKind, Newline, has_newline }
 import ./names { are_names_for, split_names, unquoted }
 import ./patches { Flaw, Patch, are_for_different_files }
@@ -42,8 +42,7 @@ ParseError is Shown {
       :half_rename => "this rename lacks its \"rename from\" or its \"rename to\""
       :rename_disagrees => "this rename's lines disagree with the patch's other names"
       :half_mode => "this file has only one of \"old mode\" and \"new mode\""
-      :not_only_lines =>
-        "a changed link or submodule, " + "or a binary or empty file can't be divided"
+      :not_only_lines => "a changed link or submodule, " + "or a binary file can't be divided"
       :not_whole_file => "this creates or deletes a file, but doesn't hold all of it"
       :bad_hunk_header => "this hunk header can't be read"
       :wrong_counts => "this hunk's counts don't match its lines"

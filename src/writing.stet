@@ -24,6 +24,12 @@ internal fn write_header(edit out: List<u8>, file: File, has_hunks: Bool) {
     write_field(edit out, file, "rename to ", spelled(rename.after))
   }
 
+  if file.index is some(index) {
+    var line = concat([index.hashes.before, "..", index.hashes.after])
+    if index.mode is some(mode) { line.append(concat([" ", mode])) }
+    write_field(edit out, file, "index ", line)
+  }
+
   if has_hunks {
     write_field(edit out, file, "--- ", side(file, file.old_name, file.action != :create))
     write_field(edit out, file, "+++ ", side(file, file.new_name, file.action != :delete))

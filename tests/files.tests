@@ -128,7 +128,6 @@ test "a new file whose names disagree is refused" {
 test "a change that isn't made of lines is refused, and not dropped" {
   other = each(
     "{git}index 1234567..89abcde\nGIT binary patch\nliteral 0\n",
-    "{git}new file mode 100644\nindex 0000000..e69de29\n",
     "Binary files a/x and b/x differ\n",
   )
 
