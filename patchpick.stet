@@ -22,6 +22,7 @@ pub type WholeChange = files.WholeChange
 pub type Flaw = patches.Flaw
 pub type InvalidHunk = patches.InvalidHunk
 pub type DoesNotApply = patches.DoesNotApply
+pub type CannotApply = patches.CannotApply
 pub type ParseError = reading.ParseError
 pub type Problem = reading.Problem
 

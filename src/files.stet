@@ -3,6 +3,12 @@
 import ./hunks { Newline }
 import ./names { moved, path_in }
 
+internal const link_mode = "120000"
+internal const submodule_mode = "160000"
+
+// git shows a submodule as a file of one line, which is this and then its commit.
+internal const commit_prefix = "Subproject commit "
+
 pub type Action = modify | create | delete
 
 // What something is before a patch, and what it is afterward.
@@ -13,8 +19,17 @@ fn Transition.reversed(self) -> Transition { Transition { before: @after, after:
 // The changes that a file can have besides its lines. Each is picked or left as one.
 pub type FileChange = rename | mode | whole_change
 
-// A change to a file's contents that can't be divided.
-pub type WholeChange = empty_file
+// A change to a file's contents that can't be divided. A link's has its old and new target, and a
+// submodule's has its old and new commit.
+pub type WholeChange = empty_file | link(Transition) | submodule(Transition)
+
+fn WholeChange.reversed(self) -> WholeChange {
+  match self {
+    :empty_file => :empty_file
+    :link(targets) => :link(targets.reversed())
+    :submodule(commits) => :submodule(commits.reversed())
+  }
+}
 
 // git's "index" line, which has the hashes of a file's contents, and its mode if that stays.
 internal data Index { hashes: Transition, mode: List<u8>? }
@@ -72,8 +87,12 @@ internal fn File.of(
   }
 }
 
-internal fn File.with_whole_change(take self, take change: WholeChange, take index: Index) -> File {
-  File { ..self, whole_change: change, index }
+internal fn File.without_hunks(
+  take self,
+  take whole_change: WholeChange?,
+  take index: Index?,
+) -> File {
+  File { ..self, whole_change, index }
 }
 
 internal fn File.has(self, change: FileChange) -> Bool {
@@ -125,22 +144,34 @@ fn File.between(self, from: Stage, to: Stage) -> File {
     :delete
   }
 
-  part = File {
+  File {
     old_name: @old_name_at(from),
     new_name: @new_name_at(to),
     action,
-    rename: step(@rename, from.is_renamed, to.is_renamed),
-    mode_change: step(@mode_change, from.has_new_mode, to.has_new_mode),
+    rename: step(@rename, from.is_renamed, to.is_renamed, Transition.reversed),
+    mode_change: step(@mode_change, from.has_new_mode, to.has_new_mode, Transition.reversed),
+    whole_change: step(
+      @whole_change, from.has_whole_change, to.has_whole_change, WholeChange.reversed,
+    ),
     is_git: @is_git,
     git_mode: if action == :modify { none } else { @git_mode },
+    index: @index_between(from, to),
     newline: @newline,
   }
+}
 
-  change = @whole_change else return part
-  index = @index else panic("a whole change comes with its index line")
-  if from.has_whole_change == to.has_whole_change { return part }
-  if to.has_whole_change { return part.with_whole_change(change, index) }
-  part.with_whole_change(change, Index { ..index, hashes: index.hashes.reversed() })
+fn File.index_between(self, from: Stage, to: Stage) -> Index? {
+  index = try @index
+
+  // Unless they're told that it's a link, GNU patch won't move one, and git won't put a folder
+  // where it was.
+  moves_link = index.mode == link_mode.bytes and from.is_renamed != to.is_renamed
+  if from.has_whole_change == to.has_whole_change and not moves_link { return none }
+  Index { ..index, hashes: Transition { before: index.hash_at(from), after: index.hash_at(to) } }
+}
+
+fn Index.hash_at(self, stage: Stage) -> List<u8> {
+  if stage.has_whole_change { @hashes.after } else { @hashes.before }
 }
 
 // Each side of a part keeps its prefix, and has the path that the file has by then.
@@ -155,6 +186,6 @@ fn File.new_name_at(self, stage: Stage) -> List<u8> {
 }
 
 // Returns what a part does about a change, given whether it's made before that part and after it.
-fn step(change: Transition?, was_made: Bool, is_made: Bool) -> Transition? {
-  if was_made == is_made { none } else if is_made { change } else { change?.reversed() }
+fn step<T: Copy>(change: T?, was_made: Bool, is_made: Bool, reversed: fn(T) -> T) -> T? {
+  if was_made == is_made { none } else if is_made { change } else { reversed(try change) }
 }

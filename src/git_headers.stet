@@ -45,8 +45,6 @@ fn Reader.read_git_header(edit self) -> GitHeader fails Problem {
     fail :bad_file_header
   }
 
-  if fields.get(:index) is some(index) and not is_plain_file(index) { fail :not_only_lines }
-
   // A file that's created or deleted has only one path and one mode.
   is_kept = rename is not none or mode_change is not none
   if [fields.has(:new_file), fields.has(:deleted_file), is_kept].count(is_so => is_so) > 1 {
@@ -75,6 +73,7 @@ fn Reader.read_git_header(edit self) -> GitHeader fails Problem {
 
 // Whether the header says that the contents change. If none follow it, they've been lost.
 fn has_new_contents(fields: Fields) -> Bool {
+  if index_in(fields) is some(index) { return index.hashes.before != index.hashes.after }
   fields.has(:index)
     or fields.has(:dissimilarity)
     or (fields.get(:similarity) is some(share) and share != "100%")
@@ -107,13 +106,6 @@ fn pair_in(fields: Fields, first: Field, second: Field, half: Problem) -> Transi
 
 fn is_mode(text: [u8]) -> Bool { text.parse_digits(8) is not none }
 
-// git shows a link's target or a submodule's commit as a line, but half of such a change is no
-// good.
-fn is_plain_file(index: [u8]) -> Bool {
-  mode = index.cut(' ').1 else return true
-  mode.starts_with("100")
-}
-
 // Reads the rest of a git patch that has no --- and +++ lines. `start` is its first line.
 fn Reader.read_without_hunks(edit self, start: Size, header: GitHeader) -> Patch fails ParseError {
   both = header.names else panic("any other patch starts with --- and +++")
@@ -122,14 +114,14 @@ fn Reader.read_without_hunks(edit self, start: Size, header: GitHeader) -> Patch
   file = File.of(old_name, new_name, header.action, header, newline_of(@lines[start]))
   if not names_agree(file, header) { fail error_at(start, naming_problem(header)) }
   if header.index is some(index) and is_empty_file(header.action, index.hashes) {
-    return Patch.of_file(file.with_whole_change(:empty_file, index))
+    return Patch.of_file(file.without_hunks(:empty_file, index))
   }
 
   if header.has_new_contents or (header.rename is none and header.mode_change is none) {
     fail error_at(start, :not_only_lines)
   }
 
-  Patch.of_file(file)
+  Patch.of_file(file.without_hunks(none, header.index))
 }
 
 // Only its hash tells an empty file from one whose hunks were cut off.
@@ -138,6 +130,29 @@ fn is_empty_file(action: Action, hashes: Transition) -> Bool {
   action != :modify
     and not hash.is_empty()
     and empty_hashes.any(empty => empty.bytes.starts_with(hash))
+}
+
+// git shows a link's target or a submodule's commit as lines, but half of such a change is no good.
+// This returns none for a plain file.
+fn whole_change_in(hunks: [Hunk], index: Index?) -> WholeChange? fails Problem {
+  mode = try index?.mode
+  if mode.starts_with("100") { return none }
+  if mode != link_mode and mode != submodule_mode { fail :bad_file_header }
+
+  [hunk] = hunks else fail :bad_link_or_submodule
+  if hunk.old_offset > 0 or not reaches_end_of_file(hunks) { fail :bad_link_or_submodule }
+  before = hunk.lines.filter(line => line.kind.is_in_old).flat_map(line => line.text)
+  after = hunk.lines.filter(line => line.kind.is_in_new).flat_map(line => line.text)
+  if before.is_empty() or after.is_empty() { fail :bad_link_or_submodule }
+  if mode == link_mode { return :link(Transition { before, after }) }
+  :submodule(Transition { before: commit_in(before), after: commit_in(after) })
+}
+
+// "-dirty" is about the submodule's own files. An undo that expected it wouldn't apply.
+fn commit_in(text: [u8]) -> List<u8> fails Problem {
+  commit = text.trim_end().strip_prefix(commit_prefix) else fail :bad_link_or_submodule
+  if commit.has('\n') { fail :bad_link_or_submodule }
+  copy (commit.strip_suffix("-dirty") else commit)
 }
 
 // Whether all of a patch's lines name the same file, so that its parts will. The hunks after a

@@ -45,6 +45,15 @@ DoesNotApply is Shown {
   fn text(self) -> Text { "hunk {@hunk + 1} doesn't match the file" }
 }
 
+// These changes can be divided and written, but only git can apply them.
+pub table CannotApply | description: Str {
+  submodule           | "a submodule has no contents to patch, so use git apply"
+}
+
+CannotApply is Shown {
+  fn text(self) -> Text { @description }
+}
+
 // Checks some hunks, joins those that touch or share context, and drops those that change nothing.
 // The new offsets follow from the old ones, so they're worked out and not read.
 pub fn Patch.new(hunks: [Hunk]) -> Patch fails InvalidHunk {
@@ -213,7 +222,7 @@ internal spec fn are_for_different_files(patches: [Patch]) -> Bool {
 pub fn Patch.format(self) -> List<u8> {
   var out = List<u8>()
   if @file is some(file) and not @is_empty() {
-    writing.write_header(edit out, file, not @hunks.is_empty())
+    writing.write_file(edit out, file, not @hunks.is_empty())
   }
 
   for hunk in @hunks { writing.write_hunk(edit out, hunk) }
@@ -227,15 +236,22 @@ pub fn Patch.is_empty(self) -> Bool {
 
 pub fn Patch.has(self, change: FileChange) -> Bool { @file is some(file) and file.has(change) }
 
-// Returns the patched file. Each hunk has to match exactly, at exactly its position.
-pub fn Patch.apply(self, file: [u8]) -> List<u8> fails DoesNotApply {
+// Returns the patched file. Each hunk has to match exactly, at exactly its position. A link's
+// contents are its target, and a rename or a new mode leaves the bytes alone.
+pub fn Patch.apply(self, file: [u8]) -> List<u8> fails DoesNotApply | CannotApply {
   spec before = lines_of(file)
   spec after = patched(@hunks, before)
 
   claim succeeds == @takes(before, after)
   claim if succeeds { result == bytes_of(after) }
 
-  lines = patch_lines(@hunks, cut_into_lines(file))
+  lines = match @file?.whole_change {
+    none | some(:empty_file) => patch_lines(@hunks, cut_into_lines(file))
+    some(:link(targets)) if file == targets.before => cut_into_lines(targets.after)
+    some(:link(_)) => fail DoesNotApply { hunk: 0 }
+    some(:submodule(_)) => fail CannotApply.submodule
+  }
+
   if @file?.action == :create and not file.is_empty() { fail DoesNotApply { hunk: 0 } }
   if @file?.action == :delete and not lines.is_empty() { fail DoesNotApply { hunk: 0 } }
   lines.flat_map(text => text)

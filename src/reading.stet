@@ -3,7 +3,10 @@
 part git_headers
 
 import time
-import ./files { Action, File, GitHeader, Index, Transition }
+import ./context { reaches_end_of_file }
+import ./files {
+  Action, File, GitHeader, Index, Transition, WholeChange, commit_prefix, link_mode, submodule_mode,
+}
 import ./hunks { Hunk, Line, LineKind, Newline, has_newline }
 import ./names { are_names_for, split_names, unquoted }
 import ./patches { Flaw, Patch, are_for_different_files }
@@ -20,6 +23,7 @@ pub type Problem =
   | half_rename
   | rename_disagrees
   | half_mode
+  | bad_link_or_submodule
   | not_only_lines
   | not_whole_file
   | bad_hunk_header
@@ -42,7 +46,9 @@ ParseError is Shown {
       :half_rename => "this rename lacks its \"rename from\" or its \"rename to\""
       :rename_disagrees => "this rename's lines disagree with the patch's other names"
       :half_mode => "this file has only one of \"old mode\" and \"new mode\""
-      :not_only_lines => "a changed link or submodule, " + "or a binary file can't be divided"
+      :bad_link_or_submodule =>
+        "this doesn't hold all of a link's old and new target, or a submodule's commits"
+      :not_only_lines => "a binary file can't be divided"
       :not_whole_file => "this creates or deletes a file, but doesn't hold all of it"
       :bad_hunk_header => "this hunk header can't be read"
       :wrong_counts => "this hunk's counts don't match its lines"
@@ -188,7 +194,12 @@ fn Reader.read_file(edit self) -> Patch fails ParseError {
     else fail error_at(start, naming_problem(header))
   file = File.of(old_name, new_name, action, header, newline)
   if not names_agree(file, header) { fail error_at(start, naming_problem(header)) }
-  patch.with_file(file)
+  change = whole_change_in(patch.hunks, header.index) catch problem {
+    fail error_at(start, problem)
+  }
+
+  if change is none { return patch.with_file(file) }
+  Patch.of_file(file.without_hunks(change, header.index))
 }
 
 fn newline_of(line: [u8]) -> Newline {

@@ -1,10 +1,31 @@
 // Writes a unified diff.
 
-import ./files { File }
-import ./hunks { Hunk, has_newline }
+import ./files { File, WholeChange, commit_prefix }
+import ./hunks { Hunk, Line, has_newline }
 import ./names { quoted, spelled, unquoted }
 
-internal fn write_header(edit out: List<u8>, file: File, has_hunks: Bool) {
+// Writes all that a patch has besides its own hunks.
+internal fn write_file(edit out: List<u8>, file: File, has_hunks: Bool) {
+  write_header(edit out, file, has_hunks or file.whole_change is some(:link(_) | :submodule(_)))
+  change = file.whole_change else return
+  match change {
+    :empty_file => {}
+    :link(targets) => write_replacement(edit out, targets.before, targets.after)
+    :submodule(commits) => write_replacement(
+      edit out,
+      concat([commit_prefix, commits.before, file.newline.text]),
+      concat([commit_prefix, commits.after, file.newline.text]),
+    )
+  }
+}
+
+fn write_replacement(edit out: List<u8>, before: [u8], after: [u8]) {
+  removed = before.split_inclusive('\n').map(text => Line { kind: :removed, text })
+  added = after.split_inclusive('\n').map(text => Line { kind: :added, text })
+  write_hunk(edit out, Hunk { old_offset: 0, new_offset: 0, lines: removed + added })
+}
+
+fn write_header(edit out: List<u8>, file: File, has_hunks: Bool) {
   if file.is_git {
     write_field(edit out, file, "diff --git ", git_names(file, has_hunks))
   }

@@ -156,24 +156,15 @@ test "a diff from git diff --no-index is accepted, and keeps both names" {
   expect parts_of(text, [0, 1]).chosen.format() == text
 }
 
-test "a symbolic link's new target is refused" {
-  target = "@@ -1 +1 @@\n-old\n\\ No newline at end of file\n+new\n\\ No newline at end of file\n"
-  expect Patch.parse("{git}index 489ce0f..3e5126c 120000\n{names}{target}") fails ParseError {
-    line_number: 1,
-    problem: :not_only_lines,
-  }
-}
-
 // These are all the modes that git writes. The last two are a link's and a submodule's.
 test "only a plain file's change is divided, but anything can be created or deleted" {
   (mode, is_plain) =
     each(("100644", true), ("100755", true), ("100664", true), ("120000", false), ("160000", false))
-  changed = "{git}index 1234567..89abcde {mode}\n{names}{change}"
-  if is_plain {
-    expect Patch.parse(changed).format() == "{git}{names}{change}"
-  } else {
-    expect Patch.parse(changed) fails ParseError { line_number: 1, problem: :not_only_lines }
-  }
+  lines = "@@ -1 +1 @@\n-Subproject commit a\n+Subproject commit b\n"
+  changed = "{git}index 1234567..89abcde {mode}\n{names}{lines}"
+  patch = Patch.parse(changed)
+  expect patch.hunks.is_empty() != is_plain and patch.has(:whole_change) != is_plain
+  expect patch.format() == if is_plain { "{git}{names}{lines}" } else { changed }
 
   created = "{creation}@@ -0,0 +1 @@\n+a\n".replace("100755", mode)
   deleted = "{deletion}@@ -1 +0,0 @@\n-a\n".replace("100755", mode)

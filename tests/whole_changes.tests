@@ -1,4 +1,4 @@
-import patchpick { DoesNotApply, ParseError, Patch, Picker }
+import patchpick { CannotApply, DoesNotApply, ParseError, Patch, Picker }
 
 const git = "diff --git a/x b/x\n"
 const new_empty = "{git}new file mode 100755\nindex 0000000..e69de29\n"
@@ -48,4 +48,77 @@ test "a file whose hunks were cut off isn't taken for an empty one" {
 test "a file of lines has no whole change to pick" {
   var picker = Picker(Patch.parse("{git}--- a/x\n+++ b/x\n@@ -1 +1 @@\n-a\n+b\n"))
   expect picker.pick_change(:whole_change) fails :no_such_change
+}
+
+const names = "--- a/x\n+++ b/x\n"
+const no_newline = "\\ No newline at end of file\n"
+
+fn link(hashes: Str, before: Str, after: Str) -> Text {
+  "{git}index {hashes} 120000\n{names}@@ -1 +1 @@\n-{before}\n{no_newline}+{after}\n{no_newline}"
+}
+
+test "a link's new target goes whole" {
+  text = link("28c218c..8494ac2", "v1", "v2")
+  expect Patch.parse(text).file?.whole_change is some(:link(to))
+    and to.before == "v1"
+    and to.after == "v2"
+  expect_to_go_whole(text, link("8494ac2..28c218c", "v2", "v1"))
+}
+
+test "a link's contents are its target" {
+  patch = Patch.parse(link("28c218c..8494ac2", "v1", "v2"))
+  expect patch.apply("v1") == "v2"
+  expect patch.apply(each("", "v2", "v1\n")) fails DoesNotApply { hunk: 0 }
+}
+
+test "a target may have line breaks, if the diff shows all of it" {
+  header = "{git}index 1234567..89abcde 120000\n{names}"
+  patch = Patch.parse("{header}@@ -1,2 +1,2 @@\n-a\n+A\n b\n{no_newline}")
+  expect patch.apply("a\nb") == "A\nb" and Patch.parse(patch.format()) == patch
+
+  part = each("@@ -1,2 +1,2 @@\n-a\n+A\n b\n", "@@ -5 +5 @@\n-a\n{no_newline}+A\n{no_newline}")
+  expect Patch.parse("{header}{part}") fails ParseError {
+    line_number: 1,
+    problem: :bad_link_or_submodule,
+  }
+}
+
+test "a part that only moves a link still says that it's a link" {
+  rename = "diff --git a/w b/x\nrename from w\nrename to x\n"
+  retarget = link("28c218c..8494ac2", "v1", "v2")
+  var picker = Picker(Patch.parse(retarget.replace(git, rename).replace("a/x", "a/w")))
+  picker.pick_change(:rename)
+  parts = picker.parts()
+  expect parts.chosen.format() == "{rename}index 28c218c..28c218c 120000\n"
+  expect Patch.parse(parts.chosen.format()) == parts.chosen and parts.chosen.apply("v1") == "v1"
+  expect parts.remainder.format() == retarget
+}
+
+fn submodule(before: Str, after: Str) -> Text {
+  "{git}index {before[..7]}..{after[..7]} 160000\n{names}"
+    + "@@ -1 +1 @@\n-Subproject commit {before}\n+Subproject commit {after}\n"
+}
+
+const ones = "1".repeat(40)
+const twos = "2".repeat(40)
+
+test "a submodule's new commit goes whole, and only git can apply it" {
+  patch = Patch.parse(submodule(ones, twos))
+  expect patch.file?.whole_change is some(:submodule(to)) and to.before == ones and to.after == twos
+  expect_to_go_whole(submodule(ones, twos), submodule(twos, ones))
+  expect patch.apply("Subproject commit {ones}\n") fails CannotApply.submodule
+}
+
+test "a submodule's own changes aren't part of its commit" {
+  expect Patch.parse(submodule(ones, "{twos}-dirty")) == Patch.parse(submodule(ones, twos))
+}
+
+test "a submodule that has no commit is refused" {
+  text = submodule(ones, twos).replace("+Subproject", "+Other")
+  expect Patch.parse(text) fails ParseError { line_number: 1, problem: :bad_link_or_submodule }
+}
+
+test "a mode that git doesn't write is refused" {
+  text = submodule(ones, twos).replace("160000", "040000")
+  expect Patch.parse(text) fails ParseError { line_number: 1, problem: :bad_file_header }
 }
