@@ -3,6 +3,7 @@
 import ./hunks { Newline }
 import ./names { moved, path_in }
 
+internal const binary_heading = "GIT binary patch"
 internal const link_mode = "120000"
 internal const submodule_mode = "160000"
 
@@ -20,12 +21,14 @@ fn Transition.reversed(self) -> Transition { Transition { before: @after, after:
 pub type FileChange = rename | mode | whole_change
 
 // A change to a file's contents that can't be divided. A link's has its old and new target, and a
-// submodule's has its old and new commit.
-pub type WholeChange = empty_file | link(Transition) | submodule(Transition)
+// submodule's has its old and new commit. A binary file's has git's two blocks of data, still
+// encoded, which give the old contents and the new ones.
+pub type WholeChange = empty_file | binary(Transition) | link(Transition) | submodule(Transition)
 
 fn WholeChange.reversed(self) -> WholeChange {
   match self {
     :empty_file => :empty_file
+    :binary(blocks) => :binary(blocks.reversed())
     :link(targets) => :link(targets.reversed())
     :submodule(commits) => :submodule(commits.reversed())
   }

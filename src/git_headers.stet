@@ -108,17 +108,26 @@ fn is_mode(text: [u8]) -> Bool { text.parse_digits(8) is not none }
 
 // Reads the rest of a git patch that has no --- and +++ lines. `start` is its first line.
 fn Reader.read_without_hunks(edit self, start: Size, header: GitHeader) -> Patch fails ParseError {
+  if @is_at_binary_notice() { fail error_at(start, :no_binary_data) }
+
   both = header.names else panic("any other patch starts with --- and +++")
   (old_name, new_name) =
     split_names(both, header.rename) else fail error_at(start, naming_problem(header))
   file = File.of(old_name, new_name, header.action, header, newline_of(@lines[start]))
   if not names_agree(file, header) { fail error_at(start, naming_problem(header)) }
+
+  if @read_binary_data() is some(blocks) {
+    // git won't apply the data without the hashes to check it by.
+    if header.index is none { fail error_at(start, :bad_file_header) }
+    return Patch.of_file(file.without_hunks(:binary(blocks), header.index))
+  }
+
   if header.index is some(index) and is_empty_file(header.action, index.hashes) {
     return Patch.of_file(file.without_hunks(:empty_file, index))
   }
 
   if header.has_new_contents or (header.rename is none and header.mode_change is none) {
-    fail error_at(start, :not_only_lines)
+    fail error_at(start, :bad_file_header)
   }
 
   Patch.of_file(file.without_hunks(none, header.index))

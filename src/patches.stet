@@ -47,6 +47,7 @@ DoesNotApply is Shown {
 
 // These changes can be divided and written, but only git can apply them.
 pub table CannotApply | description: Str {
+  binary              | "a binary file's data isn't decoded, so use git apply"
   submodule           | "a submodule has no contents to patch, so use git apply"
 }
 
@@ -249,6 +250,7 @@ pub fn Patch.apply(self, file: [u8]) -> List<u8> fails DoesNotApply | CannotAppl
     none | some(:empty_file) => patch_lines(@hunks, cut_into_lines(file))
     some(:link(targets)) if file == targets.before => cut_into_lines(targets.after)
     some(:link(_)) => fail DoesNotApply { hunk: 0 }
+    some(:binary(_)) => fail CannotApply.binary
     some(:submodule(_)) => fail CannotApply.submodule
   }
 

@@ -1,11 +1,12 @@
 // Reads a unified diff.
 
-part git_headers
+part binary_data, git_headers
 
 import time
 import ./context { reaches_end_of_file }
 import ./files {
-  Action, File, GitHeader, Index, Transition, WholeChange, commit_prefix, link_mode, submodule_mode,
+  Action, File, GitHeader, Index, Transition, WholeChange, binary_heading, commit_prefix, link_mode,
+  submodule_mode,
 }
 import ./hunks { Hunk, Line, LineKind, Newline, has_newline }
 import ./names { are_names_for, split_names, unquoted }
@@ -24,7 +25,8 @@ pub type Problem =
   | rename_disagrees
   | half_mode
   | bad_link_or_submodule
-  | not_only_lines
+  | no_binary_data
+  | bad_binary_data
   | not_whole_file
   | bad_hunk_header
   | wrong_counts
@@ -48,7 +50,10 @@ ParseError is Shown {
       :half_mode => "this file has only one of \"old mode\" and \"new mode\""
       :bad_link_or_submodule =>
         "this doesn't hold all of a link's old and new target, or a submodule's commits"
-      :not_only_lines => "a binary file can't be divided"
+      :no_binary_data => "this binary file's data isn't in the diff, so use git diff --binary"
+      :bad_binary_data =>
+        "this binary data is damaged: it lacks a direction or a closing empty line, "
+          + "or has a line of the wrong length"
       :not_whole_file => "this creates or deletes a file, but doesn't hold all of it"
       :bad_hunk_header => "this hunk header can't be read"
       :wrong_counts => "this hunk's counts don't match its lines"
@@ -166,10 +171,7 @@ fn Reader.find_file(edit self) -> Bool fails ParseError {
   while @at < @lines.size {
     if @is_at("diff --git ") or @is_at_names() { return true }
     if @is_at("@@ -") { fail error_at(@at, :unexpected_line) }
-    if @is_at("Binary files ") and @lines[@at].trim_end().ends_with(" differ") {
-      fail error_at(@at, :not_only_lines)
-    }
-
+    if @is_at_binary_notice() { fail error_at(@at, :no_binary_data) }
     @at += 1
   }
 

@@ -1,6 +1,6 @@
 // Writes a unified diff.
 
-import ./files { File, WholeChange, commit_prefix }
+import ./files { File, binary_heading, commit_prefix }
 import ./hunks { Hunk, Line, has_newline }
 import ./names { quoted, spelled, unquoted }
 
@@ -10,6 +10,10 @@ internal fn write_file(edit out: List<u8>, file: File, has_hunks: Bool) {
   change = file.whole_change else return
   match change {
     :empty_file => {}
+    :binary(blocks) => {
+      text = concat([binary_heading, "\n", blocks.after, "\n", blocks.before, "\n"])
+      out.append(text.replace("\n", file.newline.text))
+    }
     :link(targets) => write_replacement(edit out, targets.before, targets.after)
     :submodule(commits) => write_replacement(
       edit out,

@@ -19,7 +19,7 @@ test "damage after a hunk isn't taken for a message" {
 
 test "a binary file isn't lost from a diff with CR LF" {
   text = with_crlf("{first}Binary files a/p and b/p differ\n")
-  expect Patch.parse_files(text) fails ParseError { line_number: 6, problem: :not_only_lines }
+  expect Patch.parse_files(text) fails ParseError { line_number: 6, problem: :no_binary_data }
 }
 
 test "a change after an empty line isn't lost from a diff with CR LF" {

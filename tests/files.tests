@@ -1,4 +1,4 @@
-import patchpick { DoesNotApply, ParseError, Parts, Patch, Picker }
+import patchpick { DoesNotApply, ParseError, Parts, Patch, Picker, Problem }
 import time
 
 const git = "diff --git a/x b/x\n"
@@ -125,16 +125,13 @@ test "a new file whose names disagree is refused" {
   }
 }
 
-test "a change that isn't made of lines is refused, and not dropped" {
-  other = each(
-    "{git}index 1234567..89abcde\nGIT binary patch\nliteral 0\n",
-    "Binary files a/x and b/x differ\n",
+test "a change that can't be divided is refused, and not dropped" {
+  (other, line_number, problem) = each(
+    ("{git}index 1234567..89abcde\nGIT binary patch\nliteral 0\n", 9, Problem.bad_binary_data),
+    ("Binary files a/x and b/x differ\n", 6, Problem.no_binary_data),
   )
 
-  expect Patch.parse_files("{names}{change}{other}") fails ParseError {
-    line_number: 6,
-    problem: :not_only_lines,
-  }
+  expect Patch.parse_files("{names}{change}{other}") fails ParseError { line_number, problem }
 }
 
 test "a diff that's all lines isn't refused for what's said about it" {

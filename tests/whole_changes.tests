@@ -1,4 +1,5 @@
 import patchpick { CannotApply, DoesNotApply, ParseError, Patch, Picker }
+import ./helpers { with_crlf }
 
 const git = "diff --git a/x b/x\n"
 const new_empty = "{git}new file mode 100755\nindex 0000000..e69de29\n"
@@ -121,4 +122,67 @@ test "a submodule that has no commit is refused" {
 test "a mode that git doesn't write is refused" {
   text = submodule(ones, twos).replace("160000", "040000")
   expect Patch.parse(text) fails ParseError { line_number: 1, problem: :bad_file_header }
+}
+
+// These give the bytes 00 61, and 00 62 62.
+const old_block = "literal 2\nJcmZQb1ONbI0Ac_D\n\n"
+const new_block = "literal 3\nKcmZQbN&)}@DFDR)\n\n"
+const old_hash = "daa8f618e0690a8d31f6b1f9d29a5dee879911c1"
+const new_hash = "304e028dcb4ef002a7af60c52cc832274365948b"
+const binary_header = "{git}index {old_hash}..{new_hash} 100644\n"
+const binary = "{binary_header}GIT binary patch\n{new_block}{old_block}"
+
+test "a binary file's change goes whole, and only git can apply it" {
+  expect Patch.parse(binary).file?.whole_change is some(:binary(_))
+  expect_to_go_whole(
+    binary,
+    "{git}index {new_hash}..{old_hash} 100644\nGIT binary patch\n{old_block}{new_block}",
+  )
+  expect Patch.parse(binary).apply([0, 'a']) fails CannotApply.binary
+  expect Patch.parse(with_crlf(binary)).file?.whole_change == Patch.parse(binary).file?.whole_change
+}
+
+test "a binary file is created or deleted by one part" {
+  (zeros, no_block) = ("0".repeat(40), "literal 0\nHcmV?d00001\n\n")
+  created = "{git}new file mode 100644\nindex {zeros}..{new_hash}\n"
+    + "GIT binary patch\n{new_block}{no_block}"
+  deleted = "{git}deleted file mode 100644\nindex {new_hash}..{zeros}\n"
+    + "GIT binary patch\n{no_block}{new_block}"
+  expect_to_go_whole(created, deleted)
+  expect_to_go_whole(deleted, created)
+}
+
+test "a binary file with no data is refused, and the error says what to do" {
+  error = ParseError { line_number: 1, problem: :no_binary_data }
+  expect Patch.parse("{binary_header}Binary files a/x and b/x differ\n") fails error
+  expect "{error}".contains("git diff --binary")
+}
+
+test "binary data that stops after any of its lines is refused" {
+  line_number = each(3..9)
+  text = binary.bytes.split_inclusive('\n')[..line_number].join("")
+  expect Patch.parse(text) fails ParseError { line_number, problem: :bad_binary_data }
+}
+
+test "damaged binary data is refused at its line" {
+  (right, wrong, line_number) = each(
+    (old_block, "", 7),
+    ("DR)\n\n", "DR)\n", 6),
+    ("_D\n\n", "_D\n", 9),
+    ("DR)", "DR", 5),
+    ("DR)", "DR)00000", 5),
+    ("Kcm", "Mcm", 5),
+    ("Jcm", "0cm", 8),
+    ("JcmZQb1ONbI0Ac_D\n", "", 8),
+    ("literal 3", "literal", 4),
+  )
+
+  text = binary.replace(right, wrong) + new_empty.replace("/x", "/y")
+  expect Patch.parse_files(text) fails ParseError { line_number, problem: :bad_binary_data }
+}
+
+test "a line of data may hold from 1 to 52 bytes" {
+  (letter, size) = each(("A", 5), ("D", 5), ("E", 10), ("Z", 35), ("b", 35), ("c", 40), ("z", 65))
+  text = binary.replace(new_block, "delta 9\n{letter}{"0".repeat(size)}\n\n")
+  expect Patch.parse(text).format() == text
 }
