@@ -122,6 +122,7 @@ fn Reader.read_without_hunks(edit self, start: Size, header: GitHeader) -> Patch
     return Patch.of_file(file.without_hunks(:binary(blocks), header.index))
   }
 
+  if @is_at_rest_of_file() { fail error_at(start, :bad_file_header) }
   if header.index is some(index) and is_empty_file(header.action, index.hashes) {
     return Patch.of_file(file.without_hunks(:empty_file, index))
   }
@@ -131,6 +132,27 @@ fn Reader.read_without_hunks(edit self, start: Size, header: GitHeader) -> Patch
   }
 
   Patch.of_file(file.without_hunks(none, header.index))
+}
+
+// Whether a patch goes on after what was read of its header, perhaps past a damaged line.
+fn Reader.is_at_rest_of_file(self) -> Bool {
+  if @is_at("diff --git ") or is_blank(@peek()) { return false }
+  @is_at_hunk_line() or field_of(@peek(1)) is not none or @peek(1).starts_with(binary_heading)
+}
+
+// Whether this is a change whose "diff --git" line is damaged, so that it would be skipped.
+// A message may quote such lines too, so what's left of that line has to be above them.
+fn Reader.is_at_lost_change(self) -> Bool {
+  field = field_of(@peek()) else return false
+  above = @lines.get(@at - 1) else return false
+  if not (above.starts_with("diff ") or above.contains("--git ")) { return false }
+
+  // Hunks are found by their --- and +++ lines, so they aren't lost.
+  match field {
+    :index => @peek(1).starts_with(binary_heading)
+    :new_file | :deleted_file | :dissimilarity => not (@is_at_names(1) or @is_at_names(2))
+    else => true
+  }
 }
 
 // Only its hash tells an empty file from one whose hunks were cut off.

@@ -171,6 +171,7 @@ fn Reader.find_file(edit self) -> Bool fails ParseError {
   while @at < @lines.size {
     if @is_at("diff --git ") or @is_at_names() { return true }
     if @is_at("@@ -") { fail error_at(@at, :unexpected_line) }
+    if @is_at_lost_change() { fail error_at(@at - 1, :bad_file_header) }
     if @is_at_binary_notice() { fail error_at(@at, :no_binary_data) }
     @at += 1
   }

@@ -1,4 +1,4 @@
-import patchpick { Action, Line, LineKind, ParseError, Patch }
+import patchpick { Action, FileChange, Line, LineKind, ParseError, Patch }
 import ./helpers { with_crlf }
 
 const header = "--- a/f\n+++ b/f\n"
@@ -83,9 +83,13 @@ const mail = [
 ].join("")
 
 // Damage to a name, a position or a line's text can't be seen, so this leaves those out.
-fn outline(patches: [Patch]) -> List<(Action?, List<LineKind>)> {
+fn outline(patches: [Patch]) -> List<(Action?, List<FileChange>, List<LineKind>)> {
   patches.map(
-    patch => (patch.file?.action, patch.hunks.flat_map(hunk => hunk.lines.map(line => line.kind)))
+    patch => (
+      patch.file?.action,
+      FileChange.all.filter(change => patch.has(change)),
+      patch.hunks.flat_map(hunk => hunk.lines.map(line => line.kind)),
+    )
   )
 }
 
@@ -97,6 +101,49 @@ test "if any one byte is damaged, the patch is refused or still has every change
   expected = outline(Patch.parse_files(whole))
   patches = Patch.parse_files(text) catch _ { return }
   expect outline(patches) == expected
+}
+
+const without_hunks: List<Text> = [
+  "diff --git a/m b/m\nold mode 100644\nnew mode 100755\n",
+  "diff --git a/r b/s\nsimilarity index 100%\nrename from r\nrename to s\n",
+  "diff --git a/t b/u\nold mode 100644\nnew mode 100755\nsimilarity index 100%\n"
+    + "rename from t\nrename to u\n",
+  "diff --git a/v b/w\nold mode 100644\nnew mode 100755\nrename from v\nrename to w\n",
+  "diff --git a/e b/e\nnew file mode 100644\nindex 0000000..e69de29\n",
+  "diff --git a/p b/p\nold mode 100644\nnew mode 100755\nindex daa8f61..304e028\n"
+    + "GIT binary patch\nliteral 0\nHcmV?d00001\n\nliteral 2\nJcmZQb1ONbI0Ac_D\n\n",
+]
+
+test "if any one byte is damaged, a change that has no hunks isn't taken for a message" {
+  head =
+    each("", "Subject: Mend\n\n", first, "diff --git a/n b/n\nold mode 100755\nnew mode 100644\n")
+  whole = "{head}{each(without_hunks)}"
+  at = each(max(head.size - 1, 0)..whole.size)
+  text = "{whole[..at]}{each("", "x", " ")}{whole[at + each(0, 1)..]}"
+  patches = Patch.parse_files(text.replace("\n", each("\n", "\r\n"))) catch _ { return }
+  expect outline(patches) == outline(Patch.parse_files(whole))
+}
+
+test "a header whose contents were cut off is refused" {
+  text = each(
+    "diff --git a/r b/s\nsimilarity index 90%\nrename from r\nrename to s\n",
+    "diff --git a/m b/m\nold mode 100644\nnew mode 100755\nindex 7898192..6178079\n",
+    "diff --git a/m b/m\nold mode 100644\nnew mode 100755\n--- a/m\n",
+    "diff --git a/e b/e\nnew file mode 100644\n",
+    "diff --git a/e b/e\n",
+  )
+
+  expect Patch.parse_files("{first}{text}") fails ParseError {
+    line_number: 6,
+    problem: :bad_file_header,
+  }
+}
+
+test "a message may quote a header" {
+  quote =
+    each("old mode 100644\nnew mode 100755\n", "rename from r\nrename to s\n", "GIT binary patch\n")
+  text = "Subject: Mend\n\n{each("", "The diff had:\n")}{quote}\n{first}"
+  expect Patch.parse_files(text) == Patch.parse_files(first)
 }
 
 test "a patch that stops in the middle of any line is refused" {
@@ -125,6 +172,7 @@ const later_lines: List<Text> = [
   "@@ -9 +9 @@\n",
   "Binary files a/p and b/p differ\n",
   "diff --git a/g b/g\n",
+  "old mode 100644\nnew mode 100755\n",
   "--- a/g\n+++ b/g\n@@ -1,2 +1 @@\n\n-a\n",
 ]
 
