@@ -2,6 +2,7 @@
 
 pub module
 
+import ./src/diffs
 import ./src/files
 import ./src/hunks
 import ./src/parts
@@ -29,3 +30,7 @@ pub type Problem = reading.Problem
 pub type Picker = picker.Picker
 pub type PickError = picker.PickError
 pub type Parts = parts.Parts
+
+pub type DiffPicker = diffs.DiffPicker
+pub type DiffParts = diffs.DiffParts
+pub type PathClash = diffs.PathClash

@@ -17,6 +17,11 @@ import ./rows { has_picks, lines_between, rows_of }
 // `chosen` applies to the original file. `remainder` and `undo` both apply to its result.
 pub data Parts { chosen: Patch, remainder: Patch, undo: Patch }
 
+// Whether the file exists after the chosen part, and before the remainder.
+internal fn Parts.has_file_in_middle(self) -> Bool {
+  @chosen.file?.action != :delete and @remainder.file?.action != :create
+}
+
 // Whether the parts accept, and do the same to, every file that the whole patch accepts.
 pub spec fn Parts.add_up_to(self, whole: Patch) -> Bool {
   every before: AnyFile {

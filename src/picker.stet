@@ -40,7 +40,7 @@ pub type Picker {
 
   // Only an edit changes the whole patch, and only picking changes what's picked.
   claim every pub method except [edit_line] { @whole == old @whole }
-  claim every pub method except [pick_hunk, pick_line] { @picks == old @picks }
+  claim every pub method except [pick_all, pick_hunk, pick_line] { @picks == old @picks }
 
 // Starts with nothing picked.
 pub fn Picker.new(take whole: Patch) -> Picker {
@@ -96,6 +96,23 @@ pub fn Picker.split_all(edit self) {
   }
 
   @views = pieces
+}
+
+// Picks everything in the file, or with `is_picked: false`, leaves it all for later.
+pub fn Picker.pick_all(edit self, is_picked: Bool = true) {
+  claim @views == old @views
+  claim every source, flags in @picks {
+    every at, flag in flags {
+      flag == (is_picked and @whole.hunks[source].lines[at].kind != :context)
+    }
+  }
+
+  claim every change: FileChange {
+    @picked_changes.has(change) == (is_picked and @whole.has(change))
+  }
+
+  @picks = @whole.hunks.map(hunk => hunk.lines.map(line => is_picked and line.kind != :context))
+  @picked_changes = Set.of(FileChange.all.filter(change => is_picked and @whole.has(change)))
 }
 
 // Picks all of a hunk's changes, or with `is_picked: false`, leaves them all for later.

@@ -1,0 +1,64 @@
+// Divides a diff of any number of files.
+
+import ./clashes { find_clash }
+import ./names { unquoted }
+import ./patches { Patch }
+import ./picker { Picker }
+import ./reading { ParseError }
+
+// Has a picker for each of a diff's files, in the diff's order.
+pub data DiffPicker { files: List<Picker> }
+
+// Each is a unified diff of the files that it changes, and is empty if there are none.
+pub data DiffParts { chosen: List<u8>, remainder: List<u8>, undo: List<u8> }
+
+// The chosen part would leave a file at `path`, and another at `inner_path`, which is inside it.
+pub data PathClash { path: List<u8>, inner_path: List<u8> }
+
+PathClash is Shown {
+  fn text(self) -> Text {
+    "these picks need both {@path.utf8_lossy()} and {@inner_path.utf8_lossy()} to exist at once"
+  }
+}
+
+// Reads what Patch.parse_files does, and starts with nothing picked.
+pub fn DiffPicker.parse(text: [u8]) -> DiffPicker fails ParseError {
+  var files = List<Picker>()
+  for patch in take Patch.parse_files(text) { files.push(Picker(patch)) }
+  DiffPicker { files }
+}
+
+// Returns the three texts for what's picked so far. `context` is as it is for Picker.parts.
+pub fn DiffPicker.parts(self, context: Size? = none) -> DiffParts fails PathClash {
+  var chosen = DiffWriter {}, remainder = DiffWriter {}, undo = DiffWriter {}
+  var names = List<List<u8>>(), paths = List<List<u8>>()
+  for picker in @files {
+    parts = picker.parts(context)
+    chosen.add(parts.chosen)
+    remainder.add(parts.remainder)
+    undo.add(parts.undo)
+
+    // Only a rename shows where a prefix ends, so the old names are compared, and not the paths.
+    if parts.remainder.file is some(file) and parts.has_file_in_middle() {
+      names.push(unquoted(file.old_name))
+      paths.push(file.old_path())
+    }
+  }
+
+  if find_clash(names) is some((outer, inner)) {
+    fail PathClash { path: paths[outer], inner_path: paths[inner] }
+  }
+
+  DiffParts { chosen: chosen.text, remainder: remainder.text, undo: undo.text }
+}
+
+type DiffWriter { text: List<u8> = [], ends_without_hunks: Bool = false }
+
+fn DiffWriter.add(edit self, patch: Patch) {
+  if patch.is_empty() { return }
+
+  // A plain diff's --- and +++ would otherwise be read as the rest of the git header above them.
+  if @ends_without_hunks and patch.file?.is_git != true { @text.push('\n') }
+  @text.append(patch.format())
+  @ends_without_hunks = patch.hunks.is_empty()
+}

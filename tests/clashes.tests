@@ -1,0 +1,100 @@
+import patchpick { DiffPicker, PathClash }
+
+fn deleted(path: Str) -> Text {
+  "diff --git a/{path} b/{path}\ndeleted file mode 100644\n"
+    + "--- a/{path}\n+++ /dev/null\n@@ -1,2 +0,0 @@\n-x\n-y\n"
+}
+
+fn created(path: Str) -> Text {
+  "diff --git a/{path} b/{path}\nnew file mode 100644\n"
+    + "--- /dev/null\n+++ b/{path}\n@@ -0,0 +1 @@\n+z\n"
+}
+
+fn created_empty(path: Str) -> Text {
+  "diff --git a/{path} b/{path}\nnew file mode 100644\nindex 0000000..e69de29\n"
+}
+
+fn deleted_empty(path: Str) -> Text {
+  "diff --git a/{path} b/{path}\ndeleted file mode 100644\nindex e69de29..0000000\n"
+}
+
+fn renamed(from: Str, to: Str) -> Text {
+  "diff --git a/{from} b/{to}\nrename from {from}\nrename to {to}\n"
+}
+
+const clash = PathClash { path: "conf".bytes, inner_path: "conf/main".bytes }
+
+test "a folder can't come until all of the file that it replaces has gone" {
+  var diff = DiffPicker.parse(deleted("conf") + created("conf/main"))
+  diff.files[1].pick_all()
+  expect diff.parts() fails clash
+  diff.files[0].pick_line(0, 0)
+  expect diff.parts() fails clash
+  expect diff.files[0].is_picked(0, 0) and diff.files[1].is_picked(0, 0)
+  diff.files[0].pick_all()
+  expect diff.parts().remainder == ""
+  diff.files[1].pick_all(is_picked: false)
+  expect diff.parts().chosen == deleted("conf")
+}
+
+test "the error names both paths" {
+  expect "{clash}" == "these picks need both conf and conf/main to exist at once"
+}
+
+test "a clash with a rename is found whatever the prefixes are" {
+  (a, b) = each(("", ""), ("i/", "w/"), ("x/old/", "y/new/"), ("same/", "same/"))
+  text = renamed("conf", "other") + created("conf/main")
+  var diff = DiffPicker.parse(text.replace(" a/", " {a}").replace(" b/", " {b}"))
+  diff.files[1].pick_all()
+  inner_path = concat([if a == b { a } else { "" }, "conf/main"])
+  expected = PathClash { ..clash, inner_path }
+  expect diff.parts() fails expected
+}
+
+test "a clash is found if only one name is in quotes" {
+  inner = created_empty("conf/x").replace("a/conf/x b/conf/x", `"a/conf/\t" "b/conf/\t"`)
+  var diff = DiffPicker.parse(deleted("conf") + inner)
+  diff.files[1].pick_all()
+  expected = PathClash { ..clash, inner_path: "conf/\t".bytes }
+  expect diff.parts() fails expected
+}
+
+const paths: List<Text> = ["d", "d/x", "d/x/y", "d.x"]
+
+// A file that's created has no path before, and one that's deleted has none after.
+data Move { before: Text?, after: Text? }
+
+fn any_move() -> Move {
+  Move { before: paths.get(each(-1..paths.size)), after: paths.get(each(-1..paths.size)) }
+}
+
+fn Move.text(self, is_empty: Bool) -> Text {
+  match (@before, @after) {
+    (some(from), some(to)) => renamed(from, to)
+    (some(path), none) => if is_empty { deleted_empty(path) } else { deleted(path) }
+    (none, some(path)) => if is_empty { created_empty(path) } else { created(path) }
+    (none, none) => ""
+  }
+}
+
+test "the parts fail just when one file would be inside another" {
+  moves = [any_move(), any_move()]
+  used = moves.filter_map(move => move.before) + moves.filter_map(move => move.after)
+  if moves.any(move => move.before == move.after) or Set.of(used).size < used.size { return }
+
+  is_empty = each(false, true)
+  var diff = DiffPicker.parse(moves.map(move => move.text(is_empty)).join(""))
+  var middle = List<Text>()
+  for i, move in moves {
+    is_picked = each(false, true)
+    diff.files[i].pick_all(is_picked)
+    if (if is_picked { move.after } else { move.before }) is some(path) { middle.push(path) }
+  }
+
+  if middle.sorted() is [outer, inner] and inner.starts_with("{outer}/") {
+    expected = PathClash { path: outer.bytes, inner_path: inner.bytes }
+    expect diff.parts() fails expected
+  } else {
+    expect diff.parts() succeeds
+  }
+}
