@@ -1,0 +1,44 @@
+// Divides given.patch as picks.txt says, for test/whole_commits.py, and writes the three parts
+// beside it. picks.txt has a line of words for each file.
+
+import io
+import patchpick { DiffPicker, Picker }
+
+fn pick(edit picker: Picker, word: Str) {
+  match word {
+    "all" => picker.pick_all()
+    "rename" => picker.pick_change(:rename)
+    "mode" => picker.pick_change(:mode)
+    "contents" | "some" if picker.hunk_count() == 0 => picker.pick_change(:whole_change)
+    "contents" => for hunk in 0..picker.hunk_count() { picker.pick_hunk(hunk) }
+    "some" => {
+      first = picker.hunk(0).lines.find_where(line => line.kind != :context)
+      picker.pick_line(0, first else panic("a hunk has a change"))
+    }
+    else => picker.pick_hunk(word.to_int() else panic("any other word is a hunk's number"))
+  }
+}
+
+// The script puts this word only in new lines, so it knows what the edits should give.
+fn edit_drafts(edit picker: Picker) {
+  for hunk in 0..picker.hunk_count() {
+    for at, line in picker.hunk(hunk).lines {
+      if line.content() == "draft" { picker.edit_line(hunk, at, "final") }
+    }
+  }
+}
+
+fn main() {
+  [wanted_context] = Env.args() else panic("give an amount of context")
+  var diff = DiffPicker.parse(io.read("given.patch"))
+  picks = io.read("picks.txt").utf8_lossy()
+  for at, line in picks.lines() {
+    for word in line.words() { pick(edit diff.files[at], word) }
+    edit_drafts(edit diff.files[at])
+  }
+
+  parts = diff.parts(wanted_context.to_int().map(number => Size(number)))  // None for "same".
+  io.save("chosen.patch", parts.chosen, durable: false)
+  io.save("remainder.patch", parts.remainder, durable: false)
+  io.save("undo.patch", parts.undo, durable: false)
+}
