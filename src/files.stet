@@ -1,7 +1,7 @@
 // What a patch's header says about its file.
 
 import ./hunks { Newline }
-import ./names { moved, path_in }
+import ./names { have_deep_prefixes, moved, path_in }
 
 internal const binary_heading = "GIT binary patch"
 internal const link_mode = "120000"
@@ -37,7 +37,7 @@ fn WholeChange.reversed(self) -> WholeChange {
 // git's "index" line, which has the hashes of a file's contents, and its mode if that stays.
 internal data Index { hashes: Transition, mode: List<u8>? }
 
-// `names` is the rest of the "diff --git" line.
+// `names` is the rest of the "diff --git" line. `has_name_lines` says whether --- and +++ follow.
 internal data GitHeader {
   names: List<u8>?,
   action: Action,
@@ -46,6 +46,7 @@ internal data GitHeader {
   mode_change: Transition?,
   index: Index?,
   has_new_contents: Bool,
+  has_name_lines: Bool,
 }
 
 // The names are as the header spells them, with any a/ or b/ and any quotes. Neither is /dev/null,
@@ -65,6 +66,10 @@ pub type File {
   // A patch that has hunks drops this line, since its hashes would be wrong for the parts.
   internal index: Index? = none,
 
+  // `git apply -p2` takes a folder off a rename's lines, though `git diff` puts none on. So with
+  // prefixes that deep, it only followed the given rename by its --- and +++ lines.
+  internal is_deep_rename: Bool,
+
   // If the header's lines end in CR LF, GNU patch takes a CR off each line of the hunks.
   internal newline: Newline,
 }
@@ -78,6 +83,9 @@ internal fn File.of(
   header: GitHeader,
   newline: Newline,
 ) -> File {
+  is_deep_rename = header.has_name_lines
+    and header.rename is some(rename)
+    and have_deep_prefixes(rename, old_name, new_name)
   File {
     old_name,
     new_name,
@@ -86,6 +94,7 @@ internal fn File.of(
     mode_change: header.mode_change,
     is_git: header.names is not none,
     git_mode: header.file_mode,
+    is_deep_rename,
     newline,
   }
 }
@@ -159,6 +168,7 @@ fn File.between(self, from: Stage, to: Stage) -> File {
     is_git: @is_git,
     git_mode: if action == :modify { none } else { @git_mode },
     index: @index_between(from, to),
+    is_deep_rename: @is_deep_rename and from.is_renamed != to.is_renamed,
     newline: @newline,
   }
 }

@@ -68,6 +68,7 @@ fn Reader.read_git_header(edit self) -> GitHeader fails Problem {
     mode_change,
     index: index_in(fields),
     has_new_contents: has_new_contents(fields),
+    has_name_lines: @is_at_names(),
   }
 }
 

@@ -88,6 +88,13 @@ fn could_be_prefix(prefix: [u8], other: [u8]) -> Bool {
   prefix.is_empty() or prefix.ends_with("/") or not (prefix.has('/') or other.is_empty())
 }
 
+// Whether the two prefixes have the same number of folders, and more than one.
+internal fn have_deep_prefixes(rename: Transition, old_name: [u8], new_name: [u8]) -> Bool {
+  1 < depth_of(old_name) - depth_of(rename.before) == depth_of(new_name) - depth_of(rename.after)
+}
+
+fn depth_of(name: [u8]) -> Int { name.count(byte => byte == '/') }
+
 // Returns the name that a file has at another path, with the same prefix.
 internal fn moved(name: [u8], path: [u8], new_path: [u8]) -> List<u8> {
   prefix = prefix_in(name, path) else panic("a rename's names were checked when it was read")

@@ -45,8 +45,14 @@ fn write_header(edit out: List<u8>, file: File, has_hunks: Bool) {
   }
 
   if file.rename is some(rename) {
-    write_field(edit out, file, "rename from ", spelled(rename.before))
-    write_field(edit out, file, "rename to ", spelled(rename.after))
+    (from, to) = if file.is_deep_rename and not has_hunks {
+      (without_first_folder(file.old_name), without_first_folder(file.new_name))
+    } else {
+      (copy rename.before, copy rename.after)
+    }
+
+    write_field(edit out, file, "rename from ", spelled(from))
+    write_field(edit out, file, "rename to ", spelled(to))
   }
 
   if file.index is some(index) {
@@ -59,6 +65,11 @@ fn write_header(edit out: List<u8>, file: File, has_hunks: Bool) {
     write_field(edit out, file, "--- ", side(file, file.old_name, file.action != :create))
     write_field(edit out, file, "+++ ", side(file, file.new_name, file.action != :delete))
   }
+}
+
+fn without_first_folder(name: [u8]) -> List<u8> {
+  full = unquoted(name)
+  copy (full.cut('/').1 else panic("a deep prefix has folders"))
 }
 
 fn write_field(edit out: List<u8>, file: File, prefix: Str, value: [u8]) {

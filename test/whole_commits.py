@@ -148,7 +148,7 @@ def main():
         subprocess.run(["stet", "build", "test/commit_driver/main.stet", "-o", folder / "driver"], check=True)
         run(folder, "git", "init", "-q", "repo")
         for names in ("old.sh", "new.sh"), ("a b", "my café"), ("my café", "a b"):
-            for prefixes in ("a/", "b/"), ("", ""):
+            for prefixes in ("a/", "b/"), ("", ""), ("x/old/", "y/new/"):
                 check_every_pick(folder, *names, prefixes)
         check_whole_changes(folder)
 

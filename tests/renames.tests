@@ -59,6 +59,15 @@ test "each side of a part keeps its prefix" {
   expect parts.undo.file?.old_name == "{a}new.sh" and parts.undo.file?.new_name == "{b}old.sh"
 }
 
+test "a rename that loses its hunks is written as git apply -p2 will read it" {
+  parts = with_rename_picked(commit.replace("a/old", "x/a/old").replace("b/new", "y/b/new"))
+  expect parts.chosen.format()
+    == "diff --git x/a/old.sh y/b/new.sh\nrename from a/old.sh\nrename to b/new.sh\n"
+
+  bare = "diff --git x/a/old.sh y/b/new.sh\n{rename}"
+  expect with_rename_picked(bare).chosen.format() == bare
+}
+
 test "quotes go with the path that needs them" {
   (path, name) = (`"caf\303\251\""`, `"b/caf\303\251\""`)
   parts = with_rename_picked("diff --git a/f {name}\n{mode}rename from f\nrename to {path}\n")
