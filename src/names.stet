@@ -98,7 +98,10 @@ fn depth_of(name: [u8]) -> Int { name.count(byte => byte == '/') }
 // Returns the name that a file has at another path, with the same prefix.
 internal fn moved(name: [u8], path: [u8], new_path: [u8]) -> List<u8> {
   prefix = prefix_in(name, path) else panic("a rename's names were checked when it was read")
-  spelled(concat([prefix, new_path]))
+  full = concat([prefix, new_path])
+
+  // GNU patch would drop a space from the end.
+  if full.ends_with(" ") { quoted(full) } else { spelled(full) }
 }
 
 // Separates the two names on a "diff --git" line, either of which may have spaces.

@@ -77,6 +77,12 @@ test "quotes go with the path that needs them" {
   expect parts.chosen.file?.rename?.after == "café\""
 }
 
+test "a name that's made to end in a space gets quotes" {
+  parts =
+    with_rename_picked(commit.replace("+++ b/new.sh", "+++ b/new \t").replace("new.sh", "new "))
+  expect parts.undo.file?.old_name == `"a/new "`
+}
+
 const awkward_paths: List<Text> = ["a", "a a", "my", "a b/a", "b/a", "a "]
 
 test "a rename's names are told apart with only the first line to go by" {
