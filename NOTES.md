@@ -1,7 +1,8 @@
 # Notes
 
 ## Open questions
-None.
+- **Should rule 9 have an exception for a link that only moves, to where a folder was?** If a diff empties the folder `d`, and renames the link `l` to `d` with the same target, git takes the diff, the chosen patch and the remainder. But it refuses the undo, and changes nothing: `d/x` is "beyond a symbolic link". The undo would have to say that `d` is a link, and the diff is byte for byte what it would be for a plain file. So the only way to keep the rule is to refuse plain files too, which the owner asked to have accepted.
+- **May a name that ends in a space be quoted in the parts, to keep rule 7?** GNU patch drops that space unless the name is in quotes, so it mostly refuses such a diff. But if only the new prefix needs quotes, it takes a diff that creates the file, and refuses the undo. Quoting would change parts that the owner asked to keep as they are.
 
 ## Rules that must always hold
 1. Applying the chosen patch and then the remainder gives me exactly what the whole patch would, with my edits.

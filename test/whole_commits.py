@@ -4,12 +4,16 @@ GNU patch. A tree maps each path to its mode and its bytes."""
 
 import itertools
 import os
+import random
 import shutil
 import subprocess
+import sys
 import tempfile
 from pathlib import Path
 
 PLAIN, TOOL, LINK, SUBMODULE = "100644", "100755", "120000", "160000"
+PATHS = ["f", "a b", "my café", 'say "x"\t\\', "d", "d/x", "d/x/y z", "b/f", "a b/é", "end "]
+PREFIXES = [("a/", "b/"), ("a/", "b/"), ("", ""), ("before/", "w/"), ("x/old/", "my é/new/")]
 ENV = {**os.environ, "GIT_CONFIG_GLOBAL": os.devnull, "GIT_CONFIG_NOSYSTEM": "1", "LC_ALL": "C"}
 
 
@@ -54,6 +58,10 @@ def read_tree(folder):
             for path in folder.rglob("*") if path.is_symlink() or path.is_file()}
 
 
+def has_clash(paths):
+    return any(inner.startswith(outer + "/") for outer in paths for inner in paths)
+
+
 class Commit:
     """A diff between two trees, and the tools that take it whole."""
 
@@ -68,14 +76,20 @@ class Commit:
             f"--src-prefix={prefixes[0]}", f"--dst-prefix={prefixes[1]}", self.start, self.end))
 
         self.strip = f"-p{prefixes[0].count('/')}"
-        self.tools = []  # Those that work on a folder, where a submodule has no commit.
-        if all(mode != SUBMODULE for mode, _ in [*before.values(), *after.values()]):
-            for tool in "git", "patch":
-                write_tree(self.work, before)
-                try:
-                    self.tools += [tool] * (self.apply(tool, "given", context) == after)
-                except AssertionError:
-                    pass
+        self.tools = [tool for tool in ["cached", "git", "patch"] if self.is_taken_by(tool)]
+
+    def is_taken_by(self, tool):
+        """The rules only cover a tool that takes the diff itself. Even git refuses some of its own."""
+        if tool == "cached":
+            run(self.repo, "git", "read-tree", self.start)
+        elif any(mode == SUBMODULE for mode, _ in [*self.before.values(), *self.after.values()]):
+            return False
+        else:
+            write_tree(self.work, self.before)
+        try:
+            return self.apply(tool, "given", "same") == (self.end if tool == "cached" else self.after)
+        except AssertionError:
+            return False
 
     def changes(self):
         """Yields each file's old and new path, in the diff's order."""
@@ -84,30 +98,34 @@ class Commit:
         for status, path in zip(fields, fields):
             yield path, next(fields) if status.startswith("R") else path
 
-    def apply(self, tool, part, context):
+    def apply(self, tool, part, context, refusal=b""):
         path = self.folder / f"{part}.patch"
         git = ["git", "apply", self.strip, "--whitespace=nowarn"]
         git += ["--unidiff-zero"] * (0 in (context, self.context))
         command = {"git": git, "cached": git + ["--cached"],
                    "patch": ["patch", self.strip, "--force", "--fuzz=0", "--binary", "-i"]}[tool]
         if path.stat().st_size > 0:
-            run(self.repo if tool == "cached" else self.work, *command, path)
+            top = self.repo if tool == "cached" else self.work
+            assert refusal in run(top, *command, path, codes=(1 if refusal else 0,))
         if tool == "cached":
             return run(self.repo, "git", "write-tree").decode().strip()
         return read_tree(self.work)
 
-    def check(self, picks, middle, context="same"):
+    def check(self, picks, middle, context="same", can_undo=True):
         divide(self.folder, picks, context)
         run(self.repo, "git", "read-tree", self.start)
-        for tool in ["cached"] + self.tools:
+        for tool in self.tools:
             if tool == "cached":
                 first, second, last = self.start, store(self.repo, middle), self.goal
             else:
                 first, second, last = self.before, middle, self.edited
                 write_tree(self.work, first)
-            for part, wanted in ("chosen", second), ("undo", first), ("chosen", second), ("remainder", last):
+            steps = [("chosen", second), ("undo", first)] * can_undo
+            for part, wanted in steps + [("chosen", second), ("remainder", last)]:
                 got = self.apply(tool, part, context)
                 assert got == wanted, (tool, part, picks, got, wanted)
+                if part == "chosen" and not can_undo:
+                    assert self.apply(tool, "undo", context, b"beyond a symbolic link") == second
 
 
 def divide(folder, picks, context="same", codes=(0,)):
@@ -122,7 +140,7 @@ def check_every_pick(folder, old, new, prefixes):
         return {new if is_renamed else old: (TOOL if is_tool else PLAIN, text.encode())}
 
     commit = Commit(folder, state(0, 0, 0, 0), state(1, 1, 1, 1), prefixes)
-    assert commit.tools == ["git", "patch"]
+    assert commit.tools == ["cached", "git", "patch"]
     for flags in itertools.product([0, 1], repeat=4):
         commit.check([" ".join(itertools.compress(["rename", "mode", "0", "1"], flags))], state(*flags))
 
@@ -132,9 +150,103 @@ def check_whole_changes(folder):
     after = {"cur": (LINK, b"v2"), "lib": (SUBMODULE, b"2" * 40), "p.png": (PLAIN, b"\0bb"),
              "pkg/empty": (PLAIN, b"")}
     commit = Commit(folder, before, after)
+    assert commit.tools == ["cached"]
     for flags in itertools.product([0, 1], repeat=4):
         picked = dict(itertools.compress(after.items(), flags))
         commit.check(["all" * flag for flag in flags], {**before, **picked})
+
+
+def random_file(rng):
+    """Returns two versions of a file, alike enough that git sees a rename in them."""
+    token = b"%040x" % rng.getrandbits(160)
+    kind = rng.choice(["text"] * 6 + ["empty", "link"] * 2 + ["binary", "small binary", "submodule"])
+    if kind == "submodule":
+        return (SUBMODULE, token), (SUBMODULE, rng.choice([token, token[::-1]]))
+    if kind == "link":
+        target = (token + b"/") * 6
+        return (LINK, target + b"1"), (LINK, target + rng.choice([b"1", b"2", b"2"]))
+
+    old = {"text": b"".join(b"%s %d\n" % (token, i) for i in range(12)), "empty": b"",
+           "binary": b"\0" + rng.randbytes(900), "small binary": b"\0" + token}[kind]
+    new = rng.choice([old, old + b"draft\n" * (kind == "text") + b"end", b"top\n" + old, b""])
+    return (rng.choice([PLAIN, TOOL]), old), (rng.choice([PLAIN, TOOL]), new)
+
+
+def random_trees(rng):
+    before, after = {}, {}
+    for _ in range(rng.randrange(1, 9)):
+        free = [path for path in PATHS if path not in before and path not in after]
+        if len(free) < 2:
+            break
+        here, there = rng.sample(free, 2)
+        old, new = rng.choice([(here, here), (here, there), (here, there), (here, None), (None, here)])
+        if not any(path and has_clash([*tree, path]) for tree, path in [(before, old), (after, new)]):
+            for tree, path, entry in zip((before, after), (old, new), random_file(rng)):
+                tree.update({path: entry} if path else {})
+    return before, after
+
+
+def pick_at_random(rng, old, new, was, now):
+    """Returns the words that pick from one file, and the path and entry that it should then have."""
+    if not (was and now):
+        mode, contents = was or now
+        first, _, rest = contents.partition(b"\n")
+        choices = [("", was), ("all", now)]
+        if rest and b"\0" not in contents:
+            choices.append(("some", (mode, rest if was else first + b"\n")))
+        word, entry = rng.choice(choices)
+        return word, old, entry
+
+    differs = {"rename": old != new, "mode": was[0] != now[0], "contents": was[1] != now[1]}
+    words = [word for word in differs if differs[word] and rng.random() < 0.5]
+    entry = ((now if "mode" in words else was)[0], (now if "contents" in words else was)[1])
+    return " ".join(words), new if "rename" in words else old, entry
+
+
+def check_at_random(folder, rng):
+    before, after = random_trees(rng)
+    commit = Commit(folder, before, after, rng.choice(PREFIXES), rng.choice([1, 3]), rng.random() < 0.7)
+
+    # GNU patch drops a space from the end of a name that git left unquoted (see NOTES.md).
+    if b'/end  "' in (folder / "given.patch").read_bytes() and "patch" in commit.tools:
+        commit.tools.remove("patch")
+
+    for _ in range(3):
+        picks, middle, can_undo = [], dict(before.items() & after.items()), True
+        for old, new in commit.changes():
+            was, now = before.get(old), commit.edited.get(new)
+            words, path, entry = pick_at_random(rng, old, new, was, now)
+            picks.append(words)
+            middle.update({path: entry} if entry else {})
+
+            # The diff doesn't say that a file which only moves is a link (see NOTES.md).
+            if path != old and was == now and was[0] == LINK:
+                can_undo &= not any(inner.startswith(new + "/") for inner in before)
+        if has_clash(middle):
+            assert b"to exist at once" in divide(folder, picks, codes=(1,))
+        else:
+            commit.check(picks, middle, rng.choice(["same", "same", 0, 1, 5]), can_undo)
+
+
+def check_many_files(folder, count=50_000):
+    """Every other file of a large commit is picked, and then one that clashes with the first."""
+    kinds = [
+        "diff --git a/d/N/f b/e/N/g\nrename from d/N/f\nrename to e/N/g\n",
+        "diff --git a/d/N b/d/N\nold mode 100644\nnew mode 100755\n",
+        "diff --git a/d/N b/d/N\nnew file mode 100644\nindex 0000000..e69de29\n",
+        "diff --git a/d/N b/d/N\n--- a/d/N\n+++ b/d/N\n@@ -1 +1,2 @@\n a\n+b\n",
+        "diff --git a/d/N b/d/N\nindex daa8f61..304e028 100644\nGIT binary patch\n"
+        "literal 3\nKcmZQbN&)}@DFDR)\n\nliteral 2\nJcmZQb1ONbI0Ac_D\n\n",
+    ]
+    patches = [kinds[i % len(kinds)].replace("/N", f"/{i}") for i in range(count)]
+    inner = kinds[2].replace("/N", "/0/f/inner")
+    (folder / "given.patch").write_text("".join(patches) + inner)
+    divide(folder, ["", "all"] * (count // 2))
+    assert (folder / "chosen.patch").read_text() == "".join(patches[1::2])
+    assert (folder / "remainder.patch").read_text() == "".join(patches[::2]) + inner
+
+    said = divide(folder, ["", "all"] * (count // 2) + ["all"], codes=(1,))
+    assert b"both d/0/f and d/0/f/inner to exist" in said, said
 
 
 def main():
@@ -151,6 +263,10 @@ def main():
             for prefixes in ("a/", "b/"), ("", ""), ("x/old/", "y/new/"):
                 check_every_pick(folder, *names, prefixes)
         check_whole_changes(folder)
+        check_many_files(folder)
+        for seed in range(int(sys.argv[1]) if sys.argv[1:] else 100):
+            print("seed", seed, flush=True)
+            check_at_random(folder, random.Random(seed))
 
 
 main()
