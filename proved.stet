@@ -1,7 +1,7 @@
 // The package's rules about several calls, stated on the bytes that a user has.
 
 import ./src/contents { bytes_of, lines_of, one_way_to_cut }
-import ./src/meaning { one_result, patched }
+import ./src/meaning { one_result, turns }
 import ./src/parts { Parts }
 import ./src/patches { Patch }
 import ./src/picker { Picker }
@@ -22,18 +22,24 @@ pub proof fn parts_add_up(picker: Picker, context: Size?, file: [u8]) {
 // What one part's `apply` writes is cut into the lines that the other two expect.
 proof fn lines_lead_on(whole: Patch, parts: Parts, file: [u8]) {
   spec before = lines_of(file)
-  spec after = patched(whole.hunks, before)
-  spec middle = patched(parts.chosen.hunks, before)
+  spec after = whole.gives(before)
+  spec middle = parts.chosen.gives(before)
 
   require parts.add_up_to(whole), whole.takes(before, after)
 
   claim parts.lead_from(before, after) and lines_of(bytes_of(middle)) == middle
-  claim patched(parts.remainder.hunks, middle) == after
-    and patched(parts.undo.hunks, middle) == before
+  claim parts.remainder.gives(middle) == after and parts.undo.gives(middle) == before
 
   one_way_to_cut(middle)
 
   // The remainder and the undo each give only one result for those lines.
-  one_result(parts.remainder.hunks, middle, after)
-  one_result(parts.undo.hunks, middle, before)
+  one_outcome(parts.remainder, middle, after)
+  one_outcome(parts.undo, middle, before)
+}
+
+proof fn one_outcome(patch: Patch, before: [List<u8>], after: [List<u8>]) {
+  require patch.takes(before, after)
+  claim patch.gives(before) == after
+
+  if turns(patch.hunks, before, after) { one_result(patch.hunks, before, after) }
 }

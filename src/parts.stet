@@ -34,7 +34,7 @@ pub spec fn Parts.add_up_to(self, whole: Patch) -> Bool {
 }
 
 pub spec fn Parts.lead_from(self, before: [List<u8>], after: [List<u8>]) -> Bool {
-  middle = patched(@chosen.hunks, before)
+  middle = @chosen.gives(before)
   @chosen.takes(before, middle) and @remainder.takes(middle, after) and @undo.takes(middle, before)
 }
 
@@ -63,6 +63,12 @@ internal fn divide(
 fn divide_hunks(whole: Patch, picks: [List<Bool>], context: Size) -> Parts {
   claim is_division(whole.hunks, result.chosen.hunks, result.remainder.hunks, result.undo.hunks)
   claim result.chosen.file is none and result.remainder.file is none and result.undo.file is none
+  claim if whole.hunks.is_empty() {
+    result.chosen.hunks.is_empty()
+      and result.remainder.hunks.is_empty()
+      and result.undo.hunks.is_empty()
+  }
+
   claim leaves_a_file(whole.hunks, result.chosen.hunks)
   claim follow_picks(whole.hunks, picks, result.chosen.hunks, result.remainder.hunks)
 

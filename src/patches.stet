@@ -23,6 +23,7 @@ pub type Patch { pub readonly hunks: List<Hunk>, pub readonly file: File? = none
   claim is_orderly(@hunks)
   claim are_sound(@hunks)
   claim every hunk in @hunks { has_change(hunk) }
+  claim @file?.whole_change is none or @hunks.is_empty()
 
 Patch is Equal
 
@@ -171,7 +172,11 @@ internal fn Patch.of_checked(take hunks: List<Hunk>) -> Patch {
 
 internal fn Patch.of_file(take file: File) -> Patch { Patch { hunks: [], file } }
 
-internal fn Patch.with_file(take self, take file: File) -> Patch { Patch { hunks: @hunks, file } }
+internal fn Patch.with_file(take self, take file: File) -> Patch {
+  proved require file.whole_change is none or @hunks.is_empty()
+
+  Patch { hunks: @hunks, file }
+}
 
 internal fn Patch.replace_added_line(edit self, hunk: Size, line: Size, take text: List<u8>) {
   require @hunks[hunk].lines[line].kind == :added
@@ -241,7 +246,7 @@ pub fn Patch.has(self, change: FileChange) -> Bool { @file is some(file) and fil
 // contents are its target, and a rename or a new mode leaves the bytes alone.
 pub fn Patch.apply(self, file: [u8]) -> List<u8> fails DoesNotApply | CannotApply {
   spec before = lines_of(file)
-  spec after = patched(@hunks, before)
+  spec after = @gives(before)
 
   claim succeeds == @takes(before, after)
   claim if succeeds { result == bytes_of(after) }
@@ -259,10 +264,25 @@ pub fn Patch.apply(self, file: [u8]) -> List<u8> fails DoesNotApply | CannotAppl
   lines.flat_map(text => text)
 }
 
+// What the patch makes of a file that it takes.
+pub spec fn Patch.gives(self, before: [List<u8>]) -> [List<u8>] {
+  if @file?.whole_change is some(:link(targets)) {
+    lines_of(targets.after)
+  } else {
+    patched(@hunks, before)
+  }
+}
+
 // Whether the patch takes one file to the other. Its hunks have to match, and can't run two lines
 // together. A file that's created mustn't be there already, and one that's deleted can't have more.
 pub spec fn Patch.takes(self, before: [List<u8>], after: [List<u8>]) -> Bool {
-  turns(@hunks, before, after)
+  is_match = match @file?.whole_change {
+    none | some(:empty_file) => turns(@hunks, before, after)
+    some(:link(targets)) => before == lines_of(targets.before) and after == lines_of(targets.after)
+    some(:binary(_) | :submodule(_)) => false
+  }
+
+  is_match
     and is_file(after)
     and (@file?.action != :create or before.size == 0)
     and (@file?.action != :delete or after.size == 0)
