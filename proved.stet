@@ -1,6 +1,7 @@
 // The package's rules about several calls, stated on the bytes that a user has.
 
 import ./src/contents { bytes_of, lines_of, one_way_to_cut }
+import ./src/files { Transition }
 import ./src/meaning { one_result, turns }
 import ./src/parts { Parts }
 import ./src/patches { Patch }
@@ -17,6 +18,39 @@ pub proof fn parts_add_up(picker: Picker, context: Size?, file: [u8]) {
   if picker.parts(context) returns made {
     if picker.whole.apply(file) succeeds { lines_lead_on(picker.whole, made, file) }
   }
+}
+
+// The remainder and the undo find the file at the path, and with the mode, that the chosen part
+// leaves. The remainder ends where the whole patch does, and the undo where it started.
+pub proof fn paths_and_modes_add_up(picker: Picker, context: Size?) {
+  claim if picker.parts(context) returns made and picker.whole.file?.rename is some(whole) {
+    add_up(whole, made.chosen.file?.rename, made.remainder.file?.rename, made.undo.file?.rename)
+  }
+
+  claim if picker.parts(context) returns made and picker.whole.file?.mode_change is some(whole) {
+    add_up(
+      whole,
+      made.chosen.file?.mode_change,
+      made.remainder.file?.mode_change,
+      made.undo.file?.mode_change,
+    )
+  }
+}
+
+spec fn add_up(
+  whole: Transition,
+  chosen: Transition?,
+  remainder: Transition?,
+  undo: Transition?,
+) -> Bool {
+  middle = chosen?.after else whole.before
+  leads(chosen, whole.before, middle)
+    and leads(remainder, middle, whole.after)
+    and leads(undo, middle, whole.before)
+}
+
+spec fn leads(step: Transition?, from: [u8], to: [u8]) -> Bool {
+  if step is some(change) { change.before == from and change.after == to } else { from == to }
 }
 
 // What one part's `apply` writes is cut into the lines that the other two expect.

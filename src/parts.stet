@@ -38,6 +38,25 @@ pub spec fn Parts.lead_from(self, before: [List<u8>], after: [List<u8>]) -> Bool
   @chosen.takes(before, middle) and @remainder.takes(middle, after) and @undo.takes(middle, before)
 }
 
+// Whether the chosen part has each rename, new mode and whole change that's picked, as it was
+// given, and the remainder has each of the others. The undo has one for each that's chosen.
+internal spec fn Parts.share_out(self, whole: Patch, picked: Set<FileChange>) -> Bool {
+  every change: FileChange {
+    (holder, other) = if picked.has(change) { (@chosen, @remainder) } else { (@remainder, @chosen) }
+    is_same(change, holder, whole)
+      and not other.has(change)
+      and @undo.has(change) == @chosen.has(change)
+  }
+}
+
+spec fn is_same(change: FileChange, a: Patch, b: Patch) -> Bool {
+  match change {
+    :rename => a.file?.rename == b.file?.rename
+    :mode => a.file?.mode_change == b.file?.mode_change
+    :whole_change => a.file?.whole_change == b.file?.whole_change
+  }
+}
+
 // `picks` has a flag for each line of each hunk.
 internal fn divide(
   whole: Patch,
@@ -47,6 +66,7 @@ internal fn divide(
 ) -> Parts {
   claim is_division(whole.hunks, result.chosen.hunks, result.remainder.hunks, result.undo.hunks)
   claim result.add_up_to(whole)
+  claim result.share_out(whole, picked_changes)
   claim follow_picks(whole.hunks, picks, result.chosen.hunks, result.remainder.hunks)
 
   Parts { chosen, remainder, undo } = divide_hunks(whole, picks, context)

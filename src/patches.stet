@@ -213,12 +213,17 @@ pub fn Patch.parse_files(text: [u8]) -> List<Patch> fails ParseError {
   reading.read_patches(text)
 }
 
-// Whether no two of the patches have the same old name, and no two have the same new name.
+// Whether no two of the patches have the same old name, no two have the same new name, and no
+// rename starts where another ends.
 internal spec fn are_for_different_files(patches: [Patch]) -> Bool {
   every j in 0..patches.size {
     every i in 0..j {
       if patches[i].file is some(earlier) and patches[j].file is some(later) {
-        earlier.old_name != later.old_name and earlier.new_name != later.new_name
+        earlier.old_name != later.old_name
+          and earlier.new_name != later.new_name
+          and if earlier.rename is some(first) and later.rename is some(second) {
+            first.after != second.before and second.after != first.before
+          }
       }
     }
   }
@@ -240,7 +245,13 @@ pub fn Patch.is_empty(self) -> Bool {
   @hunks.is_empty() and not FileChange.all.any(change => @has(change))
 }
 
-pub fn Patch.has(self, change: FileChange) -> Bool { @file is some(file) and file.has(change) }
+pub fn Patch.has(self, change: FileChange) -> Bool {
+  claim if change == :rename { result == (@file?.rename is not none) }
+  claim if change == :mode { result == (@file?.mode_change is not none) }
+  claim if change == :whole_change { result == (@file?.whole_change is not none) }
+
+  @file is some(file) and file.has(change)
+}
 
 // Returns the patched file. Each hunk has to match exactly, at exactly its position. A link's
 // contents are its target, and a rename or a new mode leaves the bytes alone.

@@ -41,11 +41,13 @@ pub type Picker {
   // Only an edit changes the whole patch, and only picking changes what's picked.
   claim every pub method except [edit_line] { @whole == old @whole }
   claim every pub method except [pick_all, pick_hunk, pick_line] { @picks == old @picks }
+  claim every pub method except [pick_all, pick_change] { @picked_changes == old @picked_changes }
 
 // Starts with nothing picked.
 pub fn Picker.new(take whole: Patch) -> Picker {
   claim result.whole == old whole
   claim every flags in result.picks { not flags.has(true) }
+  claim result.picked_changes.is_empty()
 
   picks = whole.hunks.map(hunk => List.filled(hunk.lines.size, false))
   views = List.filled_by(whole.hunks.size, i => View.of_hunk(i, whole.hunks[i]))
@@ -182,11 +184,20 @@ pub fn Picker.is_picked(self, hunk: Int, line: Int) -> Bool fails PickError {
 
 // Picks a change that isn't lines, or with `is_picked: false`, leaves it for later.
 pub fn Picker.pick_change(edit self, change: FileChange, is_picked: Bool = true) fails PickError {
+  claim succeeds == @whole.has(change) and @views == old @views
+  claim every other: FileChange {
+    @picked_changes.has(other)
+      == if succeeds and other == change { is_picked } else { (old @picked_changes).has(other) }
+  }
+
   if not @whole.has(change) { fail :no_such_change }
   if is_picked { @picked_changes.add(change) } else { @picked_changes.swap_remove(change) }
 }
 
 pub fn Picker.is_change_picked(self, change: FileChange) -> Bool fails PickError {
+  claim succeeds == @whole.has(change)
+  claim if succeeds { result == @picked_changes.has(change) }
+
   if not @whole.has(change) { fail :no_such_change }
   @picked_changes.has(change)
 }
@@ -251,6 +262,7 @@ fn Picker.locate(self, hunk: Int, line: Int) -> (Size, Size) fails PickError {
 pub fn Picker.parts(self, context: Size? = none) -> Parts {
   claim is_division(@whole.hunks, result.chosen.hunks, result.remainder.hunks, result.undo.hunks)
   claim result.add_up_to(@whole)
+  claim result.share_out(@whole, @picked_changes)
   claim follow_picks(@whole.hunks, @picks, result.chosen.hunks, result.remainder.hunks)
 
   divide(@whole, @picks, @picked_changes, context else context_of(@whole.hunks))

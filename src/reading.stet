@@ -124,7 +124,12 @@ type SeenNames {
 }
 
 spec fn SeenNames.has(self, patch: Patch) -> Bool {
-  patch.file is some(file) and @old_names.has(file.old_name) and @new_names.has(file.new_name)
+  patch.file is some(file)
+    and @old_names.has(file.old_name)
+    and @new_names.has(file.new_name)
+    and if file.rename is some(rename) {
+      @old_paths.has(rename.before) and @new_paths.has(rename.after)
+    }
 }
 
 // Returns false if an earlier patch had the same old name or the same new name, or if one rename
