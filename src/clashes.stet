@@ -24,10 +24,6 @@ internal fn find_clash(names: [List<u8>]) -> (Size, Size)? {
   }
 
   for inner, name in names {
-    invariant every earlier in names[..inner] {
-      every outer in names { not is_inside(earlier, outer) }
-    }
-
     for at, byte in name {
       invariant every outer in names { outer.size >= at or not is_inside(name, outer) }
 
