@@ -2,7 +2,6 @@
 
 ## Open questions
 - **Should rule 9 have an exception for a link that only moves, to where a folder was?** If a diff empties the folder `d`, and renames the link `l` to `d` with the same target, git takes the diff, the chosen patch and the remainder. But it refuses the undo, and changes nothing: `d/x` is "beyond a symbolic link". The undo would have to say that `d` is a link, and the diff is byte for byte what it would be for a plain file. So the only way to keep the rule is to refuse plain files too, which the owner asked to have accepted.
-- **May a name that ends in a space be quoted in the parts, to keep rule 7?** GNU patch drops that space unless the name is in quotes, so it mostly refuses such a diff. But if only the new prefix needs quotes, it takes a diff that creates the file, and refuses the undo. Quoting would change parts that the owner asked to keep as they are.
 
 ## Rules that must always hold
 1. Applying the chosen patch and then the remainder gives me exactly what the whole patch would, with my edits.
@@ -35,6 +34,7 @@
 - Commit messages, `index` lines, timestamps and the headings after `@@` are read past, and aren't in the parts. But a whole change keeps its `index` line, and so does the rename of a link that has one, since the tools need it.
 - A given file is missing if its name is /dev/null or its time is exactly the start of 1970, in its time zone.
 - A part says that a file is missing with /dev/null. But if it isn't a git diff and its two names differ, it keeps both, and gives the missing one the start of 1970 as its time.
+- A name that ends in a space gets quotes in a part if the rename moved it, or if it stands in for the given diff's /dev/null and the other name has quotes. GNU patch would drop the space.
 - A header's lines keep their CR LF. A CR in a hunk is always part of its line, as it is to git, though GNU patch strips it after such a header.
 - Text between files is taken for a message, unless it has a line that starts a file or a hunk, or it starts with what's left of a hunk. So a patch that's cut off just after a hunk is accepted, and so is a count that's too low by just a removed "- " and some context, at the end of the text or before a message, which reads as a mail's signature.
 - After a hunk, "-- " starts a signature unless nothing follows it, or the next line that's neither indented nor blank starts with "+", "-", "\ " or "diff ". Then the hunk is refused for wrong counts.

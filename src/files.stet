@@ -1,7 +1,7 @@
 // What a patch's header says about its file.
 
 import ./hunks { Newline }
-import ./names { have_deep_prefixes, moved, path_in }
+import ./names { as_safe_as, have_deep_prefixes, moved, path_in }
 
 internal const binary_heading = "GIT binary patch"
 internal const link_mode = "120000"
@@ -189,11 +189,13 @@ fn Index.hash_at(self, stage: Stage) -> List<u8> {
 
 // Each side of a part keeps its prefix, and has the path that the file has by then.
 fn File.old_name_at(self, stage: Stage) -> List<u8> {
+  if @action == :create and stage.exists { return as_safe_as(@old_name, @new_name) }
   rename = @rename else return @old_name
   if stage.is_renamed { moved(@old_name, rename.before, rename.after) } else { @old_name }
 }
 
 fn File.new_name_at(self, stage: Stage) -> List<u8> {
+  if @action == :delete and stage.exists { return as_safe_as(@new_name, @old_name) }
   rename = @rename else return @new_name
   if stage.is_renamed { @new_name } else { moved(@new_name, rename.after, rename.before) }
 }

@@ -104,6 +104,12 @@ internal fn moved(name: [u8], path: [u8], new_path: [u8]) -> List<u8> {
   if full.ends_with(" ") { quoted(full) } else { spelled(full) }
 }
 
+// Returns the name for a side that the given diff called /dev/null, and so no tool had to read.
+// GNU patch drops a space from the end of a name, unless it has quotes as the other one does.
+internal fn as_safe_as(name: [u8], other_name: [u8]) -> List<u8> {
+  if name.ends_with(" ") and other_name.starts_with("\"") { quoted(name) } else { copy name }
+}
+
 // Separates the two names on a "diff --git" line, either of which may have spaces.
 internal fn split_names(both: [u8], rename: Transition?) -> (List<u8>, List<u8>)? {
   at = try (space_beside_quotes(both)

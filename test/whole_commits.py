@@ -156,6 +156,15 @@ def check_whole_changes(folder):
         commit.check(["all" * flag for flag in flags], {**before, **picked})
 
 
+def check_name_that_ends_in_space(folder):
+    """Only one prefix needs quotes, and GNU patch drops the space from a name that has none."""
+    tree = {"end ": (PLAIN, b"a\n")}
+    for before, after, prefixes in ({}, tree, ("a/", "é/")), (tree, {}, ("é/", "b/")):
+        commit = Commit(folder, before, after, prefixes)
+        assert "patch" in commit.tools
+        commit.check(["all"], after)
+
+
 def random_file(rng):
     """Returns two versions of a file, alike enough that git sees a rename in them."""
     token = b"%040x" % rng.getrandbits(160)
@@ -206,11 +215,6 @@ def pick_at_random(rng, old, new, was, now):
 def check_at_random(folder, rng):
     before, after = random_trees(rng)
     commit = Commit(folder, before, after, rng.choice(PREFIXES), rng.choice([1, 3]), rng.random() < 0.7)
-
-    # GNU patch drops a space from the end of a name that git left unquoted (see NOTES.md).
-    if b'/end  "' in (folder / "given.patch").read_bytes() and "patch" in commit.tools:
-        commit.tools.remove("patch")
-
     for _ in range(3):
         picks, middle, can_undo = [], dict(before.items() & after.items()), True
         for old, new in commit.changes():
@@ -263,6 +267,7 @@ def main():
             for prefixes in ("a/", "b/"), ("", ""), ("x/old/", "y/new/"):
                 check_every_pick(folder, *names, prefixes)
         check_whole_changes(folder)
+        check_name_that_ends_in_space(folder)
         check_many_files(folder)
         for seed in range(int(sys.argv[1]) if sys.argv[1:] else 100):
             print("seed", seed, flush=True)

@@ -118,6 +118,21 @@ test "a header keeps its CR LF" {
   expect parts_of(text, [1]).chosen.format().starts_with("--- a/x\r\n+++ b/x\r\n")
 }
 
+test "a name that ends in a space gets quotes, if the diff only used one that has them" {
+  (plain, other) = ("a/end ", `"\303\251/end "`)
+  created = "diff --git {plain} {other}\nnew file mode 100644\n"
+    + "--- /dev/null\n+++ {other}\t\n@@ -0,0 +1 @@\n+a\n"
+  expect parts_of(created, [0]).chosen.format() == created
+  expect parts_of(created, [0]).undo.format().contains("\n--- \"{plain}\"\t\n+++ /dev/null\n")
+
+  deleted = "diff --git {other} {plain}\ndeleted file mode 100644\n"
+    + "--- {other}\t\n+++ /dev/null\n@@ -1 +0,0 @@\n-a\n"
+  expect parts_of(deleted, [0]).chosen.format() == deleted
+  expect parts_of(deleted, [0]).undo.format().contains("\n--- /dev/null\n+++ \"{plain}\"\t\n")
+
+  expect parts_of(created.replace(other, "b/end "), [0]).undo.file?.old_name == plain
+}
+
 test "a new file whose names disagree is refused" {
   expect Patch.parse("{git}--- /dev/null\n+++ b/y\n@@ -0,0 +1 @@\n+a\n") fails ParseError {
     line_number: 1,
