@@ -60,21 +60,22 @@ fn Reader.read_git_header(edit self) -> GitHeader fails Problem {
     :delete
   }
 
+  index = index_in(fields)
   GitHeader {
     names,
     action,
     file_mode,
     rename,
     mode_change,
-    index: index_in(fields),
-    has_new_contents: has_new_contents(fields),
+    has_new_contents: has_new_contents(fields, index),
+    index,
     has_name_lines: @is_at_names(),
   }
 }
 
 // Whether the header says that the contents change. If none follow it, they've been lost.
-fn has_new_contents(fields: Fields) -> Bool {
-  if index_in(fields) is some(index) { return index.hashes.before != index.hashes.after }
+fn has_new_contents(fields: Fields, index: Index?) -> Bool {
+  if index?.hashes is some(hashes) { return hashes.before != hashes.after }
   fields.has(:index)
     or fields.has(:dissimilarity)
     or (fields.get(:similarity) is some(share) and share != "100%")

@@ -73,7 +73,9 @@ fn without_first_folder(name: [u8]) -> List<u8> {
 }
 
 fn write_field(edit out: List<u8>, file: File, prefix: Str, value: [u8]) {
-  out.append(concat([prefix, value, file.newline.text]))
+  out.extend(prefix)
+  out.extend(value)
+  out.extend(file.newline.text)
 }
 
 // With no --- and +++ to go by, GNU patch needs quotes around a name that has a space, and git
