@@ -39,7 +39,10 @@
 - Text between files is taken for a message, unless it has a line that starts a file or a hunk, or it starts with what's left of a hunk. So a patch that's cut off just after a hunk is accepted, and so is a count that's too low by just a removed "- " and some context, at the end of the text or before a message, which reads as a mail's signature.
 - After a hunk, "-- " starts a signature unless nothing follows it, or the next line that's neither indented nor blank starts with "+", "-", "\ " or "diff ". Then the hunk is refused for wrong counts.
 - An empty line in a hunk is an empty line of context. A patch that stops in the middle of a line is refused.
-- A file's rename, its new mode and its contents are picked independently, and start unpicked. Each part names the file as it is when that part is applied.
-- An empty file's creation or deletion, any change to a binary file, a link's new target and a submodule's new commit go whole. A link or a submodule that's created or deleted is lines.
-- The whole diff's parts keep the files' order, and leave out a file that they don't change. Asking for them fails if the picks need a file and a folder of one name at once.
+- A git header with no hunks is an empty file only if its `index` line has the hash of no bytes. Otherwise it's taken to be cut off, and so is a rename or a mode whose header says that the contents change.
+- A line of a git header is refused, and not taken for a message, if the line above it looks like a damaged `diff --git` and the change would be lost.
+- A changed submodule's "-dirty" is dropped, since it isn't part of the commit.
+- A part with no hunks puts quotes around names that have a space, or that CR LF follows.
+- If both prefixes are two or more folders deep, a rename that loses its hunks keeps all but the first of them on its `rename` lines, as `git apply -p2` needs.
+- A path is a name without its prefix. Unless a rename shows where the prefix ends, the path is what the file's two names both end with, so a prefix that they share stays in it.
 - Time grows in step with a diff's size, to 50,000 files.

@@ -77,3 +77,15 @@ test "a plain diff doesn't run into a part that's only a header" {
   expect diff.parts().remainder == "{header}\n{lines}"
   expect Patch.parse_files(diff.parts().remainder).size == 2
 }
+
+test "README.md's example takes the renames and one whole file" {
+  readme = "diff --git a/README.md b/README.md\n{mode}"
+  var diff = DiffPicker.parse("{readme}diff --git a/f b/g\nrename from f\nrename to g\n{lines}")
+  for edit picker in diff.files {
+    if picker.whole.has(:rename) { picker.pick_change(:rename) }
+    if picker.whole.file?.new_path() == "README.md" { picker.pick_all() }
+  }
+
+  expect diff.parts().chosen == "{readme}diff --git a/f b/g\nrename from f\nrename to g\n"
+  expect diff.parts().remainder == "diff --git a/g b/g\n{lines.replace("a/f", "a/g")}"
+}
