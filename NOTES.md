@@ -1,7 +1,7 @@
 # Notes
 
 ## Open questions
-- **Should rule 9 have an exception for a link that only moves, to where a folder was?** If a diff empties the folder `d`, and renames the link `l` to `d` with the same target, git takes the diff, the chosen patch and the remainder. But it refuses the undo, and changes nothing: `d/x` is "beyond a symbolic link". The undo would have to say that `d` is a link, and the diff is byte for byte what it would be for a plain file. So the only way to keep the rule is to refuse plain files too, which the owner asked to have accepted.
+There are none.
 
 ## Rules that must always hold
 1. Applying the chosen patch and then the remainder gives me exactly what the whole patch would, with my edits.
@@ -12,8 +12,9 @@
 6. A patch that's damaged or doesn't fit my file is refused, and never half used, whether its lines end in LF or CR LF.
 7. If `git apply` and GNU patch take the patch that I gave, they take its parts, whatever context I ask for. With no context, git needs `--unidiff-zero`. There are just three exceptions, which README.md describes: `-U0` at the top of a file, `--no-index`, and other spellings of one path.
 8. A text that's accepted never gives me two patches with the same old name, or two with the same new name, or a rename whose old path is another's new path.
-9. If `git apply` takes my git diff, it takes the whole diff's parts, with rule 7's exceptions. Chosen and then remainder give the same paths, modes and bytes as the whole, with my edits. The undo gives back those that I started with.
+9. If `git apply` takes my git diff, it takes the whole diff's parts, with rule 7's exceptions. Chosen and then remainder give the same paths, modes and bytes as the whole, with my edits. The undo gives back those that I started with. There's one more exception, which README.md describes: git refuses the undo of a link that only moves, to where a folder was.
 10. Each rename, new mode and whole change is in the chosen patch if I picked it, and otherwise in the remainder, never in both.
+11. Asking for plain names changes only how names are spelled. Each part has the same files in the same order, with the same changes. If I don't ask, no text is changed by that option.
 
 ## Other rules
 - The spec's items are lines.
@@ -42,7 +43,8 @@
 - A git header with no hunks is an empty file only if its `index` line has the hash of no bytes. Otherwise it's taken to be cut off, and so is a rename or a mode whose header says that the contents change.
 - A line of a git header is refused, and not taken for a message, if the line above it looks like a damaged `diff --git` and the change would be lost.
 - A changed submodule's "-dirty" is dropped, since it isn't part of the commit.
-- A part with no hunks puts quotes around names that have a space, or that CR LF follows.
+- Without plain names, a part with no hunks puts quotes around names that have a space, or that CR LF follows.
+- With plain names, each name in a header is its own bytes, with no quotes or escapes, unless that would break rule 7, 9 or 11.
 - If both prefixes are two or more folders deep, a rename that loses its hunks keeps all but the first of them on its `rename` lines, as `git apply -p2` needs.
 - A path is a name without its prefix. Unless a rename shows where the prefix ends, the path is what the file's two names both end with, so a prefix that they share stays in it.
 - Time grows in step with a diff's size, to 50,000 files.
