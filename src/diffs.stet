@@ -28,15 +28,17 @@ pub fn DiffPicker.parse(text: [u8]) -> DiffPicker fails ParseError {
   DiffPicker { files }
 }
 
-// Returns the three texts for what's picked so far. `context` is as it is for Picker.parts.
-pub fn DiffPicker.parts(self, context: Size? = none) -> DiffParts fails PathClash {
+// Returns the three texts for what's picked so far. `context` is as it is for Picker.parts, and
+// `plain_names` as it is for Patch.format.
+pub fn DiffPicker.parts(self, context: Size? = none, plain_names: Bool = false) -> DiffParts
+    fails PathClash {
   var chosen = DiffWriter {}, remainder = DiffWriter {}, undo = DiffWriter {}
   var names = List<List<u8>>(), paths = List<List<u8>>()
   for picker in @files {
     parts = picker.parts(context)
-    chosen.add(parts.chosen)
-    remainder.add(parts.remainder)
-    undo.add(parts.undo)
+    chosen.add(parts.chosen, plain_names)
+    remainder.add(parts.remainder, plain_names)
+    undo.add(parts.undo, plain_names)
 
     // Only a rename shows where a prefix ends, so the old names are compared, and not the paths.
     if parts.remainder.file is some(file) and parts.has_file_in_middle() {
@@ -54,11 +56,11 @@ pub fn DiffPicker.parts(self, context: Size? = none) -> DiffParts fails PathClas
 
 type DiffWriter { text: List<u8> = [], ends_without_hunks: Bool = false }
 
-fn DiffWriter.add(edit self, patch: Patch) {
+fn DiffWriter.add(edit self, patch: Patch, plain_names: Bool) {
   if patch.is_empty() { return }
 
   // A plain diff's --- and +++ would otherwise be read as the rest of the git header above them.
   if @ends_without_hunks and patch.file?.is_git != true { @text.push('\n') }
-  @text.append(patch.format())
+  @text.append(patch.format(plain_names))
   @ends_without_hunks = patch.hunks.is_empty()
 }

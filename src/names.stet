@@ -12,7 +12,7 @@ internal fn unquoted(name: [u8]) -> List<u8> {
 }
 
 // Reads the quoted name that a text starts with, and returns its bytes and the index after it.
-fn read_quoted(text: [u8]) -> (List<u8>, Size)? {
+internal fn read_quoted(text: [u8]) -> (List<u8>, Size)? {
   if not text.starts_with("\"") { return none }
 
   var bytes = List<u8>(), at = 1
@@ -53,12 +53,12 @@ internal fn spelled(bytes: [u8]) -> List<u8> {
   if name.has('\\') { name } else { copy bytes }
 }
 
-internal fn quoted(bytes: [u8]) -> List<u8> {
+internal fn quoted(bytes: [u8], escapes_non_ascii: Bool = true) -> List<u8> {
   var name: List<u8> = ['"']
   for byte in bytes {
     if escaped_bytes.find(byte) is some(i) {
       name.extend(['\\', escape_letters[i]])
-    } else if byte is ' '..='~' {
+    } else if byte is ' '..='~' or (byte > 127 and not escapes_non_ascii) {
       name.push(byte)
     } else {
       name.extend("\\{Int(byte).to_radix(8, 3)}")

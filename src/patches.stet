@@ -229,11 +229,12 @@ internal spec fn are_for_different_files(patches: [Patch]) -> Bool {
   }
 }
 
-// Writes the patch as a unified diff, which is empty if the patch is.
-pub fn Patch.format(self) -> List<u8> {
+// Writes the patch as a unified diff, which is empty if the patch is. With `plain_names`, each name
+// is its own bytes, with no quotes or escapes, unless it would then be misread.
+pub fn Patch.format(self, plain_names: Bool = false) -> List<u8> {
   var out = List<u8>()
   if @file is some(file) and not @is_empty() {
-    writing.write_file(edit out, file, not @hunks.is_empty())
+    writing.write_file(edit out, file, not @hunks.is_empty(), plain_names)
   }
 
   for hunk in @hunks { writing.write_hunk(edit out, hunk) }

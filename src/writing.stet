@@ -1,12 +1,14 @@
 // Writes a unified diff.
 
-import ./files { File, binary_heading, commit_prefix }
+import ./files { File, Transition, binary_heading, commit_prefix }
 import ./hunks { Hunk, Line, has_newline }
 import ./names { quoted, spelled, unquoted }
+import ./plain_names { plain_names_alone, plain_names_with_hunks, plain_path }
 
 // Writes all that a patch has besides its own hunks.
-internal fn write_file(edit out: List<u8>, file: File, has_hunks: Bool) {
-  write_header(edit out, file, has_hunks or file.whole_change is some(:link(_) | :submodule(_)))
+internal fn write_file(edit out: List<u8>, file: File, has_hunks: Bool, plain_names: Bool) {
+  is_shown_as_hunk = file.whole_change is some(:link(_) | :submodule(_))
+  write_header(edit out, file, has_hunks or is_shown_as_hunk, plain_names)
   change = file.whole_change else return
   match change {
     :empty_file => {}
@@ -29,9 +31,26 @@ fn write_replacement(edit out: List<u8>, before: [u8], after: [u8]) {
   write_hunk(edit out, Hunk { old_offset: 0, new_offset: 0, lines: removed + added })
 }
 
-fn write_header(edit out: List<u8>, file: File, has_hunks: Bool) {
+fn write_header(edit out: List<u8>, file: File, has_hunks: Bool, plain_names: Bool) {
+  rename: Transition? = if file.is_deep_rename and not has_hunks {
+    Transition {
+      before: without_first_folder(file.old_name),
+      after: without_first_folder(file.new_name),
+    }
+  } else {
+    file.rename
+  }
+
+  (old_name, new_name) = if not plain_names {
+    usual_names(file, has_hunks)
+  } else if has_hunks {
+    plain_names_with_hunks(file)
+  } else {
+    plain_names_alone(file, rename)
+  }
+
   if file.is_git {
-    write_field(edit out, file, "diff --git ", git_names(file, has_hunks))
+    write_field(edit out, file, "diff --git ", concat([old_name, " ", new_name]))
   }
 
   if file.git_mode is some(mode) {
@@ -44,15 +63,15 @@ fn write_header(edit out: List<u8>, file: File, has_hunks: Bool) {
     write_field(edit out, file, "new mode ", mode.after)
   }
 
-  if file.rename is some(rename) {
-    (from, to) = if file.is_deep_rename and not has_hunks {
-      (without_first_folder(file.old_name), without_first_folder(file.new_name))
-    } else {
-      (copy rename.before, copy rename.after)
+  if rename is some(paths) {
+    for (prefix, path) in [("rename from ", paths.before[..]), ("rename to ", paths.after[..])] {
+      write_field(
+        edit out,
+        file,
+        prefix,
+        if plain_names { plain_path(path) } else { spelled(path) },
+      )
     }
-
-    write_field(edit out, file, "rename from ", spelled(from))
-    write_field(edit out, file, "rename to ", spelled(to))
   }
 
   if file.index is some(index) {
@@ -62,8 +81,8 @@ fn write_header(edit out: List<u8>, file: File, has_hunks: Bool) {
   }
 
   if has_hunks {
-    write_field(edit out, file, "--- ", side(file, file.old_name, file.action != :create))
-    write_field(edit out, file, "+++ ", side(file, file.new_name, file.action != :delete))
+    write_field(edit out, file, "--- ", side(file, old_name, file.action != :create))
+    write_field(edit out, file, "+++ ", side(file, new_name, file.action != :delete))
   }
 }
 
@@ -80,10 +99,10 @@ fn write_field(edit out: List<u8>, file: File, prefix: Str, value: [u8]) {
 
 // With no --- and +++ to go by, GNU patch needs quotes around a name that has a space, and git
 // needs them to tell a name from a CR after it.
-fn git_names(file: File, has_hunks: Bool) -> List<u8> {
+fn usual_names(file: File, has_hunks: Bool) -> (List<u8>, List<u8>) {
   is_unclear = file.old_name.has(' ') or file.new_name.has(' ') or file.newline == :crlf
-  if has_hunks or not is_unclear { return concat([file.old_name, " ", file.new_name]) }
-  concat([quoted(unquoted(file.old_name)), " ", quoted(unquoted(file.new_name))])
+  if has_hunks or not is_unclear { return (file.old_name, file.new_name) }
+  (quoted(unquoted(file.old_name)), quoted(unquoted(file.new_name)))
 }
 
 // Returns what follows --- or +++.

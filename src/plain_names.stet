@@ -1,0 +1,82 @@
+// Spells a header's names as their own bytes. A name keeps its quotes only where git, GNU patch or
+// this package would take it for something else without them.
+
+import ./files { File, Transition }
+import ./names { quoted, read_quoted, split_names, unquoted }
+
+// What GNU patch takes for white space.
+const blanks = ascii_set_where(byte => byte is 9..=13 | ' ')
+
+// Returns what follows "rename from" or "rename to".
+internal fn plain_path(path: [u8]) -> List<u8> { with_quotes_if(not fits_a_line(path), path) }
+
+// Returns the old and new name for a header that has --- and +++ lines.
+internal fn plain_names_with_hunks(file: File) -> (List<u8>, List<u8>) {
+  (before, after) = (unquoted(file.old_name), unquoted(file.new_name))
+  is_misleading = file.is_git and file.action != :modify and seems_to_repeat(before, after)
+  (
+    respelled(file.old_name, before, is_misleading),
+    respelled(file.new_name, after, is_misleading or (not file.is_git and extends(after, before))),
+  )
+}
+
+// A name that has no quotes to start with is no worse for staying that way.
+fn respelled(name: [u8], bytes: [u8], is_misleading: Bool) -> List<u8> {
+  is_unclear = is_misleading
+    or not fits_a_line(bytes)
+    or bytes.has('\t')
+    or bytes.cut(' ').0 == "/dev/null"
+    or is_cut_by_patch(bytes)
+  with_quotes_if(name != bytes and is_unclear, bytes)
+}
+
+// Returns the old and new name for a header that has only its "diff --git" line to give them, and
+// any lines for `rename`.
+internal fn plain_names_alone(file: File, rename: Transition?) -> (List<u8>, List<u8>) {
+  (before, after) = (unquoted(file.old_name), unquoted(file.new_name))
+  old_name = with_quotes_if(not fits_a_line(before) or has_blank(before), before)
+  new_name = with_quotes_if(not fits_a_line(after) or has_blank(after), after)
+
+  // Unless there's a rename, git finds the path in this line alone. A quote or a CR stops it.
+  both = concat([old_name, " ", new_name])
+  is_clear_to_git = rename is not none or not (both.has('"') or file.newline == :crlf)
+  if is_clear_to_git and split_names(both, rename) == (old_name, new_name) {
+    return (old_name, new_name)
+  }
+
+  (with_quotes_if(true, before), with_quotes_if(true, after))
+}
+
+fn with_quotes_if(needs_quotes: Bool, bytes: [u8]) -> List<u8> {
+  if needs_quotes { quoted(bytes, escapes_non_ascii: false) } else { copy bytes }
+}
+
+// Whether a reader would get to the end of the name, and not take it for a quoted one.
+fn fits_a_line(name: [u8]) -> Bool {
+  not (name.is_empty() or name.starts_with("\"") or name.any(byte => byte is 0 | '\n' | '\r'))
+}
+
+fn has_blank(name: [u8]) -> Bool { name.find_in(blanks) is not none }
+
+// On a --- or +++ line, GNU patch drops the blanks around a name. It ends the name at one inside
+// it too, unless a tab follows, as it does if the name has a space.
+fn is_cut_by_patch(name: [u8]) -> Bool {
+  name.trim_chars(blanks) != name or (has_blank(name) and not name.has(' '))
+}
+
+// git takes the first quotes on a "diff --git" line for the second name, if what's in them also
+// comes earlier. It then refuses a new or deleted file, whose other lines disagree.
+fn seems_to_repeat(before: [u8], after: [u8]) -> Bool {
+  both = concat([before, " ", after])
+  start = both.find('"') else return false
+  (inside, _) = read_quoted(both[start..]) else return false
+  both[..start].contains(concat([inside.cut_last('/').1 else inside[..], " "]))
+}
+
+// Given f and f.new in a diff that isn't its own, git patches f, unless f.new has quotes.
+fn extends(after: [u8], before: [u8]) -> Bool {
+  (steps, new_steps) = (before.split('/').list(), after.split('/').list())
+  if new_steps.size < steps.size { return false }
+  (last, rest) = (steps[steps.size - 1], new_steps[steps.size - 1..].join("/"))
+  rest.starts_with(last) and rest != last
+}

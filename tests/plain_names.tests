@@ -1,0 +1,186 @@
+import patchpick { DiffParts, DiffPicker, Patch }
+import ./helpers { with_crlf }
+
+const change = "@@ -1 +1 @@\n-a\n+b\n"
+const mode = "old mode 100644\nnew mode 100755\n"
+
+// Spells the names in a text as git does, given that they have quotes.
+fn escaped(text: Str) -> Text {
+  text.bytes
+    .map(byte => if byte < 128 { "{Char(byte)}" } else { "\\{Int(byte).to_radix(8, 3)}" })
+    .join("")
+}
+
+// Returns the whole diff's parts, which have to be the files' own parts joined.
+fn plain_parts(diff: DiffPicker, context: Size? = none) -> DiffParts {
+  parts = diff.parts(context, plain_names: true)
+  own = diff.files.map(picker => picker.parts(context))
+  expect parts.chosen == own.flat_map(made => made.chosen.format(plain_names: true))
+  expect parts.remainder == own.flat_map(made => made.remainder.format(plain_names: true))
+  expect parts.undo == own.flat_map(made => made.undo.format(plain_names: true))
+  parts
+}
+
+fn with_all_picked(text: [u8], context: Size? = none) -> DiffParts {
+  var diff = DiffPicker.parse(text)
+  for edit picker in diff.files { picker.pick_all() }
+  plain_parts(diff, context)
+}
+
+// The header of a file whose lines change, with `quote` around each name.
+fn header(path: Str, quote: Str = "") -> Text {
+  (a, b) = ("{quote}a/{path}{quote}", "{quote}b/{path}{quote}")
+  tab = if path.has(' ') { "\t" } else { "" }
+  "diff --git {a} {b}\n--- {a}{tab}\n+++ {b}{tab}\n"
+}
+
+fn as_git_writes(path: Str) -> Text {
+  escaped(header(path, "\"")).replace("\n--- ", "\nindex de98044..7be73ce 100644\n--- ")
+}
+
+test "all three parts have plain names, if they're asked for" {
+  var diff = DiffPicker.parse(as_git_writes("café.txt") + "@@ -1,3 +1,3 @@\n-a\n+A\n b\n-c\n+C\n")
+  _ = diff.files[0].split(0)
+  diff.files[0].pick_hunk(0)
+  (plain, usual, own) = (plain_parts(diff), diff.parts(), diff.files[0].parts())
+  for text in [plain.chosen, plain.remainder, plain.undo] {
+    expect text.starts_with("diff --git a/café.txt b/café.txt\n--- a/café.txt\n+++ b/café.txt\n")
+  }
+
+  for text in [usual.chosen, usual.remainder, usual.undo, own.chosen.format()] {
+    expect text.starts_with(`diff --git "a/caf\303\251.txt" "b/caf\303\251.txt"`)
+  }
+}
+
+const two = "@@ -1,5 +1,5 @@\n 1\n-2\n+two\n 3\n 4\n 5\n"
+const rename = "rename from résumé.md\nrename to 履歴.md\n"
+
+const renamed = `diff --git "a/résumé.md" "b/履歴.md"`
+  + "\nsimilarity index 90%\n"
+  + "rename from \"résumé.md\"\nrename to \"履歴.md\"\nindex 0ff3bbb..9bebd18 100644\n"
+  + "--- \"a/résumé.md\"\n+++ \"b/履歴.md\"\n{two}"
+
+test "a rename's names are plain, however the diff spelled them" {
+  var diff = DiffPicker.parse(each(escaped(renamed), renamed, renamed.replace("\"", "")))
+  diff.files[0].pick_change(:rename)
+  parts = plain_parts(diff)
+  expect parts.chosen == "diff --git a/résumé.md b/履歴.md\n{rename}"
+  expect parts.remainder == header("履歴.md") + two
+  expect parts.undo
+    == "diff --git a/履歴.md b/résumé.md\nrename from 履歴.md\nrename to résumé.md\n"
+}
+
+test "names with no prefix are plain" {
+  var diff = DiffPicker.parse(escaped(renamed).replace("a/", "").replace("b/", ""))
+  diff.files[0].pick_hunk(0)
+  parts = plain_parts(diff)
+  expect parts.chosen == "diff --git résumé.md résumé.md\n--- résumé.md\n+++ résumé.md\n{two}"
+  expect parts.remainder == "diff --git résumé.md 履歴.md\n{rename}"
+}
+
+test "a plain name with a space has a tab after it" {
+  expect with_all_picked(as_git_writes("my café") + change).chosen
+    == "diff --git a/my café b/my café\n--- a/my café\t\n+++ b/my café\t\n{change}"
+}
+
+const binary = "index daa8f618e0690a8d31f6b1f9d29a5dee879911c1.."
+  + "304e028dcb4ef002a7af60c52cc832274365948b 100644\nGIT binary patch\n"
+  + "literal 3\nKcmZQbN&)}@DFDR)\n\nliteral 2\nJcmZQb1ONbI0Ac_D\n\n"
+
+test "a mode, a binary file and a new file have plain names" {
+  var diff = DiffPicker.parse(
+    escaped(
+      "diff --git \"a/ñ.sh\" \"b/ñ.sh\"\n{mode}diff --git \"a/ö.png\" \"b/ö.png\"\n{binary}"
+        + "diff --git \"a/ü.txt\" \"b/ü.txt\"\nnew file mode 100644\nindex 0000000..b77b4eb\n"
+        + "--- /dev/null\n+++ \"b/ü.txt\"\n@@ -0,0 +1,2 @@\n+x\n+y\n"
+    )
+  )
+  diff.files[0].pick_change(:mode)
+  diff.files[2].pick_line(0, 0)
+  parts = plain_parts(diff)
+  (script, text) = ("diff --git a/ñ.sh b/ñ.sh\n", "diff --git a/ü.txt b/ü.txt\n")
+  expect parts.chosen
+    == "{script}{mode}{text}new file mode 100644\n--- /dev/null\n+++ b/ü.txt\n@@ -0,0 +1 @@\n+x\n"
+  expect parts.remainder
+    == "diff --git a/ö.png b/ö.png\n{binary}{header("ü.txt")}@@ -1 +1,2 @@\n x\n+y\n"
+  expect parts.undo
+    == "{script}old mode 100755\nnew mode 100644\n"
+      + "{text}deleted file mode 100644\n--- a/ü.txt\n+++ /dev/null\n@@ -1 +0,0 @@\n-x\n"
+}
+
+test "plain names go with another amount of context" {
+  five = "@@ -2,7 +2,7 @@\n 2\n 3\n 4\n-5\n+five\n 6\n 7\n 8\n"
+  parts = with_all_picked(as_git_writes("é.txt") + five + as_git_writes("ü.txt") + five, 1)
+  short = "@@ -4,3 +4,3 @@\n 4\n-5\n+five\n 6\n"
+  wanted = header("é.txt") + short + header("ü.txt") + short
+  expect parts.chosen == wanted and parts.undo == wanted.replace("-5\n+five", "-five\n+5")
+}
+
+test "a name needn't be UTF-8, and text in a hunk is never a name" {
+  hunk = "@@ -1 +1 @@\n-a\n+++ \"b/caf\\351\"\n"
+  parts = with_all_picked("--- \"old/caf\\351\"\n+++ \"new/caf\\351\"\n{hunk}")
+  e9: List<u8> = [0xe9]
+  expect parts.chosen == concat(["--- old/caf", e9, "\n+++ new/caf", e9, "\n", hunk])
+}
+
+fn plain(text: [u8]) -> List<u8> { Patch.parse(text).format(plain_names: true) }
+
+test "quotes, backslashes and control characters inside a name are plain too" {
+  (given, path) = each((`say \"x\"`, `say "x"`), (`x\\t`, `x\t`), (`x\033`, "x\u{1b}"))
+  expect plain(header(given, "\"") + change) == header(path) + change
+}
+
+test "a missing file keeps its plain name and its time" {
+  text = "--- \"a/é\"\t1970-01-01 00:00:00 +0000\n+++ \"b/é\"\n@@ -0,0 +1 @@\n+a\n"
+  expect plain(escaped(text)) == text.replace("\"", "")
+}
+
+test "a name that a --- line can't hold keeps its quotes, and its letters are written out" {
+  path = each(`é\nx`, `é\rx`, `é\tx`, `é\000x`, `é\fx`, `é `)
+  expect plain(as_git_writes(path) + change) == header(path, "\"") + change
+}
+
+test "a name that would be taken for another keeps its quotes" {
+  name = each(`"\"é\""`, `""`, `"/dev/null"`, "\" é\"\t")
+  text = "--- {name}\n+++ {name}\n{change}"
+  expect plain(escaped(text)) == text
+}
+
+test "a badly quoted name gets no more quotes" {
+  text = "--- \"f\n+++ \"f\n{change}"
+  expect plain(text) == text
+}
+
+test "a new name keeps its quotes if git would otherwise patch the old one" {
+  expect plain("--- \"a/é\"\n+++ \"b/é.new\"\n{change}") == "--- a/é\n+++ \"b/é.new\"\n{change}"
+  expect plain("--- \"é.orig\"\n+++ \"é\"\n{change}") == "--- é.orig\n+++ é\n{change}"
+}
+
+fn created(name: Str) -> Text {
+  "diff --git {name} {name}\nnew file mode 100644\n--- /dev/null\n+++ {name}\t\n@@ -0,0 +1 @@\n+a\n"
+}
+
+test "a new file keeps its quotes if git would find a second name inside the first" {
+  expect plain(created(`"x \"x\""`)) == created(`"x \"x\""`)
+  expect plain(created(`"x \"y\""`)) == created(`x "y"`)
+}
+
+test "with no hunks, a name keeps the quotes that a tool needs to find its end" {
+  path = each("my é", `é\tx`, `é\"x`)
+  text = "diff --git \"a/{path}\" \"b/{path}\"\n{mode}"
+  expect plain(escaped(text)) == text
+}
+
+test "with no hunks, only the name of a rename that needs quotes has them" {
+  (path, line) = each(("my é", "my é"), (`é\tx`, "é\tx"), (`é\nx`, `"é\nx"`))
+  given = "diff --git \"a/{path}\" \"b/ü\"\nrename from \"{path}\"\nrename to \"ü\"\n"
+  expect plain(escaped(given)) == "diff --git \"a/{path}\" b/ü\nrename from {line}\nrename to ü\n"
+}
+
+test "CR LF needs quotes before it only if git has no other line to go by" {
+  text = with_crlf("diff --git \"a/é\" \"b/é\"\n{mode}")
+  expect plain(text) == text
+
+  moved = with_crlf("diff --git \"a/é\" \"b/ü\"\nrename from \"é\"\nrename to \"ü\"\n")
+  expect plain(moved) == moved.replace("\"", "")
+}
