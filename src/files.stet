@@ -2,6 +2,7 @@
 
 import ./hunks { Newline }
 import ./names { as_safe_as, have_deep_prefixes, moved, path_in }
+import ./plain_names { Refusals, refusals_of }
 
 internal const binary_heading = "GIT binary patch"
 internal const link_mode = "120000"
@@ -72,6 +73,7 @@ pub type File {
 
   // If the header's lines end in CR LF, GNU patch takes a CR off each line of the hunks.
   internal newline: Newline,
+  internal refusals: Refusals = Refusals {},
 }
 
 File is Equal
@@ -104,7 +106,8 @@ internal fn File.without_hunks(
   take whole_change: WholeChange?,
   take index: Index?,
 ) -> File {
-  File { ..self, whole_change, index }
+  refusals = refusals_of(self, whole_change)
+  File { ..self, whole_change, index, refusals }
 }
 
 internal fn File.has(self, change: FileChange) -> Bool {
@@ -156,9 +159,11 @@ fn File.between(self, from: Stage, to: Stage) -> File {
     :delete
   }
 
+  (old_name, new_name) = (@old_name_at(from), @new_name_at(to))
+  refusals = @refusals.for_names(old_name, new_name)
   File {
-    old_name: @old_name_at(from),
-    new_name: @new_name_at(to),
+    old_name,
+    new_name,
     action,
     rename: step(@rename, from.is_renamed, to.is_renamed, Transition.reversed),
     mode_change: step(@mode_change, from.has_new_mode, to.has_new_mode, Transition.reversed),
@@ -170,6 +175,7 @@ fn File.between(self, from: Stage, to: Stage) -> File {
     index: @index_between(from, to),
     is_deep_rename: @is_deep_rename and from.is_renamed != to.is_renamed,
     newline: @newline,
+    refusals,
   }
 }
 

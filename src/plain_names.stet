@@ -1,11 +1,36 @@
 // Spells a header's names as their own bytes. A name keeps its quotes only where git, GNU patch or
 // this package would take it for something else without them.
 
-import ./files { File, Transition }
+import ./files { File, Transition, WholeChange }
 import ./names { quoted, read_quoted, split_names, unquoted }
 
 // What GNU patch takes for white space.
 const blanks = ascii_set_where(byte => byte is 9..=13 | ' ')
+
+// Which tools refuse a given patch that has no hunks. Its parts need no quotes for their sake.
+internal data Refusals { by_git: Bool = false, by_patch: Bool = false }
+
+internal fn refusals_of(file: File, whole_change: WholeChange?) -> Refusals {
+  is_cut_at_blank = [file.old_name[..], file.new_name[..]].any(
+    name => has_blank(name) and not name.starts_with("\"")
+  )
+  by_patch = match whole_change {
+    none | some(:empty_file) => is_cut_at_blank
+    some(:binary(_) | :submodule(_)) => true
+    some(:link(_)) => false
+  }
+
+  by_git = whole_change is not some(:link(_) | :submodule(_))
+    and not (file.old_name.starts_with("\"") or file.new_name.starts_with("\""))
+    and not is_clear_to_git(file, concat([file.old_name, " ", file.new_name]))
+  Refusals { by_git, by_patch }.for_names(file.old_name, file.new_name)
+}
+
+// Forgets a refusal that makes no difference to these names, so that the same patches are equal.
+internal fn Refusals.for_names(self, old_name: [u8], new_name: [u8]) -> Refusals {
+  by_patch = @by_patch and (has_blank(unquoted(old_name)) or has_blank(unquoted(new_name)))
+  Refusals { ..self, by_patch }
+}
 
 // Returns what follows "rename from" or "rename to".
 internal fn plain_path(path: [u8]) -> List<u8> { with_quotes_if(not fits_a_line(path), path) }
@@ -34,17 +59,26 @@ fn respelled(name: [u8], bytes: [u8], is_misleading: Bool) -> List<u8> {
 // any lines for `rename`.
 internal fn plain_names_alone(file: File, rename: Transition?) -> (List<u8>, List<u8>) {
   (before, after) = (unquoted(file.old_name), unquoted(file.new_name))
-  old_name = with_quotes_if(not fits_a_line(before) or has_blank(before), before)
-  new_name = with_quotes_if(not fits_a_line(after) or has_blank(after), after)
-
-  // Unless there's a rename, git finds the path in this line alone. A quote or a CR stops it.
+  (old_name, new_name) = (as_a_word(before, file.refusals), as_a_word(after, file.refusals))
   both = concat([old_name, " ", new_name])
-  is_clear_to_git = rename is not none or not (both.has('"') or file.newline == :crlf)
-  if is_clear_to_git and split_names(both, rename) == (old_name, new_name) {
+  if (file.refusals.by_git or is_clear_to_git(file, both))
+      and split_names(both, rename) == (old_name, new_name) {
     return (old_name, new_name)
   }
 
   (with_quotes_if(true, before), with_quotes_if(true, after))
+}
+
+// On a "diff --git" line, GNU patch ends a name at its first blank.
+fn as_a_word(bytes: [u8], refusals: Refusals) -> List<u8> {
+  with_quotes_if(not fits_a_line(bytes) or (has_blank(bytes) and not refusals.by_patch), bytes)
+}
+
+// With no hunks and no rename, git has to find the path in the "diff --git" line. It can't if the
+// line ends in CR LF, or a name with no quotes has a quote or a folder that ends in a blank.
+fn is_clear_to_git(file: File, both: [u8]) -> Bool {
+  file.rename is not none
+    or not (file.newline == :crlf or both.has('"') or both.contains(" /") or both.contains("\t/"))
 }
 
 fn with_quotes_if(needs_quotes: Bool, bytes: [u8]) -> List<u8> {

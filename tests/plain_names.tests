@@ -184,3 +184,34 @@ test "CR LF needs quotes before it only if git has no other line to go by" {
   moved = with_crlf("diff --git \"a/é\" \"b/ü\"\nrename from \"é\"\nrename to \"ü\"\n")
   expect plain(moved) == moved.replace("\"", "")
 }
+
+test "a space needs no quotes if GNU patch refuses the given patch anyway" {
+  rest = each(mode, binary, "new file mode 100644\nindex 0000000..e69de29\n")
+  text = "diff --git a/my é b/my é\n{rest}"
+  expect with_all_picked(text).chosen == text
+  expect with_all_picked(escaped("diff --git \"a/my é\" \"b/my é\"\n{binary}")).chosen
+    == "diff --git a/my é b/my é\n{binary}"
+}
+
+test "a rename with a space has quotes just if it loses hunks that GNU patch went by" {
+  (first, lines) = ("diff --git a/my f b/g\n", "rename from my f\nrename to g\n")
+  (rest, wanted) = each(
+    ("", first),
+    (binary, first),
+    ("--- a/my f\t\n+++ b/g\n{change}", "diff --git \"a/my f\" b/g\n"),
+  )
+
+  var diff = DiffPicker.parse(first + mode + lines + rest)
+  diff.files[0].pick_change(:rename)
+  expect plain_parts(diff).chosen == wanted + lines
+  expect Patch.parse(diff.parts().remainder) == diff.files[0].parts().remainder
+}
+
+test "git still gets the quotes that it needs, unless it refuses the given patch too" {
+  path = each(`é /f`, `é\t/f`, `a \"é\"`)
+  text = "diff --git \"a/{path}\" \"b/{path}\"\n{binary}"
+  expect plain(escaped(text)) == text
+
+  bare = with_crlf("diff --git a/é b/é\n{mode}")
+  expect with_all_picked(bare).chosen == bare
+}
