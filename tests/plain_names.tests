@@ -1,4 +1,4 @@
-import patchpick { DiffParts, DiffPicker, Patch }
+import patchpick { Action, DiffParts, DiffPicker, FileChange, Hunk, Patch, Transition, WholeChange }
 import ./helpers { with_crlf }
 
 const change = "@@ -1 +1 @@\n-a\n+b\n"
@@ -214,4 +214,79 @@ test "git still gets the quotes that it needs, unless it refuses the given patch
 
   bare = with_crlf("diff --git a/é b/é\n{mode}")
   expect with_all_picked(bare).chosen == bare
+}
+
+// Names are made of these, which are spelled as they'd be inside quotes.
+table Piece  | text: Str {
+  letter     | "a"
+  accent     | `\351`
+  space      | " "
+  slash      | "/"
+  quote      | `\"`
+  backslash  | `\\`
+  tab        | `\t`
+  line_feed  | `\n`
+  return_key | `\r`
+  date       | " 1970-01-01 00:00:00"
+}
+
+type Shape = lines | mode_and_lines | new_file | new_binary | rename | not_git
+
+fn patch_of(shape: Shape, old_name: Str, new_name: Str, from: Str, to: Str) -> Text {
+  first = "diff --git {old_name} {new_name}\n"
+  lines = "--- {old_name}\t\n+++ {new_name}\t\n{change}"
+  match shape {
+    :lines => first + lines
+    :mode_and_lines => first + mode + lines
+    :new_file =>
+      "{first}new file mode 100644\n--- /dev/null\n+++ {new_name}\t\n@@ -0,0 +1,2 @@\n+a\n+b\n"
+    :new_binary => "{first}new file mode 100644\n{binary}"
+    :rename => "{first}{mode}rename from \"{from}\"\nrename to \"{to}\"\n{lines}"
+    :not_git => lines
+  }
+}
+
+// Everything that a part's text says, apart from how it spells its names.
+type Meaning {
+  paths: Transition,
+  action: Action,
+  changes: (Transition?, Transition?, WholeChange?),
+  hunks: List<Hunk>,
+}
+
+fn meaning(text: [u8]) -> List<Meaning> {
+  Patch.parse_files(text).map(patch => {
+    file = patch.file else panic("it has a header")
+    Meaning {
+      paths: Transition { before: file.old_path(), after: file.new_path() },
+      action: file.action,
+      changes: (file.rename, file.mode_change, file.whole_change),
+      hunks: patch.hunks,
+    }
+  })
+}
+
+test "a plain part is read back as the same changes to the same paths" (
+  shape: Shape,
+  old_path: List<Piece>,
+  new_path: List<Piece>,
+  picks: [Bool; 4],
+) {
+  from = old_path.map(piece => piece.text).join("")
+  to = if shape == :rename { new_path.map(piece => piece.text).join("") } else { from }
+  if shape == :rename and (from.is_empty() or to.is_empty() or from == to) { return }
+
+  (a, b) = each(("a/", "b/"), ("", ""), ("x/old/", `my \351/new/`))
+  text = patch_of(shape, "\"{a}{from}\"", "\"{b}{to}\"", from, to)
+  var diff = DiffPicker.parse(each(text, text.replace("\n", "\r\n")))
+  edit picker = diff.files[0]
+  if picker.hunk_count() > 0 { picker.pick_line(0, 1, picks[3]) }
+  for i, other in FileChange.all {
+    if picker.whole.has(other) { picker.pick_change(other, picks[i]) }
+  }
+
+  (got, usual) = (plain_parts(diff), diff.parts())
+  expect meaning(got.chosen) == meaning(usual.chosen)
+  expect meaning(got.remainder) == meaning(usual.remainder)
+  expect meaning(got.undo) == meaning(usual.undo)
 }
