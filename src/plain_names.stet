@@ -11,9 +11,11 @@ const blanks = ascii_set_where(byte => byte is 9..=13 | ' ')
 internal data Refusals { by_git: Bool = false, by_patch: Bool = false }
 
 internal fn refusals_of(file: File, whole_change: WholeChange?) -> Refusals {
-  is_cut_at_blank = [file.old_name[..], file.new_name[..]].any(
-    name => has_blank(name) and not name.starts_with("\"")
-  )
+  bare_names = [file.old_name[..], file.new_name[..]].filter(name => not name.starts_with("\""))
+
+  // A blank inside a name costs GNU patch the whole line, and one at its end costs just that name.
+  is_cut_at_blank = bare_names.any(name => has_blank(name.trim_chars(blanks)))
+    or bare_names.count(name => has_blank(name)) == 2
   by_patch = match whole_change {
     none | some(:empty_file) => is_cut_at_blank
     some(:binary(_) | :submodule(_)) => true
@@ -21,7 +23,7 @@ internal fn refusals_of(file: File, whole_change: WholeChange?) -> Refusals {
   }
 
   by_git = whole_change is not some(:link(_) | :submodule(_))
-    and not (file.old_name.starts_with("\"") or file.new_name.starts_with("\""))
+    and bare_names.size == 2
     and not is_clear_to_git(file, concat([file.old_name, " ", file.new_name]))
   Refusals { by_git, by_patch }.for_names(file.old_name, file.new_name)
 }
@@ -38,7 +40,7 @@ internal fn plain_path(path: [u8]) -> List<u8> { with_quotes_if(not fits_a_line(
 // Returns the old and new name for a header that has --- and +++ lines.
 internal fn plain_names_with_hunks(file: File) -> (List<u8>, List<u8>) {
   (before, after) = (unquoted(file.old_name), unquoted(file.new_name))
-  is_misleading = file.is_git and file.action != :modify and seems_to_repeat(before, after)
+  is_misleading = file.is_git and file.action != :modify and suggests_other_names(before, after)
   (
     respelled(file.old_name, before, is_misleading),
     respelled(file.new_name, after, is_misleading or (not file.is_git and extends(after, before))),
@@ -98,13 +100,16 @@ fn is_cut_by_patch(name: [u8]) -> Bool {
   name.trim_chars(blanks) != name or (has_blank(name) and not name.has(' '))
 }
 
-// git takes the first quotes on a "diff --git" line for the second name, if what's in them also
-// comes earlier. It then refuses a new or deleted file, whose other lines disagree.
-fn seems_to_repeat(before: [u8], after: [u8]) -> Bool {
+// A new or deleted file has one of its names only on the "diff --git" line, where quotes inside a
+// name can pass for the second name's. git believes that if what's in them also comes earlier, and
+// GNU patch does if they hold all but the line's first word.
+fn suggests_other_names(before: [u8], after: [u8]) -> Bool {
   both = concat([before, " ", after])
   start = both.find('"') else return false
-  (inside, _) = read_quoted(both[start..]) else return false
-  both[..start].contains(concat([inside.cut_last('/').1 else inside[..], " "]))
+  (inside, size) = read_quoted(both[start..]) else return false
+  is_repeat = both[..start].contains(concat([inside.cut_last('/').1 else inside[..], " "]))
+  is_second_word = both[..start].words().count() == 1 and both[..start].ends_with(" ")
+  is_repeat or (is_second_word and start + size == both.size)
 }
 
 // Given f and f.new in a diff that isn't its own, git patches f, unless f.new has quotes.

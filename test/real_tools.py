@@ -117,14 +117,16 @@ def make_diff(folder, before, after, context, style):
     return given
 
 
-def check(folder, driver, seed, before, after, context, wanted, style):
+def check(folder, driver, seed, before, after, context, wanted, style, names="usual"):
     folder.mkdir()
     work = folder / "a"
     top, strip = (folder, "-p0") if style == "for -p0" else (work, "-p1")
     given = make_diff(folder, before, after, context, style)
     (folder / "given.patch").write_bytes(given)
-    run(folder, driver, str(seed), str(context), str(wanted))
+    run(folder, driver, str(seed), str(context), str(wanted), names)
     lacks_context = 0 in (context, wanted)
+    if names == "plain":
+        assert not any(b"\\303" in (folder / f"{part}.patch").read_bytes() for part in PARTS)
 
     def apply(tool, part):
         path = folder / f"{part}.patch"
@@ -165,12 +167,12 @@ def check_many_files(folder, driver):
     patches = [b"--- a/%05d\n+++ b/%05d\n@@ -1 +1,2 @@\n a\n+b\n" % (i, i) for i in range(50_000)]
     folder.mkdir()
     (folder / "given.patch").write_bytes(b"".join(patches))
-    run(folder, driver, "0", "3", "same")
+    run(folder, driver, "0", "3", "same", "usual")
     parts = (folder / "chosen.patch").read_bytes() + (folder / "remainder.patch").read_bytes()
     assert sorted(re.split(rb"(?=--- )", parts)[1:]) == patches
 
     (folder / "given.patch").write_bytes(b"".join(patches) + patches[0])
-    said = run(folder, driver, "0", "3", "same", codes=(1,))
+    said = run(folder, driver, "0", "3", "same", "usual", codes=(1,))
     assert b"line 250001: this file already has a patch" in said, said
     shutil.rmtree(folder)
 
@@ -191,6 +193,7 @@ def main():
             for wanted in "same", rng.choice([0, 1, 2, 4, 10]):
                 check(folder, driver, seed, *trees, context, wanted, "git" if seed % 3 else "diff")
             check(folder, driver, seed, *trees, context, "same", STYLES[seed % len(STYLES)])
+            check(folder, driver, seed, *trees, context, wanted, rng.choice(["git", "diff", *STYLES]), "plain")
         check(folder, driver, 0, *large_trees(), 3, "same", "git")
         check_many_files(folder, driver)
 

@@ -13,6 +13,8 @@ from pathlib import Path
 
 PLAIN, TOOL, LINK, SUBMODULE = "100644", "100755", "120000", "160000"
 PATHS = ["f", "a b", "my café", 'say "x"\t\\', "d", "d/x", "d/x/y z", "b/f", "a b/é", "end "]
+AWKWARD_PATHS = ["é", "my é", "a b", "é ", "é\tx", "é\nx", "é\r", "é\fx", 'é"x', "é\\n",
+                 "é /x", 'é "b/é"', 'é "']
 PREFIXES = [("a/", "b/"), ("a/", "b/"), ("", ""), ("before/", "w/"), ("x/old/", "my é/new/")]
 ENV = {**os.environ, "GIT_CONFIG_GLOBAL": os.devnull, "GIT_CONFIG_NOSYSTEM": "1", "LC_ALL": "C"}
 
@@ -111,8 +113,8 @@ class Commit:
             return run(self.repo, "git", "write-tree").decode().strip()
         return read_tree(self.work)
 
-    def check(self, picks, middle, context="same", can_undo=True):
-        divide(self.folder, picks, context)
+    def check(self, picks, middle, context="same", can_undo=True, names="usual"):
+        divide(self.folder, picks, context, names)
         run(self.repo, "git", "read-tree", self.start)
         for tool in self.tools:
             if tool == "cached":
@@ -128,9 +130,9 @@ class Commit:
                     assert self.apply(tool, "undo", context, b"beyond a symbolic link") == second
 
 
-def divide(folder, picks, context="same", codes=(0,)):
+def divide(folder, picks, context="same", names="usual", codes=(0,)):
     (folder / "picks.txt").write_text("".join(f"{words}\n" for words in picks))
-    return run(folder, folder / "driver", str(context), codes=codes)
+    return run(folder, folder / "driver", str(context), names, codes=codes)
 
 
 def check_every_pick(folder, old, new, prefixes):
@@ -163,6 +165,24 @@ def check_name_that_ends_in_space(folder):
         commit = Commit(folder, before, after, prefixes)
         assert "patch" in commit.tools
         commit.check(["all"], after)
+
+
+def check_plain_name(folder, path, prefixes):
+    """Each kind of header has the name, with hunks and without. Some of them need their quotes."""
+    text = b"".join(b"%d\n" % i for i in range(9))
+    plain, tool, longer = (PLAIN, text), (TOOL, text), (TOOL, text + b"end\n")
+    for before, after, picks, middle in [
+        ({path: plain}, {path: longer}, "mode", {path: tool}),
+        ({path: plain}, {"ü": longer}, "rename", {"ü": plain}),
+        ({"ü": plain}, {path: longer}, "contents", {"ü": (PLAIN, longer[1])}),
+        ({"ü": plain}, {path: tool}, "rename", {path: plain}),
+        ({}, {path: plain}, "some", {path: (PLAIN, b"0\n")}),
+        ({path: (PLAIN, b"")}, {}, "all", {}),
+        ({path: (PLAIN, b"\0a")}, {path: (TOOL, b"\0b")}, "mode", {path: (TOOL, b"\0a")}),
+    ]:
+        Commit(folder, before, after, prefixes).check([picks], middle, names="plain")
+        for part in "chosen", "remainder", "undo":
+            assert b"\\303" not in (folder / f"{part}.patch").read_bytes()
 
 
 def random_file(rng):
@@ -229,7 +249,9 @@ def check_at_random(folder, rng):
         if has_clash(middle):
             assert b"to exist at once" in divide(folder, picks, codes=(1,))
         else:
-            commit.check(picks, middle, rng.choice(["same", "same", 0, 1, 5]), can_undo)
+            context = rng.choice(["same", "same", 0, 1, 5])
+            for names in "usual", "plain":
+                commit.check(picks, middle, context, can_undo, names)
 
 
 def check_many_files(folder, count=50_000):
@@ -245,9 +267,10 @@ def check_many_files(folder, count=50_000):
     patches = [kinds[i % len(kinds)].replace("/N", f"/{i}") for i in range(count)]
     inner = kinds[2].replace("/N", "/0/f/inner")
     (folder / "given.patch").write_text("".join(patches) + inner)
-    divide(folder, ["", "all"] * (count // 2))
-    assert (folder / "chosen.patch").read_text() == "".join(patches[1::2])
-    assert (folder / "remainder.patch").read_text() == "".join(patches[::2]) + inner
+    for names in "usual", "plain":
+        divide(folder, ["", "all"] * (count // 2), names=names)
+        assert (folder / "chosen.patch").read_text() == "".join(patches[1::2])
+        assert (folder / "remainder.patch").read_text() == "".join(patches[::2]) + inner
 
     said = divide(folder, ["", "all"] * (count // 2) + ["all"], codes=(1,))
     assert b"both d/0/f and d/0/f/inner to exist" in said, said
@@ -268,6 +291,10 @@ def main():
                 check_every_pick(folder, *names, prefixes)
         check_whole_changes(folder)
         check_name_that_ends_in_space(folder)
+        for path in AWKWARD_PATHS:
+            check_plain_name(folder, path, ("a/", "b/"))
+        for path in '"é"', " é", 'é "é"':
+            check_plain_name(folder, path, ("", ""))
         check_many_files(folder)
         for seed in range(int(sys.argv[1]) if sys.argv[1:] else 100):
             print("seed", seed, flush=True)

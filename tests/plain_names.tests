@@ -160,8 +160,9 @@ fn created(name: Str) -> Text {
   "diff --git {name} {name}\nnew file mode 100644\n--- /dev/null\n+++ {name}\t\n@@ -0,0 +1 @@\n+a\n"
 }
 
-test "a new file keeps its quotes if git would find a second name inside the first" {
+test "a new file keeps its quotes if a tool would find a second name inside the first" {
   expect plain(created(`"x \"x\""`)) == created(`"x \"x\""`)
+  expect plain(created(`"x \""`)) == created(`"x \""`)
   expect plain(created(`"x \"y\""`)) == created(`x "y"`)
 }
 
@@ -205,6 +206,12 @@ test "a rename with a space has quotes just if it loses hunks that GNU patch wen
   diff.files[0].pick_change(:rename)
   expect plain_parts(diff).chosen == wanted + lines
   expect Patch.parse(diff.parts().remainder) == diff.files[0].parts().remainder
+}
+
+test "a space at the end keeps its quotes if GNU patch could go by the other name" {
+  rest = "deleted file mode 100644\nindex e69de29..0000000\n"
+  expect plain(escaped("diff --git a/end  \"é/end \"\n{rest}"))
+    == "diff --git \"a/end \" \"é/end \"\n{rest}"
 }
 
 test "git still gets the quotes that it needs, unless it refuses the given patch too" {

@@ -29,7 +29,7 @@ fn edit_drafts(edit picker: Picker) {
 }
 
 fn main() {
-  [wanted_context] = Env.args() else panic("give an amount of context")
+  [wanted_context, names] = Env.args() else panic("give an amount of context, and plain or usual")
   var diff = DiffPicker.parse(io.read("given.patch"))
   picks = io.read("picks.txt").utf8_lossy()
   for at, line in picks.lines() {
@@ -37,7 +37,8 @@ fn main() {
     edit_drafts(edit diff.files[at])
   }
 
-  parts = diff.parts(wanted_context.to_int().map(number => Size(number)))  // None for "same".
+  context = wanted_context.to_int().map(number => Size(number))  // This is none for "same".
+  parts = diff.parts(context, plain_names: names == "plain")
   io.save("chosen.patch", parts.chosen, durable: false)
   io.save("remainder.patch", parts.remainder, durable: false)
   io.save("undo.patch", parts.undo, durable: false)

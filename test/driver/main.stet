@@ -31,7 +31,9 @@ fn edit_drafts(edit picker: Picker) {
 
 fn main() {
   args = Env.args()
-  [seed, given_context, wanted_context] = args else panic("give a seed and two amounts of context")
+  [seed, given_context, wanted_context, names] =
+    args else panic("give a seed, two amounts of context, and plain or usual")
+  plain_names = names == "plain"
   wanted = wanted_context.to_int().map(number => Size(number))  // This is none for "same".
   var rng = random.new(seed.to_int() else panic("the seed is a number"))
   var chosen = List<u8>(), remainder = List<u8>(), undo = List<u8>()
@@ -44,9 +46,9 @@ fn main() {
     pick_at_random(edit picker, edit rng)
     edit_drafts(edit picker)
     parts = picker.parts(context)
-    chosen.append(parts.chosen.format())
-    remainder.append(parts.remainder.format())
-    undo.append(parts.undo.format())
+    chosen.append(parts.chosen.format(plain_names))
+    remainder.append(parts.remainder.format(plain_names))
+    undo.append(parts.undo.format(plain_names))
   }
 
   io.save("chosen.patch", chosen, durable: false)
