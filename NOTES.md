@@ -44,7 +44,14 @@ There are none.
 - A line of a git header is refused, and not taken for a message, if the line above it looks like a damaged `diff --git` and the change would be lost.
 - A changed submodule's "-dirty" is dropped, since it isn't part of the commit.
 - Without plain names, a part with no hunks puts quotes around names that have a space, or that CR LF follows.
-- With plain names, each name in a header is its own bytes, with no quotes or escapes, unless that would break rule 7, 9 or 11.
+- With plain names, each name in a header is its own bytes, with no quotes or escapes, unless that would break rule 7, 9 or 11. Whether a tool takes the given patch is judged for each file by itself. Besides those in README.md, these keep their quotes:
+  - A name that's empty, or that's spelled like /dev/null and isn't it.
+  - On a `---` or `+++` line, a name with a form feed or a vertical tab at either end, or inside it if it has no space.
+  - In a diff that isn't git's, a new name that's the old one and more, as `é.new` is to `é`. git would patch the old one.
+  - The names of a new or deleted file, if quotes inside them could pass for the second name on the `diff --git` line.
+  - In a part with no hunks and no rename, names that CR LF follows, or that have a `"` or a folder that ends in a space, unless git refuses the given header for that too.
+  - In a part with no hunks, names that this package couldn't otherwise tell apart.
+- With plain names, a header that has `---` and `+++` lines spells a name the same way there as on its `diff --git` line. It never has quotes that it wouldn't have by default.
 - If both prefixes are two or more folders deep, a rename that loses its hunks keeps all but the first of them on its `rename` lines, as `git apply -p2` needs.
 - A path is a name without its prefix. Unless a rename shows where the prefix ends, the path is what the file's two names both end with, so a prefix that they share stays in it.
 - Time grows in step with a diff's size, to 50,000 files.
