@@ -39,3 +39,51 @@ With these, a tool refuses a part, perhaps after it has applied the chosen one:
 - **A wrong character in binary data** (listed) reaches git, which refuses the part.
 
 The link that only moves behaves as README.md says, and the owner has already accepted it.
+
+## 2027-01-07, second review, at 94d797e
+Tried with git 2.39.5 and GNU patch 2.7.6, this time without `--force` and with its usual fuzz:
+- About 14,000 random pairs of trees: `diff -rN` with awkward names, `git diff` with `-W`, `-B`, `-O` and other options, files that swap with folders and links, and `--no-index` on two folders. They showed only the first review's bug 1, and the link that only moves.
+- About 2,900 diffs whose remainder was divided again, up to four times, checking the positions of the split hunks that are shown. None went wrong.
+- By hand: git and plain diffs in one text, git's conversion of line endings, other tools' headers, mails and logs, a real submodule, extreme dates and a 100 MB binary file. All six bugs came from these.
+
+### Bugs, worst first
+In each, the tool that's named takes the given diff and gets it right.
+
+**1. A clash in a `--no-index` diff of two folders isn't reported, and git then loses a file.**
+- Input: old/ has the files d and x. new/ has just d/x, with x's contents. Run `git diff --no-index --binary -M old new`, which `git apply -p2` applies inside old/. Pick the rename of x, and not the deletion of d.
+- Right: `diff.parts()` fails with a `PathClash` for d and d/x, as README.md says. Its warnings on `--no-index` and on spellings are about parts that are refused, and not about this.
+- Seen: it returns parts. On the chosen patch, git deletes x, and then stops with "unable to write file 'd/x' mode 100644: Not a directory". Only d is left, and no part has x's contents.
+
+**2. If a plain diff follows a git diff, GNU patch can give one file's mode or rename to another, without a warning.**
+- Input: `git diff` of f, which gets mode 100755 and a changed line, and then `diff -ruN a b` of a change to g, in one text. Pick f's mode and all of g. Apply the parts of `diff.parts()` with `patch -p1`.
+- Right: f is executable, and g isn't (rules 1 and 7).
+- Seen: chosen and remainder both succeed. g is executable, and f isn't.
+- With a rename of f to h in place of the mode, the chosen patch succeeds and doesn't move f. The remainder then can't find h. `git apply` gets both chosen patches right.
+
+**3. Where git converts line endings, a part strips the CRs from lines that nobody changed.**
+- Input: f is committed as `a\r\nb\r\nc\r\n`. The repository then gets `* text=auto`, or `core.autocrlf=input`. The diff adds `x\r\n` after a. Pick everything, with `context: 0`, and use `git apply --unidiff-zero`.
+- Right: the chosen patch gives `a\r\nx\r\nb\r\nc\r\n`, and the undo gives f back (rules 7 and 9).
+- Seen: the chosen patch gives `a\nx\r\nb\nc\n`, with only a warning about x's trailing whitespace. The undo gives `a\nb\nc\n`.
+- It happens with the usual context too, if a file's endings are mixed. Take `a\r\n` and then the lines 1 to 20 with LF, change 1 and 18, and pick the second hunk. The chosen patch silently takes a's CR, and git refuses the remainder.
+
+**4. git puts a part of a diff with no prefixes in the wrong folder, without a warning.**
+- Input: a diff that isn't git's changes README (`--- README`, `+++ README`), and then creates src/new.c (`--- /dev/null`, `+++ src/new.c`). Pick just the new file. Use `git apply` with no `-p`, as for the given diff.
+- Right: chosen and then remainder leave src/new.c (rules 1 and 7).
+- Seen: both succeed, and the file is new.c, at the top. With `-p0` it's right, but the given diff didn't need that, and README.md doesn't mention it.
+
+**5. GNU patch refuses a part of a `git diff -W`.**
+- Input: f has the line `int f() {`, the indented lines 1 to 10, `}`, `int g() {` and the indented lines 11 to 20. Change 4 and 10, and run `git diff -W`. `patch -p1` takes that, with fuzz 1. Split the hunk, pick the second piece, and ask for `context: 10`.
+- Right: `patch -p1` takes the chosen patch, whatever the context (rule 7).
+- Seen: "Hunk #1 FAILED at 1". It fails with the default context too, if the diff also changes the first line of a 15-line function further up.
+
+**6. Sound mails are refused as damaged.** `git apply` and GNU patch take each of these, and NOTES.md says that commit messages are read past.
+- `git format-patch --attach` of any small edit, such as a line added to 1, 2, 3, fails with "this hunk's counts don't match its lines". They do match.
+- A commit message with the lines `--- expected` and `+++ actual`, and no hunk after them, fails with "this file header can't be read".
+- One with the line `Binary files a and b differ` fails with "use git diff --binary", though the commit has no binary file.
+
+### For the owner to decide
+These give no warning:
+- **More changes that are in no part.** "Binary files … differ" is only refused in English. With `LANGUAGE=de`, `diff -ruN` writes "Binärdateien a/p und b/p sind verschieden.", which is read past. So is a file's `diff -c` patch after a unified one, though GNU patch applies both.
+- **Other ways to say that a file is missing.** With svn's `(nonexistent)`, the undo of a new file leaves an empty one. With the older timestamp `Thu Jan  1 00:00:00 1970`, GNU patch deletes the file for the given diff, and only empties it for the parts.
+- **A diff whose lines all gained CRs** (NOTES.md says that a CR is part of its line). For `a\nb` to `a\nc\n`, pick just `+c`. The chosen patch has `+b\r\r\n`, so GNU patch leaves `a\nb\r\nc\n`, a CR in an LF file, until the remainder is applied.
+- **Calling `split(h)` on every hunk** takes 0.2 s for 10,000 hunks and 41 s for 100,000, where `split_all()` takes 0.5 s. Only a comment in the code says so.
