@@ -59,6 +59,22 @@ test "a clash is found if only one name is in quotes" {
   expect diff.parts() fails expected
 }
 
+const clash_in_d = PathClash { path: "d".bytes, inner_path: "d/x".bytes }
+
+// These are what `git diff --no-index -M old new` writes, and the same for new and old.
+test "a clash is found in a diff of two folders" {
+  var diff = DiffPicker.parse(deleted("old/d") + renamed("old/x", "new/d/x"))
+  diff.files[1].pick_change(:rename)
+  expect diff.parts() fails clash_in_d
+  expect diff.files[1].is_change_picked(:rename)
+  diff.files[0].pick_all()
+  expect diff.parts().chosen == deleted("old/d") + renamed("old/x", "new/d/x")
+
+  var back = DiffPicker.parse(created("old/d") + renamed("new/d/x", "old/x"))
+  back.files[0].pick_all()
+  expect back.parts() fails clash_in_d
+}
+
 const paths: List<Text> = ["d", "d/x", "d/x/y", "d.x"]
 
 // A file that's created has no path before, and one that's deleted has none after.
