@@ -301,4 +301,5 @@ def main():
             check_at_random(folder, random.Random(seed))
 
 
-main()
+if __name__ == "__main__":
+    main()

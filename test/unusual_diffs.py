@@ -1,0 +1,84 @@
+#!/usr/bin/env python3
+"""Divides kinds of diff that the other two scripts seldom or never make, and applies the parts with
+the tools that get the diff itself right. A tree is as it is in whole_commits.py."""
+
+import itertools
+import os
+import random
+import shutil
+import subprocess
+import tempfile
+from pathlib import Path
+
+from whole_commits import ENV, PLAIN, divide, has_clash, read_tree, run, write_tree
+
+GIT = ["git", "apply", "--whitespace=nowarn"]
+
+
+def apply(folder, tool, part):
+    path = folder / f"{part}.patch"
+    if path.stat().st_size > 0:
+        run(folder / "work", *tool, path)
+    return read_tree(folder / "work")
+
+
+def check_parts(folder, tool, before, middle, after):
+    write_tree(folder / "work", before)
+    for part, wanted in ("chosen", middle), ("undo", before), ("chosen", middle), ("remainder", after):
+        got = apply(folder, tool, part)
+        assert got == wanted, (tool, part, (folder / f"{part}.patch").read_bytes(), got, wanted)
+
+
+def random_tree(rng):
+    """There are few contents, so that git finds renames."""
+    tree = {}
+    for path in rng.sample(["d", "d/x", "d/x/y", "x", "x/é", "old", "new/d"], 3):
+        if not has_clash([*tree, path]):
+            tree[path] = (PLAIN, b"%d\n" % rng.randrange(3))
+    return tree
+
+
+def check_two_folders(folder, rng):
+    """Each way to pick files from `git diff --no-index` works, or needs a file inside another."""
+    before, after = random_tree(rng), random_tree(rng)
+    write_tree(folder / "old", before)
+    write_tree(folder / "new", after)
+    diff = ["git", "diff", "--no-index", "--binary", rng.choice(["-M", "-M", "--no-renames"])]
+    (folder / "given.patch").write_bytes(run(folder, *diff, "old", "new", codes=(0, 1)))
+
+    # Each move has a file's old path and its new one. The tree on one side may not have it.
+    listing = run(folder, *diff, "--name-status", "-z", "old", "new", codes=(0, 1))
+    fields = iter(field.partition("/")[2] or field for field in listing.decode().split("\0")[:-1])
+    moves = [(None if status == "A" else path,
+              None if status == "D" else next(fields) if status.startswith("R") else path)
+             for status, path in zip(fields, fields)]
+    for flags in itertools.product([False, True], repeat=len(moves)):
+        middle = dict(before.items() & after.items())
+        for (old, new), is_picked in zip(moves, flags):
+            path, tree = (new, after) if is_picked else (old, before)
+            middle.update({path: tree[path]} if path else {})
+        picks = ["all" * flag for flag in flags]
+        if has_clash(middle):
+            said = divide(folder, picks, codes=(1,)).decode()
+            assert any(f"both {outer} and {inner} to" in said for outer in middle for inner in middle
+                       if inner.startswith(outer + "/")), said
+        else:
+            divide(folder, picks)
+            check_parts(folder, GIT + ["-p2"], before, middle, after)
+
+
+def main():
+    if not all(shutil.which(tool) for tool in ["git", "diff", "patch"]):
+        Path(os.environ["SKIP_FILE"]).write_text("this needs git, diff and patch")
+        return
+
+    with tempfile.TemporaryDirectory() as temporary:
+        folder = Path(temporary)
+        ENV["GIT_CEILING_DIRECTORIES"] = temporary
+        subprocess.run(["stet", "build", "test/commit_driver/main.stet", "-o", folder / "driver"], check=True)
+        for seed in range(60):
+            print("seed", seed, flush=True)
+            check_two_folders(folder, random.Random(seed))
+
+
+main()
