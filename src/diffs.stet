@@ -1,6 +1,7 @@
 // Divides a diff of any number of files.
 
 import ./clashes { find_clash }
+import ./folders { TopFolders }
 import ./names { unquoted }
 import ./patches { Patch }
 import ./picker { Picker }
@@ -33,7 +34,8 @@ pub fn DiffPicker.parse(text: [u8]) -> DiffPicker fails ParseError {
 pub fn DiffPicker.parts(self, context: Size? = none, plain_names: Bool = false) -> DiffParts
     fails PathClash {
   var chosen = DiffWriter {}, remainder = DiffWriter {}, undo = DiffWriter {}
-  var names = List<List<u8>>(), paths = List<List<u8>>()
+  var names = List<List<u8>>(), paths = List<List<u8>>(), paths_in_top = List<List<u8>>()
+  top_folders = TopFolders.of(@files)
   for picker in @files {
     parts = picker.parts(context)
     chosen.add(parts.chosen, plain_names)
@@ -44,14 +46,21 @@ pub fn DiffPicker.parts(self, context: Size? = none, plain_names: Bool = false) 
     if parts.remainder.file is some(file) and parts.has_file_in_middle() {
       names.push(unquoted(file.old_name))
       paths.push(file.old_path())
+      if top_folders is some(top) and picker.whole.file is some(given) {
+        paths_in_top.push(top.path_of(given, parts.chosen.has(:rename)))
+      }
     }
   }
 
-  if find_clash(names) is some((outer, inner)) {
-    fail PathClash { path: paths[outer], inner_path: paths[inner] }
-  }
-
+  refuse_clash(names, paths)
+  refuse_clash(paths_in_top, paths_in_top)
   DiffParts { chosen: chosen.text, remainder: remainder.text, undo: undo.text }
+}
+
+// `paths` has what the error calls each name.
+fn refuse_clash(names: [List<u8>], paths: [List<u8>]) fails PathClash {
+  (outer, inner) = find_clash(names) else return
+  fail PathClash { path: paths[outer], inner_path: paths[inner] }
 }
 
 type DiffWriter { text: List<u8> = [], ends_without_hunks: Bool = false }

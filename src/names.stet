@@ -70,7 +70,7 @@ internal fn quoted(bytes: [u8], escapes_non_ascii: Bool = true) -> List<u8> {
 }
 
 // Returns what comes before a path in a name, or none if the name doesn't end with it.
-fn prefix_in(name: [u8], path: [u8]) -> List<u8>? {
+internal fn prefix_in(name: [u8], path: [u8]) -> List<u8>? {
   full = unquoted(name)
   copy (try full.strip_suffix(path))
 }

@@ -10,7 +10,7 @@ import subprocess
 import tempfile
 from pathlib import Path
 
-from whole_commits import ENV, PLAIN, divide, has_clash, read_tree, run, write_tree
+from whole_commits import ENV, PLAIN, Commit, divide, has_clash, read_tree, run, write_tree
 
 GIT = ["git", "apply", "--whitespace=nowarn"]
 
@@ -67,6 +67,15 @@ def check_two_folders(folder, rng):
             check_parts(folder, GIT + ["-p2"], before, middle, after)
 
 
+def check_commit_with_two_folders(folder):
+    """A file at the top shows that this is a commit, where old/d and new/d/x can both exist."""
+    before = {"f": (PLAIN, b"a\n"), "old/d": (PLAIN, b"d\n"), "old/x": (PLAIN, b"x\n")}
+    after = {"f": (PLAIN, b"b\n"), "new/d/x": before["old/x"]}
+    commit = Commit(folder, before, after)
+    assert "git" in commit.tools
+    commit.check(["", "rename", ""], {"f": before["f"], "old/d": before["old/d"], "new/d/x": before["old/x"]})
+
+
 def main():
     if not all(shutil.which(tool) for tool in ["git", "diff", "patch"]):
         Path(os.environ["SKIP_FILE"]).write_text("this needs git, diff and patch")
@@ -76,6 +85,8 @@ def main():
         folder = Path(temporary)
         ENV["GIT_CEILING_DIRECTORIES"] = temporary
         subprocess.run(["stet", "build", "test/commit_driver/main.stet", "-o", folder / "driver"], check=True)
+        run(folder, "git", "init", "-q", "repo")
+        check_commit_with_two_folders(folder)
         for seed in range(60):
             print("seed", seed, flush=True)
             check_two_folders(folder, random.Random(seed))

@@ -75,6 +75,37 @@ test "a clash is found in a diff of two folders" {
   expect back.parts() fails clash_in_d
 }
 
+fn changed(old_path: Str, new_path: Str) -> Text {
+  "diff --git a/{old_path} b/{new_path}\n--- a/{old_path}\n+++ b/{new_path}\n@@ -1 +1 @@\n-a\n+b\n"
+}
+
+test "two folders are recognized whatever the prefixes are, and beside a changed file" {
+  (a, b) = each(("a/", "b/"), ("", ""), ("1/", "2/"), ("x/old/", "y/new/"))
+  arrival = each(renamed("old/x", "new/d/x"), created("new/d/x"))
+  text = changed("old/c", "new/c") + deleted("old/d") + arrival
+  var diff = DiffPicker.parse(text.replace(" a/", " {a}").replace(" b/", " {b}"))
+  diff.files[2].pick_all()
+  expect diff.parts() fails clash_in_d
+}
+
+test "top folders aren't dropped if any file is outside them" {
+  // The second pair could be mistaken for the prefixes.
+  (from, to) = each(("old", "new"), ("a", "b"))
+  other = each(
+    changed("f", "f"),
+    changed("{from}/f", "{from}/f"),
+    changed("{to}/f", "{to}/f"),
+    created("{from}/f"),
+    deleted("{from}er/f"),
+    renamed("{from}/f", "f"),
+  )
+
+  move = renamed("{from}/x", "{to}/d/x")
+  var diff = DiffPicker.parse(other + deleted("{from}/d") + move)
+  diff.files[2].pick_all()
+  expect diff.parts().chosen == move
+}
+
 const paths: List<Text> = ["d", "d/x", "d/x/y", "d.x"]
 
 // A file that's created has no path before, and one that's deleted has none after.

@@ -1,0 +1,54 @@
+// Recognizes a diff that may compare two folders, as `git diff --no-index old new` does. It's
+// applied inside one of them, so old/f and new/f are then one path.
+
+import ./files { File, Transition }
+import ./names { prefix_in, unquoted }
+import ./picker { Picker }
+
+// What the old names and the new ones start with, such as a/old/ and b/new/.
+internal type TopFolders { before: List<u8>, after: List<u8> }
+
+// Returns none unless the files that exist before the diff are all under one top folder, and so are
+// those that exist after it.
+internal fn TopFolders.of(pickers: [Picker]) -> TopFolders? {
+  prefixes = try prefixes_of(pickers)
+  var old_names = List<List<u8>>(), new_names = List<List<u8>>()
+  for picker in pickers {
+    file = picker.whole.file else continue
+    if file.action != :create { old_names.push(unquoted(file.old_name)) }
+    if file.action != :delete { new_names.push(unquoted(file.new_name)) }
+  }
+
+  TopFolders {
+    before: try shared_top(old_names, prefixes.before),
+    after: try shared_top(new_names, prefixes.after),
+  }
+}
+
+// Returns where one of the diff's files is inside its top folder, while it exists.
+internal fn TopFolders.path_of(self, file: File, is_renamed: Bool) -> List<u8> {
+  if is_renamed or file.action == :create {
+    copy unquoted(file.new_name)[@after.size..]
+  } else {
+    copy unquoted(file.old_name)[@before.size..]
+  }
+}
+
+// A rename shows where the prefixes end, and failing that, a new or deleted file does. Any other
+// file's names may differ in their top folders too.
+fn prefixes_of(pickers: [Picker]) -> Transition? {
+  picker = try (pickers.first_where(each => each.whole.has(:rename))
+    else pickers.first_where(each => each.whole.file?.action is some(:create | :delete)))
+  file = try picker.whole.file
+  Transition {
+    before: try prefix_in(file.old_name, file.old_path()),
+    after: try prefix_in(file.new_name, file.new_path()),
+  }
+}
+
+// Returns the prefix and the folder after it, if all of the names start with those.
+fn shared_top(names: [List<u8>], prefix: [u8]) -> List<u8>? {
+  path = try (try names.first()).strip_prefix(prefix)
+  top = concat([prefix, path[..(try path.find('/')) + 1]])
+  if names.all(name => name.starts_with(top)) { top } else { none }
+}
