@@ -71,3 +71,12 @@ test "a file isn't taken to end just because it may" {
   parts = picking("-c d d b b c +d c", []).parts(context: 2)
   expect parts.remainder.hunks == [hunk(0, 0, "-c d d"), hunk(5, 4, "c +d c")]
 }
+
+// git looks a line too early for a hunk that leaves no lines, and takes "}\n" there for "}".
+test "the removal of a last line with no newline has a line of context, if none was asked for" {
+  parts = picking("a } -}$ +b", [2]).parts(context: 0)
+  expect parts.chosen.hunks == [hunk(1, 1, "} -}$")]
+  expect parts.remainder.hunks == [hunk(2, 2, "+b")]
+  expect parts.undo.hunks == [hunk(2, 2, "+}$")]
+  expect picking("a } +}$", [2]).parts(context: 0).undo.hunks == [hunk(1, 1, "} -}$")]
+}
