@@ -142,9 +142,9 @@ def check(folder, driver, seed, before, after, context, wanted, style, names="us
     git = ["git", "apply", strip, "-v", "--whitespace=nowarn"] + ["--unidiff-zero"] * lacks_context
     patch = ["patch", strip, "--force", "--fuzz=0", "--binary", "-i"]
     # Looking a line early, git also takes "x\n" to match a last line "x". So it misapplies a bare
-    # removal of such a line, in its own patches too, and only GNU patch can judge one.
+    # removal of such a line, in its own patches too. With -U0, there may be no context to give it.
     parts = b"".join((folder / f"{part}.patch").read_bytes() for part in PARTS)
-    misleads_git = lacks_context and re.search(rb"\+[1-9]\d*,0 @@\n(-.*\n)+\\", parts)
+    misleads_git = context == 0 and re.search(rb"\+[1-9]\d*,0 @@\n(-.*\n)+\\", parts)
     tools = [patch] if misleads_git else [git, patch]
     if style == "with CR LF":  # Only GNU patch takes the CRs off again.
         tools = [[word for word in patch if word != "--binary"]]

@@ -13,6 +13,7 @@ from pathlib import Path
 from whole_commits import ENV, PLAIN, Commit, divide, has_clash, read_tree, run, write_tree
 
 GIT = ["git", "apply", "--whitespace=nowarn"]
+PATCH = ["patch", "-p1", "--force", "--fuzz=0", "--binary", "-i"]
 
 
 def apply(folder, tool, part):
@@ -26,7 +27,7 @@ def check_parts(folder, tool, before, middle, after):
     write_tree(folder / "work", before)
     for part, wanted in ("chosen", middle), ("undo", before), ("chosen", middle), ("remainder", after):
         got = apply(folder, tool, part)
-        assert got == wanted, (tool, part, (folder / f"{part}.patch").read_bytes(), got, wanted)
+        assert got == wanted, (tool, part, sorted(got.items() ^ wanted.items())[:4])
 
 
 def random_tree(rng):
@@ -76,6 +77,37 @@ def check_commit_with_two_folders(folder):
     commit.check(["", "rename", ""], {"f": before["f"], "old/d": before["old/d"], "new/d/x": before["old/x"]})
 
 
+def check_alike_lines(folder):
+    """With no context, a tool could take a line for its neighbor. This tries every pick from every
+    change between some short files, each as a file of one diff."""
+    texts = [b"".join(lines) for count in (1, 2, 3) for lines in itertools.product([b"a\n", b"}\n"], repeat=count)]
+    texts += [text[:-1] for text in texts] + [b"a\n}\nb\n"]
+    pairs = list(itertools.permutations(texts, 2))
+    for side, name in enumerate("ab"):
+        write_tree(folder / name, {f"{i:04}": (PLAIN, pair[side]) for i, pair in enumerate(pairs)})
+    patches = run(folder, "git", "diff", "--no-index", "a", "b", codes=(1,)).split(b"diff --git ")[1:]
+
+    given, picks, before, after = [], [], {}, {}
+    for (old, new), patch in zip(pairs, patches, strict=True):
+        hunk = patch[patch.index(b"@@"):]
+        lines = [line for line in hunk.splitlines()[1:] if not line.startswith(b"\\")]
+        changed = [f"0.{at}" for at, line in enumerate(lines) if not line.startswith(b" ")]
+        for flags in itertools.product([0, 1], repeat=len(changed)):
+            name = str(len(picks))
+            given.append(f"--- a/{name}\n+++ b/{name}\n".encode() + hunk)
+            picks.append(" ".join(itertools.compress(changed, flags)))
+            before[name], after[name] = (PLAIN, old), (PLAIN, new)
+    (folder / "given.patch").write_bytes(b"".join(given))
+
+    # The amount of context mustn't change what the chosen patch does.
+    divide(folder, picks)
+    write_tree(folder / "work", before)
+    middle = apply(folder, GIT, "chosen")
+    divide(folder, picks, context=0)
+    for tool in GIT + ["--unidiff-zero"], PATCH:
+        check_parts(folder, tool, before, middle, after)
+
+
 def main():
     if not all(shutil.which(tool) for tool in ["git", "diff", "patch"]):
         Path(os.environ["SKIP_FILE"]).write_text("this needs git, diff and patch")
@@ -87,6 +119,7 @@ def main():
         subprocess.run(["stet", "build", "test/commit_driver/main.stet", "-o", folder / "driver"], check=True)
         run(folder, "git", "init", "-q", "repo")
         check_commit_with_two_folders(folder)
+        check_alike_lines(folder)
         for seed in range(60):
             print("seed", seed, flush=True)
             check_two_folders(folder, random.Random(seed))

@@ -1,4 +1,4 @@
-// Divides given.patch as picks.txt says, for test/whole_commits.py, and writes the three parts
+// Divides given.patch as picks.txt says, for the scripts in test/, and writes the three parts
 // beside it. picks.txt has a line of words for each file.
 
 import io
@@ -15,9 +15,19 @@ fn pick(edit picker: Picker, word: Str) {
       first = picker.hunk(0).lines.find_where(line => line.kind != :context)
       picker.pick_line(0, first else panic("a hunk has a change"))
     }
-    else => picker.pick_hunk(word.to_int() else panic("any other word is a hunk's number"))
+    else => {
+      // Any other word is a hunk's number, or that and a line's, as in 0.2.
+      (hunk, line) = word.cut('.')
+      if line is some(at) {
+        picker.pick_line(number_in(hunk), number_in(at))
+      } else {
+        picker.pick_hunk(number_in(hunk))
+      }
+    }
   }
 }
+
+fn number_in(word: Str) -> Int { word.to_int() else panic("the script wrote a number") }
 
 // The script puts this word only in new lines, so it knows what the edits should give.
 fn edit_drafts(edit picker: Picker) {
