@@ -37,9 +37,9 @@ internal fn TopFolders.path_of(self, file: File, is_renamed: Bool) -> List<u8> {
 // A rename shows where the prefixes end, and failing that, a new or deleted file does. Any other
 // file's names may differ in their top folders too.
 fn prefixes_of(pickers: [Picker]) -> Transition? {
-  picker = try (pickers.first_where(each => each.whole.has(:rename))
-    else pickers.first_where(each => each.whole.file?.action is some(:create | :delete)))
-  file = try picker.whole.file
+  at = try (pickers.find_where(picker => picker.whole.has(:rename))
+    else pickers.find_where(picker => picker.whole.file?.action is some(:create | :delete)))
+  file = try pickers[at].whole.file
   Transition {
     before: try prefix_in(file.old_name, file.old_path()),
     after: try prefix_in(file.new_name, file.new_path()),
