@@ -10,7 +10,7 @@ There are none.
 4. Every hunk's positions and counts match its contents.
 5. No two hunks of a patch that I'm given overlap or touch. They're joined into one.
 6. A patch that's damaged or doesn't fit my file is refused, and never half used, whether its lines end in LF or CR LF.
-7. If `git apply` and GNU patch take the patch that I gave, they take its parts, whatever context I ask for. With no context, git needs `--unidiff-zero`. There are just three exceptions, which README.md describes: `-U0` at the top of a file, `--no-index`, and other spellings of one path.
+7. If `git apply` and GNU patch take the patch that I gave, they take its parts, whatever context I ask for. With no context, git needs `--unidiff-zero`. There are just three exceptions, which README.md describes: `-U0` at the top of a file or at a last line with no newline, `--no-index`, and other spellings of one path.
 8. A text that's accepted never gives me two patches with the same old name, or two with the same new name, or a rename whose old path is another's new path.
 9. If `git apply` takes my git diff, it takes the whole diff's parts, with rule 7's exceptions. Chosen and then remainder give the same paths, modes and bytes as the whole, with my edits. The undo gives back those that I started with. There's one more exception, which README.md describes: git refuses the undo of a link that only moves, to where a folder was.
 10. Each rename, new mode and whole change is in the chosen patch if I picked it, and otherwise in the remainder, never in both.
@@ -22,6 +22,7 @@ There are none.
 - In the parts, each change lists its removals before its additions.
 - Context comes only from lines that the patch shows, so asking for more than it has may give less.
 - A hunk with no context that's taken for the whole file gives parts with three lines of context, which `git apply` needs, unless you ask for another amount.
+- If you ask for no context, a hunk that only removes lines, and ends with one that has no newline, still gets the line above them, if the patch shows it. If it then touches the hunk before it, they're joined.
 - A hunk has no more context before its changes than after them, unless the patch shows that the file ends there. It shows that by a missing newline, by a last hunk with less context after it than before it, or by being taken for the whole file.
 - A line with no newline gains one for as long as other lines follow it. So a part may change a line that wasn't picked, in its newline alone.
 - A last line that a diff replaces just to add or drop its newline divides a run of changes as context would, so no picked line crosses it. If you pick a line that's appended after it, and neither of its own two lines, they come along.

@@ -42,7 +42,7 @@ fn context_after(hunk: Hunk) -> Size {
 
 // Leaves at most `context` lines around each change. Changes stay in one hunk if their context
 // would overlap or touch, and a hunk with no changes disappears. `ends_file` says whether the file
-// ends where the last hunk does.
+// ends where the last hunk does. A bare ending gets a line even if `context` is 0.
 internal fn trimmed(hunks: [Hunk], context: Size, ends_file: Bool) -> List<Hunk> {
   claim if is_orderly(hunks) { is_orderly(result) }
   claim if are_sound(hunks) { are_sound(result) }
@@ -102,6 +102,7 @@ fn pieces_of(hunk: Hunk, context: Size, ends_file: Bool) -> List<Hunk> {
     invariant new_end == hunk.new_offset + new_side(hunk.lines[..done]).size
     invariant are_inside(pieces, hunk, old_end, new_end)
     invariant pieces.size == 0 or is_clear(hunk.lines, done, context)
+    invariant pieces.size == 0 or not is_bare_ending(hunk.lines, done + 1)
     invariant every may_end: Bool {
       if is_sound(hunk.lines, may_end) {
         are_sound_pieces(pieces, may_end and done == hunk.lines.size)
@@ -119,7 +120,8 @@ fn pieces_of(hunk: Hunk, context: Size, ends_file: Bool) -> List<Hunk> {
     // GNU patch only applies a hunk with less context after it than before it at the end of a file.
     changes_end = end_of_changes(hunk.lines, first, context)
     end = min(changes_end + context, hunk.lines.size)
-    start = max(first - if ends_file { context } else { end - changes_end }, done)
+    above = if ends_file { context } else { end - changes_end }
+    start = max(first - if is_bare_ending(hunk.lines, first) { max(above, 1) } else { above }, done)
     piece = Hunk {
       old_offset: old_end + (start - done),
       new_offset: new_end + (start - done),
@@ -140,13 +142,24 @@ fn pieces_of(hunk: Hunk, context: Size, ends_file: Bool) -> List<Hunk> {
 fn end_of_changes(lines: [Line], first: Size, context: Size) -> Size {
   proved require first < lines.size
   claim first < result <= lines.size and is_clear(lines, result, 2 * context)
+  claim not is_bare_ending(lines, result + 1)
 
   var end = first + 1
   loop {
     next = next_change(lines, end)
-    if next == lines.size or next - end > 2 * context { return end }
+    gap = next - end
+    is_joined = gap <= 2 * context or (gap == 1 and is_bare_ending(lines, next))
+    if next == lines.size or not is_joined { return end }
     end = next + 1
   }
+}
+
+// Whether the lines from `start` on are all removed, and the last has no newline. Given just those,
+// git looks for them a line too early, where it takes "x\n" for "x" and removes the wrong line.
+fn is_bare_ending(lines: [Line], start: Size) -> Bool {
+  start < lines.size
+    and not has_newline(lines[lines.size - 1].text)
+    and lines[start..].all(line => line.kind == :removed)
 }
 
 // Returns the index of the first change from `start` on, or the number of lines if there's none.

@@ -256,6 +256,7 @@ fn Picker.locate(self, hunk: Int, line: Int) -> (Size, Size) fails PickError {
 
 // Returns the three patches for what's picked so far. They have as much context as the whole patch
 // has, unless you ask for another amount. Context can only come from lines that the patch shows.
+// Even with none, git needs a line of it above the bare removal of a last line with no newline.
 //
 // For a diff that was made with -U0, pass 0, just as `git apply` needs --unidiff-zero. Its one hunk
 // at the top of a file would otherwise be taken for the whole file.

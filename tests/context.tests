@@ -80,3 +80,24 @@ test "the removal of a last line with no newline has a line of context, if none 
   expect parts.undo.hunks == [hunk(2, 2, "+}$")]
   expect picking("a } +}$", [2]).parts(context: 0).undo.hunks == [hunk(1, 1, "} -}$")]
 }
+
+test "that line of context joins the hunks that it would touch" {
+  expect picking("+X a -b -c$", [0, 2, 3]).parts(context: 0).chosen.hunks
+    == [hunk(0, 0, "+X a -b -c$")]
+  expect picking("+X a b -c$", [0, 3]).parts(context: 0).chosen.hunks
+    == [hunk(0, 0, "+X"), hunk(1, 2, "b -c$")]
+}
+
+test "no other hunk gets context that wasn't asked for" {
+  expect picking("a -b", [1]).parts(context: 0).chosen.hunks == [hunk(1, 1, "-b")]
+  expect picking("a -b c$", [1]).parts(context: 0).chosen.hunks == [hunk(1, 1, "-b")]
+  expect picking("a -b$ +c", [1, 2]).parts(context: 0).chosen.hunks == [hunk(1, 1, "-b$ +c")]
+}
+
+test "a -U0 diff only has a line for that context if one of its removals is left" {
+  var picker = Picker(Patch([hunk(4, 4, "-} -}$")]))
+  picker.pick_line(0, 1)
+  expect picker.parts(context: 0).chosen.hunks == [hunk(4, 4, "} -}$")]
+  picker.pick_hunk(0)
+  expect picker.parts(context: 0).chosen == picker.whole
+}

@@ -120,11 +120,19 @@ fn expect_context(patch: Patch, whole: Patch, before: [u8], given: Size, wanted:
   for each in patch.hunks {
     (above, below) = edges(each)
     is_at_end = each.old_offset + each.old_count() == line_count
-    expect above <= wanted and below <= wanted
+    expect below <= wanted
     expect above >= min(shown, wanted) or each.old_offset == 0
     expect below >= min(given, wanted) or is_at_end
     expect above <= below or is_at_end  // GNU patch would refuse it otherwise.
-    expect each.lines.split_where(line => line.kind != :context).all(run => run.size <= 2 * wanted)
+
+    // One line may stand above removals that end with no newline, whatever was asked for.
+    runs = each.lines.split_where(line => line.kind != :context)
+    last = each.lines.find_last_where(line => line.kind == :context) else -1
+    tail = each.lines[last + 1..]
+    is_bare = tail.all(line => line.kind == :removed) and tail.any(line => line.text.last() != '\n')
+    spare = if wanted == 0 and is_bare and last >= 0 { 1 } else { 0 }
+    expect above <= wanted + if last == 0 { spare } else { 0 }
+    expect runs.sum(run => max(run.size - 2 * wanted, 0)) == spare
   }
 }
 
