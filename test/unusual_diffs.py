@@ -10,7 +10,7 @@ import subprocess
 import tempfile
 from pathlib import Path
 
-from whole_commits import ENV, PLAIN, Commit, divide, has_clash, read_tree, run, write_tree
+from whole_commits import ENV, PLAIN, TOOL, Commit, divide, has_clash, read_tree, run, store, write_tree
 
 GIT = ["git", "apply", "--whitespace=nowarn"]
 PATCH = ["patch", "-p1", "--force", "--fuzz=0", "--binary", "-i"]
@@ -108,6 +108,37 @@ def check_alike_lines(folder):
         check_parts(folder, tool, before, middle, after)
 
 
+def write_mixed_diff(folder, sections):
+    """Each section is a kind of diff, and the trees before and after it. Returns the whole trees."""
+    given, before, after = b"", {}, {}
+    for kind, old, new in sections:
+        if kind == "git":
+            trees = [store(folder / "repo", tree) for tree in (old, new)]
+            given += run(folder / "repo", "git", "diff", "-M", *trees)
+        else:
+            write_tree(folder / "a", old)
+            write_tree(folder / "b", new)
+            given += run(folder, "diff", "-ruN", "a", "b", codes=(1,))
+        before.update(old)
+        after.update(new)
+    (folder / "given.patch").write_bytes(given)
+    return before, after
+
+
+def check_header_before_plain_diff(folder):
+    """The chosen patch has f's mode or rename, with no hunks, and then a diff that isn't git's."""
+    nine = b"".join(b"%d\n" % i for i in range(1, 10))
+    g = ("plain", {"g": (PLAIN, b"c\n")}, {"g": (PLAIN, b"d\n")})
+    for pick, old, middle, new in [
+        ("mode", {"f": (PLAIN, b"a\n")}, {"f": (TOOL, b"a\n")}, {"f": (TOOL, b"b\n")}),
+        ("rename", {"f": (PLAIN, nine)}, {"h": (PLAIN, nine)}, {"h": (PLAIN, nine + b"10\n")}),
+    ]:
+        before, after = write_mixed_diff(folder, [("git", old, new), g])
+        divide(folder, [pick, "all"])
+        for tool in GIT, PATCH:
+            check_parts(folder, tool, before, {**middle, **g[2]}, after)
+
+
 def main():
     if not all(shutil.which(tool) for tool in ["git", "diff", "patch"]):
         Path(os.environ["SKIP_FILE"]).write_text("this needs git, diff and patch")
@@ -120,6 +151,7 @@ def main():
         run(folder, "git", "init", "-q", "repo")
         check_commit_with_two_folders(folder)
         check_alike_lines(folder)
+        check_header_before_plain_diff(folder)
         for seed in range(60):
             print("seed", seed, flush=True)
             check_two_folders(folder, random.Random(seed))
