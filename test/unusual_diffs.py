@@ -10,7 +10,8 @@ import subprocess
 import tempfile
 from pathlib import Path
 
-from whole_commits import ENV, PLAIN, TOOL, Commit, divide, has_clash, read_tree, run, store, write_tree
+from whole_commits import (ENV, LINK, PLAIN, TOOL, Commit, divide, has_clash, pick_at_random, read_tree,
+                           run, store, write_tree)
 
 GIT = ["git", "apply", "--whitespace=nowarn"]
 PATCH = ["patch", "-p1", "--force", "--fuzz=0", "--binary", "-i"]
@@ -139,6 +140,42 @@ def check_header_before_plain_diff(folder):
             check_parts(folder, tool, before, {**middle, **g[2]}, after)
 
 
+def random_section(rng, number):
+    """Returns a kind of diff, and one file's old and new path, and its old and new entry."""
+    old, new = (rng.choice(["", "d/", "my ", "é"]) + f"{side}{number}" for side in "fh")
+    text = b"".join(b"%d of %d\n" % (i, number) for i in range(9))
+    plain, longer = (PLAIN, text), (PLAIN, text + b"end")
+    changes = [(plain, longer), (None, plain), (plain, None)]
+    if rng.random() < 0.5:
+        return "plain", old, old, *rng.choice(changes)
+
+    was, now = rng.choice(changes + [(plain, (TOOL, longer[1]))] * 4 + [
+        (plain, (TOOL, text)), (None, (TOOL, b"")), ((PLAIN, b""), None), ((LINK, b"1"), (LINK, b"2"))])
+    return "git", old, new if was == plain and now and rng.random() < 0.5 else old, was, now
+
+
+def check_mixed_diff(folder, rng):
+    """Whatever kinds of diff follow each other, each file gets just what was picked for it."""
+    files = [random_section(rng, number) for number in range(4)]
+    before, after = write_mixed_diff(folder, [
+        (kind, {old: was} if was else {}, {new: now} if now else {}) for kind, old, new, was, now in files])
+    tools = [tool for tool in (GIT, PATCH) if is_right_for_given(folder, tool, before, after)]
+    for names in "usual", "plain":
+        picks, paths, entries = zip(*(pick_at_random(rng, *file[1:]) for file in files))
+        divide(folder, picks, names=names)
+        middle = {path: entry for path, entry in zip(paths, entries) if entry}
+        for tool in tools:
+            check_parts(folder, tool, before, middle, after)
+
+
+def is_right_for_given(folder, tool, before, after):
+    write_tree(folder / "work", before)
+    try:
+        return apply(folder, tool, "given") == after
+    except AssertionError:
+        return False
+
+
 def main():
     if not all(shutil.which(tool) for tool in ["git", "diff", "patch"]):
         Path(os.environ["SKIP_FILE"]).write_text("this needs git, diff and patch")
@@ -155,6 +192,7 @@ def main():
         for seed in range(60):
             print("seed", seed, flush=True)
             check_two_folders(folder, random.Random(seed))
+            check_mixed_diff(folder, random.Random(seed))
 
 
 main()
