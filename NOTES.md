@@ -37,6 +37,7 @@ There are none.
 - A given file is missing if its name is /dev/null or its time is exactly the start of 1970, in its time zone.
 - A part says that a file is missing with /dev/null. But if it isn't a git diff and its two names differ, it keeps both, and gives the missing one the start of 1970 as its time.
 - A name that ends in a space gets quotes in a part if the rename moved it, or if it stands in for the given diff's /dev/null and the other name has quotes. GNU patch would drop the space.
+- If a part has a git header with nothing under it, and then a patch that isn't git's, they're parted by an empty line and the indented line `diff --git header ends here`. GNU patch would otherwise give the header's change to the second file. That works for any picks, so none are refused for this.
 - A header's lines keep their CR LF. A CR in a hunk is always part of its line, as it is to git, though GNU patch strips it after such a header.
 - Text between files is taken for a message, unless it has a line that starts a file or a hunk, or it starts with what's left of a hunk. So a patch that's cut off just after a hunk is accepted, and so is a count that's too low by just a removed "- " and some context, at the end of the text or before a message, which reads as a mail's signature.
 - After a hunk, "-- " starts a signature unless nothing follows it, or the next line that's neither indented nor blank starts with "+", "-", "\ " or "diff ". Then the hunk is refused for wrong counts.

@@ -63,13 +63,26 @@ fn refuse_clash(names: [List<u8>], paths: [List<u8>]) fails PathClash {
   fail PathClash { path: paths[outer], inner_path: paths[inner] }
 }
 
-type DiffWriter { text: List<u8> = [], ends_without_hunks: Bool = false }
+// GNU patch reads a git header on to the next hunk or "diff --git" line, even an indented one. git
+// and this package take an indented line for a message. No tool can take three words for two names.
+const end_of_header = " diff --git header ends here\n"
+
+type DiffWriter {
+  text: List<u8> = [],
+  ends_without_hunks: Bool = false,
+  ends_in_header: Bool = false,
+}
 
 fn DiffWriter.add(edit self, patch: Patch, plain_names: Bool) {
   if patch.is_empty() { return }
 
   // A plain diff's --- and +++ would otherwise be read as the rest of the git header above them.
-  if @ends_without_hunks and patch.file?.is_git != true { @text.push('\n') }
+  if @ends_without_hunks and patch.file?.is_git != true {
+    @text.push('\n')
+    if @ends_in_header { @text.extend(end_of_header) }
+  }
+
   @text.append(patch.format(plain_names))
   @ends_without_hunks = patch.hunks.is_empty()
+  @ends_in_header = @ends_without_hunks and patch.file?.whole_change is none | some(:empty_file)
 }

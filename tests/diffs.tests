@@ -74,8 +74,13 @@ test "a plain diff doesn't run into a part that's only a header" {
   header = "diff --git a/x b/x\n{mode}"
   var diff = DiffPicker.parse("{header}--- a/x\n+++ b/x\n@@ -1 +1 @@\n-a\n+b\n{lines}")
   diff.files[0].pick_hunk(0)
-  expect diff.parts().remainder == "{header}\n{lines}"
-  expect Patch.parse_files(diff.parts().remainder).size == 2
+  expect diff.parts().remainder == "{header}\n diff --git header ends here\n{lines}"
+  expect Patch.parse_files(diff.parts().remainder) == diff.files.map(each => each.parts().remainder)
+}
+
+test "after a whole change that has contents, an empty line is enough" {
+  first = each(cur, lib, picture)
+  expect DiffPicker.parse(first + lines).parts().remainder == "{first}\n{lines}"
 }
 
 test "README.md's example takes the renames and one whole file" {
