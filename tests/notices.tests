@@ -1,0 +1,69 @@
+// A notice is a line that diff or git writes in place of a change.
+
+import patchpick { ParseError, Patch }
+
+const notices: List<Text> = [
+  "Submodule sub a20c9b5..b693f0c:",
+  "Submodule sub fe01da4..23ceb54 (rewind):",
+  "Submodule sub 0000000...23ceb54 (new submodule)",
+  "Submodule sub fe01da4...0000000 (submodule deleted)",
+  "File a/d is a directory while file b/d is a regular empty file",
+  "File a/p is a fifo while file b/p is a regular file",
+  "Symbolic links a/l and b/l differ",
+  "Binary files a and b differ",
+]
+
+// This has seven lines.
+fn change(name: Str) -> Text {
+  "diff --git a/{name} b/{name}\nindex 7898192..6178079 100644\n"
+    + "--- a/{name}\n+++ b/{name}\n@@ -1 +1 @@\n-a\n+b\n"
+}
+
+test "a change that a diff only mentions is refused" {
+  (notice, newline) = (each(notices), each("\n", "\r\n"))
+  (text, line_number) = each(("{change("f")}{notice}\n", 8), ("{notice}\n{change("f")}", 1))
+  expect Patch.parse_files(text.replace("\n", newline)) fails ParseError { line_number, .. }
+  expect Patch.parse(text.replace("\n", newline)) fails ParseError { line_number, .. }
+}
+
+test "other lines about files are read past" {
+  line = each(
+    "Only in b: g",
+    "Submodule sub contains modified content",
+    "Submodule sub contains untracked content",
+    "Submodule support is next:",
+    "Submodule sub is old... (see below)",
+    "File names are a mess while file modes aren't",
+    "Symbolic links are now followed",
+    "Binärdateien a/p und b/p sind verschieden.",
+  )
+
+  text = each("{change("f")}{line}\n", "{line}\n{change("f")}")
+  expect Patch.parse_files(text) == Patch.parse_files(change("f"))
+}
+
+const envelope = "From e467e9b1ffeb3103a88f92453137b893520a66d4 Mon Sep 17 00:00:00 2001\n"
+const signature = "-- \n2.39.5\n\n"
+
+// One commit, as `git format-patch` writes it.
+fn mail(message: Str, diff: Str) -> Text {
+  "{envelope}From: A <a@example.org>\nSubject: [PATCH] Mend\n\n{message}"
+    + "---\n f | 2 +-\n 1 file changed\n\n{diff}{signature}"
+}
+
+test "a commit message may quote a notice" {
+  message = "Submodule sub a20c9b5..b693f0c:\nBinary files a and b differ\n"
+  shown = "commit e467e9b\n\n    Mend\n\n    {message.replace(":\n", ":\n    ")}\n{change("f")}"
+  text = each(mail(message, change("f")), shown)
+  expect Patch.parse_files(text) == Patch.parse_files(change("f"))
+  expect Patch.parse_files(mail("", change("g")) + text)
+    == Patch.parse_files(change("g") + change("f"))
+}
+
+test "a mail that leaves out a binary file's data is refused" {
+  diff = "diff --git a/p b/p\nindex daa8f61..304e028 100644\nBinary files a/p and b/p differ\n"
+  expect Patch.parse_files(mail("", diff)) fails ParseError {
+    line_number: 9,
+    problem: :no_binary_data,
+  }
+}
