@@ -5,13 +5,14 @@ the tools that get the diff itself right. A tree is as it is in whole_commits.py
 import itertools
 import os
 import random
+import re
 import shutil
 import subprocess
 import tempfile
 from pathlib import Path
 
-from whole_commits import (ENV, LINK, PLAIN, TOOL, Commit, divide, has_clash, pick_at_random, read_tree,
-                           run, store, write_tree)
+from whole_commits import (ENV, LINK, PLAIN, SUBMODULE, TOOL, Commit, divide, has_clash, pick_at_random,
+                           read_tree, run, store, write_tree)
 
 GIT = ["git", "apply", "--whitespace=nowarn"]
 PATCH = ["patch", "-p1", "--force", "--fuzz=0", "--binary", "-i"]
@@ -176,6 +177,63 @@ def is_right_for_given(folder, tool, before, after):
         return False
 
 
+def check_nothing_is_lost(folder, given, name):
+    """A diff changes `name`. That's in a part, or else the error has a line about it, and advice."""
+    (folder / "given.patch").write_bytes(given)
+    (folder / "remainder.patch").unlink(missing_ok=True)
+    said = divide(folder, [], codes=(0, 1))
+    if (folder / "remainder.patch").exists():
+        assert name in (folder / "remainder.patch").read_bytes(), given
+    else:
+        line = given.splitlines()[int(re.search(rb"line (\d+):", said)[1]) - 1]
+        assert name in line and b"git diff" in said, (given, said)
+
+
+def check_kinds_of_file(folder):
+    """diff compares each kind of file with each other."""
+    kinds = [Path.touch, Path.mkdir, os.mkfifo,
+             lambda path: path.write_bytes(b"a\n"), lambda path: path.write_bytes(b"\0"),
+             lambda path: path.symlink_to("1"), lambda path: path.symlink_to("2")]
+    for pair in itertools.permutations(kinds, 2):
+        for side, make in zip("ab", pair):
+            write_tree(folder / side, {"f": (PLAIN, side.encode())})
+            make(folder / side / "my thing")
+        given = run(folder, "diff", "-ruN", "--no-dereference", "a", "b", codes=(1,))
+        check_nothing_is_lost(folder, given, b"my thing")
+
+
+def check_submodules(folder):
+    """A submodule moves in each way, and git shows that in each way, alone or beside a file."""
+    def commit(repo, tree, message, *parents):
+        return run(repo, "git", "-c", "user.name=A", "-c", "user.email=a@example.org", "commit-tree",
+                   store(repo, tree), *(word for parent in parents for word in (b"-p", parent)),
+                   given=message).strip()
+
+    repo, sub = folder / "repo", folder / "repo" / "my sub"
+    run(repo, "git", "init", "-q", sub)
+    root = commit(sub, {"x": (PLAIN, b"0\n")}, b"Root")
+    left, right = (commit(sub, {"x": (PLAIN, word)}, word, root) for word in (b"1\n", b"2\n"))
+    moves = [(root, left), (left, root), (left, right), (None, left), (left, None), (root, b"1" * 40)]
+    for move, has_file in itertools.product(moves, [False, True]):
+        old, new = ({**({"my sub": (SUBMODULE, at)} if at else {}), "f": (PLAIN, text * has_file)}
+                    for at, text in zip(move, (b"a\n", b"b\n")))
+        first = commit(repo, old, b"First")
+        second = commit(repo, new, b"Second", first)
+        third = commit(repo, {**new, "g": (PLAIN, b"c\n")}, b"Third", second)
+        mails = ["format-patch", "--stdout", "--no-signature"]
+        later = run(repo, "git", *mails, "-1", third)
+        for style, command in itertools.product(["short", "log", "diff"], [["show"], mails, mails + ["-p"]]):
+            given = run(repo, "git", *command, f"--submodule={style}", "-1", second)
+            check_nothing_is_lost(folder, given + later, b"my sub")
+
+        # The same lines are harmless in a message.
+        quote = run(repo, "git", "diff", "--submodule=log", first, second, "--", "my sub")
+        quoting = commit(repo, {**new, "g": (PLAIN, b"c\n")}, b"Third\n\n" + quote, second)
+        for command in ["show"], mails:
+            (folder / "given.patch").write_bytes(run(repo, "git", *command, "-1", quoting))
+            divide(folder, ["all"])
+
+
 def main():
     if not all(shutil.which(tool) for tool in ["git", "diff", "patch"]):
         Path(os.environ["SKIP_FILE"]).write_text("this needs git, diff and patch")
@@ -189,6 +247,8 @@ def main():
         check_commit_with_two_folders(folder)
         check_alike_lines(folder)
         check_header_before_plain_diff(folder)
+        check_kinds_of_file(folder)
+        check_submodules(folder)
         for seed in range(60):
             print("seed", seed, flush=True)
             check_two_folders(folder, random.Random(seed))
