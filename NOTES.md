@@ -34,6 +34,7 @@ There are none.
 - A patch that changes nothing still counts as its file's patch. A second patch that would be refused by itself is refused for that.
 - `Patch.parse` stops at a text's second patch. It fails with `:repeated_file` if that's a sound patch for the same file, and otherwise with `:several_files`.
 - Commit messages, `index` lines, timestamps and the headings after `@@` are read past, and aren't in the parts. But a whole change keeps its `index` line, and so does the rename of a link that has one, since the tools need it.
+- A mail starts at `git format-patch`'s "From" line, or at a `Subject:` line. Its message ends at its first `---` line. If a file, a signature or the next mail comes first, as with `format-patch -p`, a line such as "Binary files … differ" counts wherever it is, unless it's indented.
 - A given file is missing if its name is /dev/null or its time is exactly the start of 1970, in its time zone.
 - A part says that a file is missing with /dev/null. But if it isn't a git diff and its two names differ, it keeps both, and gives the missing one the start of 1970 as its time.
 - A name that ends in a space gets quotes in a part if the rename moved it, or if it stands in for the given diff's /dev/null and the other name has quotes. GNU patch would drop the space.

@@ -2,11 +2,6 @@
 
 part of reading
 
-// Whether this is the line that diff and git write in place of the data.
-fn Reader.is_at_binary_notice(self) -> Bool {
-  @is_at("Binary files ") and @peek().trim_end().ends_with(" differ")
-}
-
 // git writes a block that gives the new contents, and then one that gives the old ones back.
 fn Reader.read_binary_data(edit self) -> Transition? fails ParseError {
   _ = try @read_field(binary_heading)

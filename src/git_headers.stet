@@ -110,7 +110,7 @@ fn is_mode(text: [u8]) -> Bool { text.parse_digits(8) is not none }
 
 // Reads the rest of a git patch that has no --- and +++ lines. `start` is its first line.
 fn Reader.read_without_hunks(edit self, start: Size, header: GitHeader) -> Patch fails ParseError {
-  if @is_at_binary_notice() { fail error_at(start, :no_binary_data) }
+  if notice_in(@peek()) == :no_binary_data { fail error_at(start, :no_binary_data) }
 
   both = header.names else panic("any other patch starts with --- and +++")
   (old_name, new_name) =

@@ -1,6 +1,6 @@
 // Reads a unified diff.
 
-part binary_data, git_headers
+part binary_data, git_headers, notices
 
 import time
 import ./context { reaches_end_of_file }
@@ -27,6 +27,8 @@ pub type Problem =
   | bad_link_or_submodule
   | no_binary_data
   | bad_binary_data
+  | no_submodule_patch
+  | not_regular_files
   | not_whole_file
   | bad_hunk_header
   | wrong_counts
@@ -54,6 +56,11 @@ ParseError is Shown {
       :bad_binary_data =>
         "this binary data is damaged: it lacks a direction or a closing empty line, "
           + "or has a line of the wrong length"
+      :no_submodule_patch =>
+        "this submodule's change isn't in the diff, so use git diff --submodule=short"
+      :not_regular_files =>
+        "this change to a link or to a file's kind isn't in the diff, so use git diff --binary, "
+          + "with --no-index for two folders"
       :not_whole_file => "this creates or deletes a file, but doesn't hold all of it"
       :bad_hunk_header => "this hunk header can't be read"
       :wrong_counts => "this hunk's counts don't match its lines"
@@ -162,6 +169,10 @@ fn Reader.is_at_names(self, ahead: Size = 0) -> Bool {
   @peek(ahead).starts_with("--- ") and @peek(ahead + 1).starts_with("+++ ")
 }
 
+fn Reader.is_at_file(self, ahead: Size = 0) -> Bool {
+  @peek(ahead).starts_with("diff --git ") or @is_at_names(ahead)
+}
+
 // If the next line has this prefix, returns the rest of it without its ending.
 fn Reader.read_field(edit self, prefix: [u8]) -> List<u8>? {
   rest = try (try @lines.get(@at)).strip_prefix(prefix)
@@ -173,11 +184,16 @@ fn Reader.read_field(edit self, prefix: [u8]) -> List<u8>? {
 // Skips text such as a commit message, and returns whether a file follows it. It won't skip a
 // change, since that would be missing from every part.
 fn Reader.find_file(edit self) -> Bool fails ParseError {
+  var message_end: Size = 0
   while @at < @lines.size {
-    if @is_at("diff --git ") or @is_at_names() { return true }
+    if @is_at_file() { return true }
     if @is_at("@@ -") { fail error_at(@at, :unexpected_line) }
     if @is_at_lost_change() { fail error_at(@at - 1, :bad_file_header) }
-    if @is_at_binary_notice() { fail error_at(@at, :no_binary_data) }
+    if @at >= message_end {
+      if notice_in(@peek()) is some(problem) { fail error_at(@at, problem) }
+      if @end_of_message() is some(end) { message_end = end }
+    }
+
     @at += 1
   }
 
@@ -317,9 +333,11 @@ fn Reader.is_at_hunk_line(self) -> Bool {
 
 fn has_mark(line: [u8]) -> Bool { LineKind.all.any(kind => line.first() == kind.mark) }
 
+fn is_signature_mark(line: [u8]) -> Bool { line == "-- \n" or line == "-- \r\n" }
+
 // "-- " ends a patch that's sent by mail. With no signature after it, it's the removal of "- ".
 fn Reader.is_at_signature(self) -> Bool {
-  if not (@is_at("-- \n") or @is_at("-- \r\n")) or @peek(1).is_empty() { return false }
+  if not is_signature_mark(@peek()) or @peek(1).is_empty() { return false }
 
   // An indented or empty line could be a signature's or a hunk's, so the first other one decides.
   next = @lines[@at + 1..].first_where(line => not line.starts_with(" ") and not is_blank(line))

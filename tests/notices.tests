@@ -1,12 +1,14 @@
 // A notice is a line that diff or git writes in place of a change.
 
-import patchpick { ParseError, Patch }
+import patchpick { ParseError, Patch, Problem }
 
 const notices: List<Text> = [
   "Submodule sub a20c9b5..b693f0c:",
   "Submodule sub fe01da4..23ceb54 (rewind):",
   "Submodule sub 0000000...23ceb54 (new submodule)",
   "Submodule sub fe01da4...0000000 (submodule deleted)",
+  "Submodule my (old) sub fe01da4...23ceb54:",
+  "Submodule sub fe01da4...fe01da4 (commits not present)",
   "File a/d is a directory while file b/d is a regular empty file",
   "File a/p is a fifo while file b/p is a regular file",
   "Symbolic links a/l and b/l differ",
@@ -24,6 +26,20 @@ test "a change that a diff only mentions is refused" {
   (text, line_number) = each(("{change("f")}{notice}\n", 8), ("{notice}\n{change("f")}", 1))
   expect Patch.parse_files(text.replace("\n", newline)) fails ParseError { line_number, .. }
   expect Patch.parse(text.replace("\n", newline)) fails ParseError { line_number, .. }
+}
+
+test "the error says how to get a diff that has the change" {
+  (notice, problem, advice) = each(
+    ("Submodule sub a20c9b5..b693f0c:", Problem.no_submodule_patch, "git diff --submodule=short"),
+    ("Symbolic links a/l and b/l differ", Problem.not_regular_files, "--no-index"),
+    ("File a/d is a socket while file b/d is a socket", Problem.not_regular_files, "--no-index"),
+  )
+
+  error = ParseError { line_number: 4, problem }
+  expect Patch.parse_files(
+    "diff --git a/f b/f\nold mode 100644\nnew mode 100755\n{notice}\n"
+  ) fails error
+  expect "{error}".contains(advice)
 }
 
 test "other lines about files are read past" {
@@ -58,6 +74,34 @@ test "a commit message may quote a notice" {
   expect Patch.parse_files(text) == Patch.parse_files(change("f"))
   expect Patch.parse_files(mail("", change("g")) + text)
     == Patch.parse_files(change("g") + change("f"))
+}
+
+test "a message goes on to its --- line, whatever else it has" {
+  other = each("", "From now on:\n", "Subject: Another\n", "--\n", "----\n")
+  text = mail("{other}{each(notices)}\n{other}", change("f"))
+  expect Patch.parse_files(text.replace("\n", each("\n", "\r\n"))).size == 1
+}
+
+test "a mail may start at its subject" {
+  text = mail("{each(notices)}\n", change("f")).replace(envelope, "")
+  expect Patch.parse_files(text) == Patch.parse_files(change("f"))
+}
+
+test "a notice counts unless it's between a mail's start and that mail's --- line" {
+  later = mail("", change("g"))
+  (above, below) = each(
+    ("", "---\n{change("f")}"),
+    ("From now on:\n", "---\n{change("f")}"),
+    ("{envelope}Subject: Mend\n\n---\n", "---\n{change("f")}"),
+    ("{envelope}Subject: Mend\n\n---\n{change("f")}", signature + later),
+    ("{envelope}Subject: Mend\n\n", later),
+    ("{envelope}Subject: Mend\n\n", signature + later.replace(envelope, "")),
+    ("Subject: Mend\n\n", later.replace(envelope, "")),
+    ("{envelope}Subject: Mend\n\n", change("f").replace("\n-a\n", "\n---\n")),
+  )
+
+  line_number = above.count("\n") + 1
+  expect Patch.parse_files("{above}{each(notices)}\n{below}") fails ParseError { line_number, .. }
 }
 
 test "a mail that leaves out a binary file's data is refused" {
