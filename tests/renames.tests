@@ -77,6 +77,16 @@ test "quotes go with the path that needs them" {
   expect parts.chosen.file?.rename?.after == "café\""
 }
 
+// With core.quotepath off, git leaves é as it is.
+test "with no hunks or rename to go by, the new name has quotes if the old one does" {
+  binary = "index daa8f61..304e028 100644\nGIT binary patch\n"
+    + "literal 3\nKcmZQbN&)}@DFDR)\n\nliteral 2\nJcmZQb1ONbI0Ac_D\n\n"
+  (above, below) = each((mode, ""), ("", binary))
+  parts = with_rename_picked("{git}{above}{rename}{below}".replace("new.sh", "café.sh"))
+  first = `diff --git "a/caf\303\251.sh" "b/caf\303\251.sh"`
+  expect parts.remainder.format() == "{first}\n{above}{below}"
+}
+
 test "a name that's made to end in a space gets quotes" {
   parts =
     with_rename_picked(commit.replace("+++ b/new.sh", "+++ b/new \t").replace("new.sh", "new "))
