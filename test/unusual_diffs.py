@@ -234,6 +234,22 @@ def check_submodules(folder):
             divide(folder, ["all"])
 
 
+def check_spellings(folder, paths, prefixes, quotes):
+    """Either path or either prefix may need quotes, and any change may be left by itself."""
+    old, new = paths
+    text, data = (b"".join(b"%s%d\n" % (start, i) for i in range(40)) for start in (b"", b"\0"))
+
+    def state(is_renamed, is_tool, is_longer):
+        return {f"{new if is_renamed else old}.{name}": (TOOL if is_tool else PLAIN, contents + b"end\n" * is_longer)
+                for name, contents in [("bin", data), ("txt", text)]}
+
+    commit = Commit(folder, state(0, 0, 0), state(1, 1, 1), prefixes, quotes=quotes)
+    assert "git" in commit.tools
+    commit.tools = ["git"]  # GNU patch can't take the binary file, and this saves trying the index.
+    for flags in itertools.product([0, 1], repeat=3):
+        commit.check([" ".join(itertools.compress(["rename", "mode", "contents"], flags))] * 2, state(*flags))
+
+
 def main():
     if not all(shutil.which(tool) for tool in ["git", "diff", "patch"]):
         Path(os.environ["SKIP_FILE"]).write_text("this needs git, diff and patch")
@@ -249,6 +265,10 @@ def main():
         check_header_before_plain_diff(folder)
         check_kinds_of_file(folder)
         check_submodules(folder)
+        for paths, prefixes, quotes in itertools.product(
+                [("f", "g"), ("f", "é"), ("é", "f"), ("é", "ü")],
+                [("a/", "b/"), ("é/", "b/"), ("a/", "é/")], [False, True]):
+            check_spellings(folder, paths, prefixes, quotes)
         for seed in range(60):
             print("seed", seed, flush=True)
             check_two_folders(folder, random.Random(seed))
