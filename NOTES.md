@@ -46,7 +46,7 @@ There are none.
 - A git header with no hunks is an empty file only if its `index` line has the hash of no bytes. Otherwise it's taken to be cut off, and so is a rename or a mode whose header says that the contents change.
 - A line of a git header is refused, and not taken for a message, if the line above it looks like a damaged `diff --git` and the change would be lost.
 - A changed submodule's "-dirty" is dropped, since it isn't part of the commit.
-- Without plain names, a part with no hunks puts quotes around names that have a space, or that CR LF follows.
+- Without plain names, a part with no hunks puts quotes around names that have a space, or that CR LF follows. If it has no rename either, and its old name has quotes, so does its new name.
 - With plain names, each name in a header is its own bytes, with no quotes or escapes, unless that would break rule 7, 9 or 11. Whether a tool takes the given patch is judged for each file by itself. Besides those in README.md, these keep their quotes:
   - A name that's empty, or that's spelled like /dev/null and isn't it.
   - On a `---` or `+++` line, a name with a form feed or a vertical tab at either end, or inside it if it has no space.

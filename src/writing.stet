@@ -98,12 +98,18 @@ fn write_field(edit out: List<u8>, file: File, prefix: Str, value: [u8]) {
 }
 
 // With no --- and +++ to go by, GNU patch needs quotes around a name that has a space, and git
-// needs them to tell a name from a CR after it.
+// needs them to tell a name from a CR after it. Unless there's a rename to go by, git also needs
+// them on the new name if the old one has them.
 fn usual_names(file: File, has_hunks: Bool) -> (List<u8>, List<u8>) {
-  is_unclear = file.old_name.has(' ') or file.new_name.has(' ') or file.newline == :crlf
+  is_unclear = file.old_name.has(' ')
+    or file.new_name.has(' ')
+    or file.newline == :crlf
+    or (file.rename is none and has_quotes(file.old_name) and not has_quotes(file.new_name))
   if has_hunks or not is_unclear { return (file.old_name, file.new_name) }
   (quoted(unquoted(file.old_name)), quoted(unquoted(file.new_name)))
 }
+
+fn has_quotes(name: [u8]) -> Bool { name.starts_with("\"") }
 
 // Returns what follows --- or +++.
 fn side(file: File, name: [u8], exists: Bool) -> List<u8> {
