@@ -41,12 +41,11 @@ def random_tree(rng):
     return tree
 
 
-def check_two_folders(folder, rng):
+def check_two_folders(folder, before, after, renames):
     """Each way to pick files from `git diff --no-index` works, or needs a file inside another."""
-    before, after = random_tree(rng), random_tree(rng)
     write_tree(folder / "old", before)
     write_tree(folder / "new", after)
-    diff = ["git", "diff", "--no-index", "--binary", rng.choice(["-M", "-M", "--no-renames"])]
+    diff = ["git", "diff", "--no-index", "--binary", renames]
     (folder / "given.patch").write_bytes(run(folder, *diff, "old", "new", codes=(0, 1)))
 
     # Each move has a file's old path and its new one. The tree on one side may not have it.
@@ -269,9 +268,13 @@ def main():
                 [("f", "g"), ("f", "é"), ("é", "f"), ("é", "ü")],
                 [("a/", "b/"), ("é/", "b/"), ("a/", "é/")], [False, True]):
             check_spellings(folder, paths, prefixes, quotes)
+        flat, nested = {"d": (PLAIN, b"d\n"), "x": (PLAIN, b"x\n")}, {"d/x": (PLAIN, b"x\n")}
+        check_two_folders(folder, flat, nested, "-M")
+        check_two_folders(folder, nested, flat, "-M")
         for seed in range(60):
             print("seed", seed, flush=True)
-            check_two_folders(folder, random.Random(seed))
+            rng = random.Random(seed)
+            check_two_folders(folder, random_tree(rng), random_tree(rng), rng.choice(["-M", "-M", "--no-renames"]))
             check_mixed_diff(folder, random.Random(seed))
 
 
