@@ -15,6 +15,7 @@ There are none.
 9. If `git apply` takes my git diff, it takes the whole diff's parts, with rule 7's exceptions. Chosen and then remainder give the same paths, modes and bytes as the whole, with my edits. The undo gives back those that I started with. There's one more exception, which README.md describes: git refuses the undo of a link that only moves, to where a folder was.
 10. Each rename, new mode and whole change is in the chosen patch if I picked it, and otherwise in the remainder, never in both.
 11. Asking for plain names changes only how names are spelled. Each part has the same files in the same order, with the same changes. If I don't ask, no text is changed by that option.
+12. If git or GNU patch gets my diff right, it gets the parts right, or I'm given an error. The exceptions are the limits in README.md, and the findings in REVIEWS.md that are still open.
 
 ## Other rules
 - The spec's items are lines.

@@ -1,5 +1,9 @@
 # Reviews
 
+These have been fixed, and the rest are still open:
+- From the first review, bugs 1 and 2, and the changes that a diff only mentions, apart from "Only in". Bug 1 remains for a `-U0` diff, as README.md says.
+- From the second, bugs 1 and 2, and the message with "Binary files a and b differ" in bug 6.
+
 ## 2027-01-07, at 9e47740
 Tried with git 2.39.5 and GNU patch 2.7.6, through the two drivers in test/:
 - About 3,200 random commits with awkward names, eight choices of prefix and both settings of `core.quotepath`, with plain names and without.
