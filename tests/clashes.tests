@@ -1,31 +1,11 @@
 import patchpick { DiffPicker, PathClash }
-
-fn deleted(path: Str) -> Text {
-  "diff --git a/{path} b/{path}\ndeleted file mode 100644\n"
-    + "--- a/{path}\n+++ /dev/null\n@@ -1,2 +0,0 @@\n-x\n-y\n"
-}
-
-fn created(path: Str) -> Text {
-  "diff --git a/{path} b/{path}\nnew file mode 100644\n"
-    + "--- /dev/null\n+++ b/{path}\n@@ -0,0 +1 @@\n+z\n"
-}
-
-fn created_empty(path: Str) -> Text {
-  "diff --git a/{path} b/{path}\nnew file mode 100644\nindex 0000000..e69de29\n"
-}
-
-fn deleted_empty(path: Str) -> Text {
-  "diff --git a/{path} b/{path}\ndeleted file mode 100644\nindex e69de29..0000000\n"
-}
-
-fn renamed(from: Str, to: Str) -> Text {
-  "diff --git a/{from} b/{to}\nrename from {from}\nrename to {to}\n"
-}
+import ./samples { changed, created, created_empty, deleted, deleted_empty, renamed }
 
 const clash = PathClash { path: "conf".bytes, inner_path: "conf/main".bytes }
 
 test "a folder can't come until all of the file that it replaces has gone" {
-  var diff = DiffPicker.parse(deleted("conf") + created("conf/main"))
+  removal = deleted("conf", hunk: "@@ -1,2 +0,0 @@\n-x\n-y\n")
+  var diff = DiffPicker.parse(removal + created("conf/main"))
   diff.files[1].pick_all()
   expect diff.parts() fails clash
   diff.files[0].pick_line(0, 0)
@@ -34,7 +14,7 @@ test "a folder can't come until all of the file that it replaces has gone" {
   diff.files[0].pick_all()
   expect diff.parts().remainder == ""
   diff.files[1].pick_all(is_picked: false)
-  expect diff.parts().chosen == deleted("conf")
+  expect diff.parts().chosen == removal
 }
 
 test "the error names both paths" {
@@ -75,14 +55,11 @@ test "a clash is found in a diff of two folders" {
   expect back.parts() fails clash_in_d
 }
 
-fn changed(old_path: Str, new_path: Str) -> Text {
-  "diff --git a/{old_path} b/{new_path}\n--- a/{old_path}\n+++ b/{new_path}\n@@ -1 +1 @@\n-a\n+b\n"
-}
-
 test "two folders are recognized whatever the prefixes are, and beside a changed file" {
   (a, b) = each(("a/", "b/"), ("", ""), ("1/", "2/"), ("x/old/", "y/new/"))
   arrival = each(renamed("old/x", "new/d/x"), created("new/d/x"))
-  text = changed("old/c", "new/c") + deleted("old/d") + arrival
+  in_both = changed("old/c").replace("b/old/", "b/new/")
+  text = in_both + deleted("old/d") + arrival
   var diff = DiffPicker.parse(text.replace(" a/", " {a}").replace(" b/", " {b}"))
   diff.files[2].pick_all()
   expect diff.parts() fails clash_in_d
@@ -92,9 +69,9 @@ test "top folders aren't dropped if any file is outside them" {
   // The second pair could be mistaken for the prefixes.
   (from, to) = each(("old", "new"), ("a", "b"))
   other = each(
-    changed("f", "f"),
-    changed("{from}/f", "{from}/f"),
-    changed("{to}/f", "{to}/f"),
+    changed("f"),
+    changed("{from}/f"),
+    changed("{to}/f"),
     created("{from}/f"),
     deleted("{from}er/f"),
     renamed("{from}/f", "f"),

@@ -1,5 +1,6 @@
 import patchpick { Action, FileChange, Line, LineKind, ParseError, Patch }
 import ./helpers { with_crlf }
+import ./samples { a_to_b, created_empty, empty_block, mode, mode_back, no_newline, old_block }
 
 const header = "--- a/f\n+++ b/f\n"
 const first = "{header}@@ -1 +1 @@\n-a\n+A\n"
@@ -9,8 +10,8 @@ test "damage after a hunk isn't taken for a message" {
     "@ -9 +9 @@\n-c\n+d\n",  // The last hunk has lost an @.
     "diff --g",  // The text is cut off.
     "-- \n-c\n",  // The count is too low, and the next removed line looks like a signature.
-    "-- \n\\ No newline at end of file\n+c\n",  // The same, where that's the file's last line.
-    "\n\\ No newline at end of file\n+c\n",  // An empty line has parted this mark from its hunk.
+    "-- \n{no_newline}+c\n",  // The same, where that's the file's last line.
+    "\n{no_newline}+c\n",  // An empty line has parted this mark from its hunk.
   )
 
   text = "{first}{rest}".replace("\n", each("\n", "\r\n"))
@@ -75,9 +76,9 @@ const mail = [
   "@@ -1,2 +1,2 @@\n-a\n+A\n b\n",
   "@@ -8,2 +8 @@ heading\n h\n-- \n",
   "diff --git a/y b/y\ndeleted file mode 100644\n--- a/y\n+++ /dev/null\n",
-  "@@ -1 +0,0 @@\n-a\n\\ No newline at end of file\n",
+  "@@ -1 +0,0 @@\n-a\n{no_newline}",
   "diff --git a/z b/z\n--- a/z\n+++ b/z\n",
-  "@@ -1 +1 @@\n-a\n+b\n",
+  a_to_b,
   "@@ -5,3 +5 @@\n e\n-- \n-f\n",
   "-- \n2.39.5\n",
 ].join("")
@@ -104,19 +105,17 @@ test "if any one byte is damaged, the patch is refused or still has every change
 }
 
 const without_hunks: List<Text> = [
-  "diff --git a/m b/m\nold mode 100644\nnew mode 100755\n",
+  "diff --git a/m b/m\n{mode}",
   "diff --git a/r b/s\nsimilarity index 100%\nrename from r\nrename to s\n",
-  "diff --git a/t b/u\nold mode 100644\nnew mode 100755\nsimilarity index 100%\n"
-    + "rename from t\nrename to u\n",
-  "diff --git a/v b/w\nold mode 100644\nnew mode 100755\nrename from v\nrename to w\n",
-  "diff --git a/e b/e\nnew file mode 100644\nindex 0000000..e69de29\n",
-  "diff --git a/p b/p\nold mode 100644\nnew mode 100755\nindex daa8f61..304e028\n"
-    + "GIT binary patch\nliteral 0\nHcmV?d00001\n\nliteral 2\nJcmZQb1ONbI0Ac_D\n\n",
+  "diff --git a/t b/u\n{mode}similarity index 100%\n" + "rename from t\nrename to u\n",
+  "diff --git a/v b/w\n{mode}rename from v\nrename to w\n",
+  created_empty("e"),
+  "diff --git a/p b/p\n{mode}index daa8f61..304e028\n"
+    + "GIT binary patch\n{empty_block}{old_block}",
 ]
 
 test "if any one byte is damaged, a change that has no hunks isn't taken for a message" {
-  head =
-    each("", "Subject: Mend\n\n", first, "diff --git a/n b/n\nold mode 100755\nnew mode 100644\n")
+  head = each("", "Subject: Mend\n\n", first, "diff --git a/n b/n\n{mode_back}")
   whole = "{head}{each(without_hunks)}"
   at = each(max(head.size - 1, 0)..whole.size)
   text = "{whole[..at]}{each("", "x", " ")}{whole[at + each(0, 1)..]}"
@@ -127,8 +126,8 @@ test "if any one byte is damaged, a change that has no hunks isn't taken for a m
 test "a header whose contents were cut off is refused" {
   text = each(
     "diff --git a/r b/s\nsimilarity index 90%\nrename from r\nrename to s\n",
-    "diff --git a/m b/m\nold mode 100644\nnew mode 100755\nindex 7898192..6178079\n",
-    "diff --git a/m b/m\nold mode 100644\nnew mode 100755\n--- a/m\n",
+    "diff --git a/m b/m\n{mode}index 7898192..6178079\n",
+    "diff --git a/m b/m\n{mode}--- a/m\n",
     "diff --git a/e b/e\nnew file mode 100644\n",
     "diff --git a/e b/e\n",
   )
@@ -140,8 +139,7 @@ test "a header whose contents were cut off is refused" {
 }
 
 test "a message may quote a header" {
-  quote =
-    each("old mode 100644\nnew mode 100755\n", "rename from r\nrename to s\n", "GIT binary patch\n")
+  quote = each(mode, "rename from r\nrename to s\n", "GIT binary patch\n")
   text = "Subject: Mend\n\n{each("", "The diff had:\n")}{quote}\n{first}"
   expect Patch.parse_files(text) == Patch.parse_files(first)
 }
@@ -154,7 +152,7 @@ test "a patch that stops in the middle of any line is refused" {
 
 test "a name or a subject may have @@ in it" {
   heading = each("", "diff -u a/y@@1 b/y@@2\n", "1234567 Read @@ lines\ndiff --git a/y@@1 b/y@@2\n")
-  text = "{first}{heading}--- a/y@@1\n+++ b/y@@2\n@@ -1 +1 @@\n-a\n+b\n"
+  text = "{first}{heading}--- a/y@@1\n+++ b/y@@2\n{a_to_b}"
   expect Patch.parse_files(text).size == 2
 }
 
@@ -167,12 +165,12 @@ const later_lines: List<Text> = [
   "-b\n",
   "-- \n",
   "2.39.5\n",
-  "\\ No newline at end of file\n",
+  no_newline,
   "@ -9 +9 @@\n",
   "@@ -9 +9 @@\n",
   "Binary files a/p and b/p differ\n",
   "diff --git a/g b/g\n",
-  "old mode 100644\nnew mode 100755\n",
+  mode,
   "--- a/g\n+++ b/g\n@@ -1,2 +1 @@\n\n-a\n",
 ]
 

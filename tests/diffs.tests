@@ -1,18 +1,12 @@
 import patchpick { CannotApply, DiffPicker, Patch }
+import ./samples {
+  a_to_b, binary, created_empty, git, git_line, link, mode, names, ones, renamed, submodule, twos,
+}
 
-const no_newline = "\\ No newline at end of file\n"
-
-const cur = "diff --git a/cur b/cur\nindex 28c218c..8494ac2 120000\n--- a/cur\n+++ b/cur\n"
-  + "@@ -1 +1 @@\n-v1\n{no_newline}+v2\n{no_newline}"
-
-const lib = "diff --git a/lib b/lib\nindex 1111111..2222222 160000\n--- a/lib\n+++ b/lib\n"
-  + "@@ -1 +1 @@\n-Subproject commit {"1".repeat(40)}\n+Subproject commit {"2".repeat(40)}\n"
-
-const picture = "diff --git a/p.png b/p.png\nindex daa8f618e0690a8d31f6b1f9d29a5dee879911c1.."
-  + "304e028dcb4ef002a7af60c52cc832274365948b 100644\nGIT binary patch\n"
-  + "literal 3\nKcmZQbN&)}@DFDR)\n\nliteral 2\nJcmZQb1ONbI0Ac_D\n\n"
-
-const empty = "diff --git a/pkg/empty b/pkg/empty\nnew file mode 100644\nindex 0000000..e69de29\n"
+const cur = link("cur", "28c218c..8494ac2", "v1", "v2")
+const lib = submodule("lib", ones, twos)
+const picture = git_line("p.png") + binary
+const empty = created_empty("pkg/empty")
 const commit = cur + lib + picture + empty
 
 test "a diff's files are listed in order, with nothing picked" {
@@ -48,7 +42,6 @@ test "with everything picked, the remainder is an empty text" {
   expect diff.files[2].parts().chosen.apply([0, 'a']) fails CannotApply.binary
 }
 
-const mode = "old mode 100644\nnew mode 100755\n"
 const lines = "--- a/f\n+++ b/g\n@@ -1,3 +1,3 @@\n-a\n+A\n b\n-c\n+C\n"
 
 test "one call picks everything in a file, or takes it all back" {
@@ -71,8 +64,8 @@ test "the whole diff's parts have the edits, and the context that was asked for"
 }
 
 test "a plain diff doesn't run into a part that's only a header" {
-  header = "diff --git a/x b/x\n{mode}"
-  var diff = DiffPicker.parse("{header}--- a/x\n+++ b/x\n@@ -1 +1 @@\n-a\n+b\n{lines}")
+  header = git + mode
+  var diff = DiffPicker.parse("{header}{names}{a_to_b}{lines}")
   diff.files[0].pick_hunk(0)
   expect diff.parts().remainder == "{header}\n diff --git header ends here\n{lines}"
   expect Patch.parse_files(diff.parts().remainder) == diff.files.map(each => each.parts().remainder)
@@ -84,13 +77,13 @@ test "after a whole change that has contents, an empty line is enough" {
 }
 
 test "README.md's example takes the renames and one whole file" {
-  readme = "diff --git a/README.md b/README.md\n{mode}"
-  var diff = DiffPicker.parse("{readme}diff --git a/f b/g\nrename from f\nrename to g\n{lines}")
+  readme = git_line("README.md") + mode
+  var diff = DiffPicker.parse("{readme}{renamed("f", "g")}{lines}")
   for edit picker in diff.files {
     if picker.whole.has(:rename) { picker.pick_change(:rename) }
     if picker.whole.file?.new_path() == "README.md" { picker.pick_all() }
   }
 
-  expect diff.parts().chosen == "{readme}diff --git a/f b/g\nrename from f\nrename to g\n"
+  expect diff.parts().chosen == "{readme}{renamed("f", "g")}"
   expect diff.parts().remainder == "diff --git a/g b/g\n{lines.replace("a/f", "a/g")}"
 }

@@ -1,5 +1,6 @@
 import patchpick { Patch, Picker }
 import ./helpers { hunk, picking }
+import ./samples { no_newline }
 
 test "an edited line that's picked is in the chosen part, and the others know it" {
   var picker = picking("a +X +Y b", [1])
@@ -20,7 +21,7 @@ test "an edited line that isn't picked waits in the remainder" {
 }
 
 test "an edit keeps the line's ending" {
-  var picker = Picker(Patch.parse("@@ -0,0 +1,3 @@\n+a\r\n+b\n+c\n\\ No newline at end of file\n"))
+  var picker = Picker(Patch.parse("@@ -0,0 +1,3 @@\n+a\r\n+b\n+c\n{no_newline}"))
   expect picker.hunk(0).lines.map(line => line.content().utf8_lossy()) == ["a", "b", "c"]
   for line, content in ["X", "", "Z"] { picker.edit_line(0, line, content) }
   expect picker.whole.apply("") == "X\r\n\nZ"

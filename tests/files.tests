@@ -1,11 +1,7 @@
 import patchpick { DoesNotApply, ParseError, Parts, Patch, Picker, Problem }
 import time
+import ./samples { a_to_b, created, deleted, git, names }
 
-const git = "diff --git a/x b/x\n"
-const names = "--- a/x\n+++ b/x\n"
-const change = "@@ -1 +1 @@\n-a\n+b\n"
-const creation = "{git}new file mode 100755\n--- /dev/null\n+++ b/x\n"
-const deletion = "{git}deleted file mode 100755\n--- a/x\n+++ /dev/null\n"
 const today = "2027-01-06 09:00:00.123456789 -0500"
 const never_made = "1970-01-01 00:00:00 +0000"
 
@@ -16,20 +12,20 @@ fn parts_of(text: Str, lines: [Int]) -> Parts {
 }
 
 test "each part has the header, unless it's empty" {
-  parts = parts_of("{git}index 1234567..89abcde 100644\n{names}{change}", [0, 1])
-  expect parts.chosen.format() == "{git}{names}{change}"
+  parts = parts_of("{git}index 1234567..89abcde 100644\n{names}{a_to_b}", [0, 1])
+  expect parts.chosen.format() == "{git}{names}{a_to_b}"
   expect parts.undo.format() == "{git}{names}@@ -1 +1 @@\n-b\n+a\n"
   expect parts.remainder.format() == ""
 }
 
 test "several files are read from a mail" {
   plain = "--- my old\t2027-01-06 09:00:00\n+++ new\t2027-01-06 09:00:01\n"
-  mail = "Subject: Mend\n\n- one\n---\n x | 2 +-\n\n{git}{names}{change}{plain}{change}-- \n2.39\n"
+  mail = "Subject: Mend\n\n- one\n---\n x | 2 +-\n\n{git}{names}{a_to_b}{plain}{a_to_b}-- \n2.39\n"
   expect Patch.parse_files(mail).map(patch => patch.format().utf8_lossy())
-    == ["{git}{names}{change}", "--- my old\t\n+++ new\n{change}"]
+    == ["{git}{names}{a_to_b}", "--- my old\t\n+++ new\n{a_to_b}"]
   expect Patch.parse(mail) fails ParseError { line_number: 13, problem: :several_files }
   expect Patch.parse_files("").is_empty()
-  expect Patch.parse_files(change) == [Patch.parse(change)]
+  expect Patch.parse_files(a_to_b) == [Patch.parse(a_to_b)]
 }
 
 test "lines that look like a header are read as part of their hunk" {
@@ -38,22 +34,22 @@ test "lines that look like a header are read as part of their hunk" {
 }
 
 test "the first part that has any of a new file creates it" {
-  text = "{creation}@@ -0,0 +1,2 @@\n+a\n+b\n"
+  text = created("x", "100755", "@@ -0,0 +1,2 @@\n+a\n+b\n")
   parts = parts_of(text, [1])
-  expect parts.chosen.format() == "{creation}@@ -0,0 +1 @@\n+b\n"
+  expect parts.chosen.format() == created("x", "100755", "@@ -0,0 +1 @@\n+b\n")
   expect parts.remainder.format() == "{git}{names}@@ -1 +1,2 @@\n+a\n b\n"
-  expect parts.undo.format() == "{deletion}@@ -1 +0,0 @@\n-b\n"
+  expect parts.undo.format() == deleted("x", "100755", "@@ -1 +0,0 @@\n-b\n")
   expect parts_of(text, []).remainder.format() == text
   expect parts.chosen.apply("already here\n") fails DoesNotApply { hunk: 0 }
 }
 
 test "the part that removes a file's last line deletes it" {
-  text = "{deletion}@@ -1,2 +0,0 @@\n-a\n-b\n"
+  text = deleted("x", "100755", "@@ -1,2 +0,0 @@\n-a\n-b\n")
   parts = parts_of(text, [0])
   expect parts.chosen.format() == "{git}{names}@@ -1,2 +1 @@\n-a\n b\n"
-  expect parts.remainder.format() == "{deletion}@@ -1 +0,0 @@\n-b\n"
+  expect parts.remainder.format() == deleted("x", "100755", "@@ -1 +0,0 @@\n-b\n")
   expect parts_of(text, [0, 1]).chosen.format() == text
-  expect parts_of(text, [0, 1]).undo.format() == "{creation}@@ -0,0 +1,2 @@\n+a\n+b\n"
+  expect parts_of(text, [0, 1]).undo.format() == created("x", "100755", "@@ -0,0 +1,2 @@\n+a\n+b\n")
   expect parts.remainder.apply("b\nmore\n") fails DoesNotApply { hunk: 0 }
 }
 
@@ -61,13 +57,13 @@ test "diff -N's way of saying that there's no file is understood" {
   epoch = each("1970-01-01 00:00:00.000000000 +0000", "1969-12-31 19:00:00.000000000 -0500")
   text = "--- a/x\t2027-01-06 09:00:00\n+++ b/x\t{epoch}\n"
   expect Patch.parse("{text}@@ -1 +0,0 @@\n-a\n").file?.action == :delete
-  expect Patch.parse("{text}{change}").file?.action == :modify
+  expect Patch.parse("{text}{a_to_b}").file?.action == :modify
 }
 
 test "diff -N's way of saying that a file is new is understood" {
   text = "--- a/x\t1970-01-01 00:00:00.000000000 +0000\n+++ b/x\t2027-01-06 09:00:00\n"
   expect Patch.parse("{text}@@ -0,0 +1 @@\n+a\n").file?.action == :create
-  expect Patch.parse("{text}{change}").file?.action == :modify
+  expect Patch.parse("{text}{a_to_b}").file?.action == :modify
 }
 
 // Every file in a Nix store has this time.
@@ -110,7 +106,7 @@ test "a part that creates or deletes a file keeps both of diff -N's names" {
 
 test "a time isn't part of a name, even if spaces have replaced the tab before it" {
   stamp = each(today, "2027-01-06 09:00:00")
-  expect Patch.parse("--- a/x   {stamp}\n+++ b/x {stamp}\n{change}").format() == "{names}{change}"
+  expect Patch.parse("--- a/x   {stamp}\n+++ b/x {stamp}\n{a_to_b}").format() == "{names}{a_to_b}"
 }
 
 test "a header keeps its CR LF" {
@@ -120,17 +116,17 @@ test "a header keeps its CR LF" {
 
 test "a name that ends in a space gets quotes, if the diff only used one that has them" {
   (plain, other) = ("a/end ", `"\303\251/end "`)
-  created = "diff --git {plain} {other}\nnew file mode 100644\n"
+  creation = "diff --git {plain} {other}\nnew file mode 100644\n"
     + "--- /dev/null\n+++ {other}\t\n@@ -0,0 +1 @@\n+a\n"
-  expect parts_of(created, [0]).chosen.format() == created
-  expect parts_of(created, [0]).undo.format().contains("\n--- \"{plain}\"\t\n+++ /dev/null\n")
+  expect parts_of(creation, [0]).chosen.format() == creation
+  expect parts_of(creation, [0]).undo.format().contains("\n--- \"{plain}\"\t\n+++ /dev/null\n")
 
-  deleted = "diff --git {other} {plain}\ndeleted file mode 100644\n"
+  deletion = "diff --git {other} {plain}\ndeleted file mode 100644\n"
     + "--- {other}\t\n+++ /dev/null\n@@ -1 +0,0 @@\n-a\n"
-  expect parts_of(deleted, [0]).chosen.format() == deleted
-  expect parts_of(deleted, [0]).undo.format().contains("\n--- /dev/null\n+++ \"{plain}\"\t\n")
+  expect parts_of(deletion, [0]).chosen.format() == deletion
+  expect parts_of(deletion, [0]).undo.format().contains("\n--- /dev/null\n+++ \"{plain}\"\t\n")
 
-  expect parts_of(created.replace(other, "b/end "), [0]).undo.file?.old_name == plain
+  expect parts_of(creation.replace(other, "b/end "), [0]).undo.file?.old_name == plain
 }
 
 test "a new file whose names disagree is refused" {
@@ -146,51 +142,54 @@ test "a change that can't be divided is refused, and not dropped" {
     ("Binary files a/x and b/x differ\n", 6, Problem.no_binary_data),
   )
 
-  expect Patch.parse_files("{names}{change}{other}") fails ParseError { line_number, problem }
+  expect Patch.parse_files("{names}{a_to_b}{other}") fails ParseError { line_number, problem }
 }
 
 test "a diff that's all lines isn't refused for what's said about it" {
   text = each(
-    "Subject: Mend\n\nBinary files are now skipped.\n\n{git}{names}{change}",
-    "{git}dissimilarity index 100%\nindex 1234567..89abcde 100644\n{names}{change}",
+    "Subject: Mend\n\nBinary files are now skipped.\n\n{git}{names}{a_to_b}",
+    "{git}dissimilarity index 100%\nindex 1234567..89abcde 100644\n{names}{a_to_b}",
   )
 
-  expect Patch.parse(text).format() == "{git}{names}{change}"
+  expect Patch.parse(text).format() == "{git}{names}{a_to_b}"
 }
 
 test "diff -r's lines about a file that's only on one side are read past" {
-  text = "Only in a: w\n{names}{change}Only in b: y\n"
-  expect Patch.parse_files(text) == [Patch.parse("{names}{change}")]
+  text = "Only in a: w\n{names}{a_to_b}Only in b: y\n"
+  expect Patch.parse_files(text) == [Patch.parse("{names}{a_to_b}")]
 }
 
 test "a diff from git diff --no-index is accepted, and keeps both names" {
-  text = "diff --git a/x b/y\n--- a/x\n+++ b/y\n{change}"
+  text = "diff --git a/x b/y\n--- a/x\n+++ b/y\n{a_to_b}"
   expect parts_of(text, [0, 1]).chosen.format() == text
 }
 
 // These are all the modes that git writes. The last two are a link's and a submodule's.
 test "only a plain file's change is divided, but anything can be created or deleted" {
-  (mode, is_plain) =
+  (file_mode, is_plain) =
     each(("100644", true), ("100755", true), ("100664", true), ("120000", false), ("160000", false))
   lines = "@@ -1 +1 @@\n-Subproject commit a\n+Subproject commit b\n"
-  changed = "{git}index 1234567..89abcde {mode}\n{names}{lines}"
-  patch = Patch.parse(changed)
+  text = "{git}index 1234567..89abcde {file_mode}\n{names}{lines}"
+  patch = Patch.parse(text)
   expect patch.hunks.is_empty() != is_plain and patch.has(:whole_change) != is_plain
-  expect patch.format() == if is_plain { "{git}{names}{lines}" } else { changed }
+  expect patch.format() == if is_plain { "{git}{names}{lines}" } else { text }
 
-  created = "{creation}@@ -0,0 +1 @@\n+a\n".replace("100755", mode)
-  deleted = "{deletion}@@ -1 +0,0 @@\n-a\n".replace("100755", mode)
-  expect parts_of(created, [0]).undo.format() == deleted
-  expect parts_of(deleted, [0]).undo.format() == created
+  (creation, deletion) = (created("x", file_mode), deleted("x", file_mode))
+  expect parts_of(creation, [0]).undo.format() == deletion
+  expect parts_of(deletion, [0]).undo.format() == creation
 }
 
 test "a damaged file is refused" {
   expect Patch.parse_files("1c1\n< a\n---\n> b\n") fails ParseError { problem: :no_patch, .. }
   expect Patch.parse("hello\n") fails ParseError { problem: :no_patch, .. }
   expect Patch.parse(names) fails ParseError { problem: :bad_file_header, .. }
-  expect Patch.parse("{creation}{change}") fails ParseError { problem: :not_whole_file, .. }
-  expect Patch.parse("{names}{change}\n+c\n") fails ParseError { problem: :wrong_counts, .. }
-  expect Patch.parse("{names}{change}oops\n@@ -5 +5 @@\n-a\n+b\n") fails ParseError {
+  expect Patch.parse(created("x", "100755", a_to_b)) fails ParseError {
+    problem: :not_whole_file,
+    ..,
+  }
+
+  expect Patch.parse("{names}{a_to_b}\n+c\n") fails ParseError { problem: :wrong_counts, .. }
+  expect Patch.parse("{names}{a_to_b}oops\n@@ -5 +5 @@\n-a\n+b\n") fails ParseError {
     line_number: 7,
     problem: :unexpected_line,
   }

@@ -1,10 +1,8 @@
 import patchpick { ParseError, Patch, Picker, Transition }
 import ./helpers { with_crlf }
+import ./samples { a_to_b, git, mode, mode_back, names }
 
-const git = "diff --git a/x b/x\n"
-const mode = "old mode 100644\nnew mode 100755\n"
-const mode_back = "old mode 100755\nnew mode 100644\n"
-const lines = "--- a/x\n+++ b/x\n@@ -1 +1 @@\n-a\n+b\n"
+const lines = names + a_to_b
 const both = "{git}{mode}index 7898192..6178079\n{lines}"
 
 test "a new mode is shown, starts unpicked and can be taken back" {
@@ -37,7 +35,7 @@ test "the lines are picked without the new mode" {
 }
 
 test "a mode that doesn't change can't be picked" {
-  var picker = Picker(Patch.parse(each("{git}{lines}", "@@ -1 +1 @@\n-a\n+b\n")))
+  var picker = Picker(Patch.parse(each("{git}{lines}", a_to_b)))
   expect picker.pick_change(:mode, each(true, false)) fails :no_such_change
   expect picker.is_change_picked(:mode) fails :no_such_change
   expect picker.parts().chosen.is_empty()

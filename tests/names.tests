@@ -1,7 +1,8 @@
 import patchpick { Patch }
+import ./samples { a_to_b }
 
 fn paths(old_name: Str, new_name: Str) -> (Text, Text) {
-  patch = Patch.parse("--- {old_name}\n+++ {new_name}\n@@ -1 +1 @@\n-a\n+b\n")
+  patch = Patch.parse("--- {old_name}\n+++ {new_name}\n{a_to_b}")
   file = patch.file else panic("it has a header")
   (file.old_path().utf8_lossy(), file.new_path().utf8_lossy())
 }

@@ -1,6 +1,7 @@
 import diff
 import patchpick { LineKind, Patch, Picker }
 import ./helpers { Context, Sample, file, hunk, picking, picking_by, with_crlf }
+import ./samples { no_newline }
 
 test "a last line that stays gains a newline if something is added after it" {
   parts = picking("a -b$ +X", [2]).parts()
@@ -88,7 +89,7 @@ test "picks land as they would if the line that gains or loses its newline were 
 }
 
 test "in a CR LF file, the last line gains CR LF" {
-  text = "@@ -1,2 +1,3 @@\n a\r\n-b\n\\ No newline at end of file\n+{each("b", "B")}\r\n+X\r\n"
+  text = "@@ -1,2 +1,3 @@\n a\r\n-b\n{no_newline}+{each("b", "B")}\r\n+X\r\n"
   var picker = Picker(Patch.parse(text))
   picker.pick_line(0, 3)
   expect picker.parts().chosen.apply("a\r\nb") == "a\r\nb\r\nX\r\n"
@@ -110,7 +111,7 @@ test "the same picks do the same to a CR LF file as to an LF one" (
 
 test "a line gains the last newline that the patch shows" {
   text = "--- a/f\n+++ b/f\n@@ -1,2 +1,2 @@\n-a\n+A\n b\n"
-    + "@@ -5,2 +5,2 @@\n e\n-f\n\\ No newline at end of file\n+g\r\n"
+    + "@@ -5,2 +5,2 @@\n e\n-f\n{no_newline}+g\r\n"
   var picker = Picker(Patch.parse(text))
   picker.pick_line(1, 2)
   expect picker.parts().chosen.apply("a\nb\nc\nd\ne\nf") == "a\nb\nc\nd\ne\nf\r\ng\r\n"
@@ -121,10 +122,9 @@ test "a line gains the last newline however the endings are mixed, even from an 
   g = each("\n", "\r\n", "")
   shows_e = each(true, false)
 
-  no_newline = "\n\\ No newline at end of file\n"
   var text = "@@ -1,2 +1 @@\n-a{a} b{b}"
   text.add(if shows_e { "@@ -5,2 +4,2 @@\n e{e}" } else { "@@ -6 +5 @@\n" })
-  text.add("-f{no_newline}+g{if g.is_empty() { no_newline } else { g }}")
+  text.add("-f\n{no_newline}+g{if g.is_empty() { "\n{no_newline}" } else { g }}")
 
   before = "a{a}b{b}c\nd\ne{e}f"
   gained = if not g.is_empty() { g } else if shows_e { e } else { b }

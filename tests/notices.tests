@@ -1,6 +1,7 @@
 // A notice is a line that diff or git writes in place of a change.
 
 import patchpick { ParseError, Patch, Problem }
+import ./samples { changed, git, mode }
 
 const notices: List<Text> = [
   "Submodule sub a20c9b5..b693f0c:",
@@ -15,15 +16,9 @@ const notices: List<Text> = [
   "Binary files a and b differ",
 ]
 
-// This has seven lines.
-fn change(name: Str) -> Text {
-  "diff --git a/{name} b/{name}\nindex 7898192..6178079 100644\n"
-    + "--- a/{name}\n+++ b/{name}\n@@ -1 +1 @@\n-a\n+b\n"
-}
-
 test "a change that a diff only mentions is refused" {
   (notice, newline) = (each(notices), each("\n", "\r\n"))
-  (text, line_number) = each(("{change("f")}{notice}\n", 8), ("{notice}\n{change("f")}", 1))
+  (text, line_number) = each(("{changed("f")}{notice}\n", 8), ("{notice}\n{changed("f")}", 1))
   expect Patch.parse_files(text.replace("\n", newline)) fails ParseError { line_number, .. }
   expect Patch.parse(text.replace("\n", newline)) fails ParseError { line_number, .. }
 }
@@ -36,9 +31,7 @@ test "the error says how to get a diff that has the change" {
   )
 
   error = ParseError { line_number: 4, problem }
-  expect Patch.parse_files(
-    "diff --git a/f b/f\nold mode 100644\nnew mode 100755\n{notice}\n"
-  ) fails error
+  expect Patch.parse_files("{git}{mode}{notice}\n") fails error
   expect "{error}".contains(advice)
 }
 
@@ -54,8 +47,8 @@ test "other lines about files are read past" {
     "Binärdateien a/p und b/p sind verschieden.",
   )
 
-  text = each("{change("f")}{line}\n", "{line}\n{change("f")}")
-  expect Patch.parse_files(text) == Patch.parse_files(change("f"))
+  text = each("{changed("f")}{line}\n", "{line}\n{changed("f")}")
+  expect Patch.parse_files(text) == Patch.parse_files(changed("f"))
 }
 
 const envelope = "From e467e9b1ffeb3103a88f92453137b893520a66d4 Mon Sep 17 00:00:00 2001\n"
@@ -69,35 +62,35 @@ fn mail(message: Str, diff: Str) -> Text {
 
 test "a commit message may quote a notice" {
   message = "Submodule sub a20c9b5..b693f0c:\nBinary files a and b differ\n"
-  shown = "commit e467e9b\n\n    Mend\n\n    {message.replace(":\n", ":\n    ")}\n{change("f")}"
-  text = each(mail(message, change("f")), shown)
-  expect Patch.parse_files(text) == Patch.parse_files(change("f"))
-  expect Patch.parse_files(mail("", change("g")) + text)
-    == Patch.parse_files(change("g") + change("f"))
+  shown = "commit e467e9b\n\n    Mend\n\n    {message.replace(":\n", ":\n    ")}\n{changed("f")}"
+  text = each(mail(message, changed("f")), shown)
+  expect Patch.parse_files(text) == Patch.parse_files(changed("f"))
+  expect Patch.parse_files(mail("", changed("g")) + text)
+    == Patch.parse_files(changed("g") + changed("f"))
 }
 
 test "a message goes on to its --- line, whatever else it has" {
   other = each("", "From now on:\n", "Subject: Another\n", "--\n", "----\n")
-  text = mail("{other}{each(notices)}\n{other}", change("f"))
+  text = mail("{other}{each(notices)}\n{other}", changed("f"))
   expect Patch.parse_files(text.replace("\n", each("\n", "\r\n"))).size == 1
 }
 
 test "a mail may start at its subject" {
-  text = mail("{each(notices)}\n", change("f")).replace(envelope, "")
-  expect Patch.parse_files(text) == Patch.parse_files(change("f"))
+  text = mail("{each(notices)}\n", changed("f")).replace(envelope, "")
+  expect Patch.parse_files(text) == Patch.parse_files(changed("f"))
 }
 
 test "a notice counts unless it's between a mail's start and that mail's --- line" {
-  later = mail("", change("g"))
+  later = mail("", changed("g"))
   (above, below) = each(
-    ("", "---\n{change("f")}"),
-    ("From now on:\n", "---\n{change("f")}"),
-    ("{envelope}Subject: Mend\n\n---\n", "---\n{change("f")}"),
-    ("{envelope}Subject: Mend\n\n---\n{change("f")}", signature + later),
+    ("", "---\n{changed("f")}"),
+    ("From now on:\n", "---\n{changed("f")}"),
+    ("{envelope}Subject: Mend\n\n---\n", "---\n{changed("f")}"),
+    ("{envelope}Subject: Mend\n\n---\n{changed("f")}", signature + later),
     ("{envelope}Subject: Mend\n\n", later),
     ("{envelope}Subject: Mend\n\n", signature + later.replace(envelope, "")),
     ("Subject: Mend\n\n", later.replace(envelope, "")),
-    ("{envelope}Subject: Mend\n\n", change("f").replace("\n-a\n", "\n---\n")),
+    ("{envelope}Subject: Mend\n\n", changed("f").replace("\n-a\n", "\n---\n")),
   )
 
   line_number = above.count("\n") + 1

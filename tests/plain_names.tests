@@ -1,8 +1,6 @@
 import patchpick { Action, DiffParts, DiffPicker, FileChange, Hunk, Patch, Transition, WholeChange }
 import ./helpers { with_crlf }
-
-const change = "@@ -1 +1 @@\n-a\n+b\n"
-const mode = "old mode 100644\nnew mode 100755\n"
+import ./samples { a_to_b, binary, mode, mode_back, two }
 
 // Spells the names in a text as git does, given that they have quotes.
 fn escaped(text: Str) -> Text {
@@ -52,16 +50,16 @@ test "all three parts have plain names, if they're asked for" {
   }
 }
 
-const two = "@@ -1,5 +1,5 @@\n 1\n-2\n+two\n 3\n 4\n 5\n"
 const rename = "rename from résumé.md\nrename to 履歴.md\n"
 
-const renamed = `diff --git "a/résumé.md" "b/履歴.md"`
+const translation = `diff --git "a/résumé.md" "b/履歴.md"`
   + "\nsimilarity index 90%\n"
   + "rename from \"résumé.md\"\nrename to \"履歴.md\"\nindex 0ff3bbb..9bebd18 100644\n"
   + "--- \"a/résumé.md\"\n+++ \"b/履歴.md\"\n{two}"
 
 test "a rename's names are plain, however the diff spelled them" {
-  var diff = DiffPicker.parse(each(escaped(renamed), renamed, renamed.replace("\"", "")))
+  var diff =
+    DiffPicker.parse(each(escaped(translation), translation, translation.replace("\"", "")))
   diff.files[0].pick_change(:rename)
   parts = plain_parts(diff)
   expect parts.chosen == "diff --git a/résumé.md b/履歴.md\n{rename}"
@@ -71,7 +69,7 @@ test "a rename's names are plain, however the diff spelled them" {
 }
 
 test "names with no prefix are plain" {
-  var diff = DiffPicker.parse(escaped(renamed).replace("a/", "").replace("b/", ""))
+  var diff = DiffPicker.parse(escaped(translation).replace("a/", "").replace("b/", ""))
   diff.files[0].pick_hunk(0)
   parts = plain_parts(diff)
   expect parts.chosen == "diff --git résumé.md résumé.md\n--- résumé.md\n+++ résumé.md\n{two}"
@@ -79,13 +77,9 @@ test "names with no prefix are plain" {
 }
 
 test "a plain name with a space has a tab after it" {
-  expect with_all_picked(as_git_writes("my café") + change).chosen
-    == "diff --git a/my café b/my café\n--- a/my café\t\n+++ b/my café\t\n{change}"
+  expect with_all_picked(as_git_writes("my café") + a_to_b).chosen
+    == "diff --git a/my café b/my café\n--- a/my café\t\n+++ b/my café\t\n{a_to_b}"
 }
-
-const binary = "index daa8f618e0690a8d31f6b1f9d29a5dee879911c1.."
-  + "304e028dcb4ef002a7af60c52cc832274365948b 100644\nGIT binary patch\n"
-  + "literal 3\nKcmZQbN&)}@DFDR)\n\nliteral 2\nJcmZQb1ONbI0Ac_D\n\n"
 
 test "a mode, a binary file and a new file have plain names" {
   var diff = DiffPicker.parse(
@@ -104,7 +98,7 @@ test "a mode, a binary file and a new file have plain names" {
   expect parts.remainder
     == "diff --git a/ö.png b/ö.png\n{binary}{header("ü.txt")}@@ -1 +1,2 @@\n x\n+y\n"
   expect parts.undo
-    == "{script}old mode 100755\nnew mode 100644\n"
+    == "{script}{mode_back}"
       + "{text}deleted file mode 100644\n--- a/ü.txt\n+++ /dev/null\n@@ -1 +0,0 @@\n-x\n"
 }
 
@@ -127,7 +121,7 @@ fn plain(text: [u8]) -> List<u8> { Patch.parse(text).format(plain_names: true) }
 
 test "quotes, backslashes and control characters inside a name are plain too" {
   (given, path) = each((`say \"x\"`, `say "x"`), (`x\\t`, `x\t`), (`x\033`, "x\u{1b}"))
-  expect plain(header(given, "\"") + change) == header(path) + change
+  expect plain(header(given, "\"") + a_to_b) == header(path) + a_to_b
 }
 
 test "a missing file keeps its plain name and its time" {
@@ -137,33 +131,33 @@ test "a missing file keeps its plain name and its time" {
 
 test "a name that a --- line can't hold keeps its quotes, and its letters are written out" {
   path = each(`é\nx`, `é\rx`, `é\tx`, `é\000x`, `é\fx`, `é `)
-  expect plain(as_git_writes(path) + change) == header(path, "\"") + change
+  expect plain(as_git_writes(path) + a_to_b) == header(path, "\"") + a_to_b
 }
 
 test "a name that would be taken for another keeps its quotes" {
   name = each(`"\"é\""`, `""`, `"/dev/null"`, "\" é\"\t")
-  text = "--- {name}\n+++ {name}\n{change}"
+  text = "--- {name}\n+++ {name}\n{a_to_b}"
   expect plain(escaped(text)) == text
 }
 
 test "a badly quoted name gets no more quotes" {
-  text = "--- \"f\n+++ \"f\n{change}"
+  text = "--- \"f\n+++ \"f\n{a_to_b}"
   expect plain(text) == text
 }
 
 test "a new name keeps its quotes if git would otherwise patch the old one" {
-  expect plain("--- \"a/é\"\n+++ \"b/é.new\"\n{change}") == "--- a/é\n+++ \"b/é.new\"\n{change}"
-  expect plain("--- \"é.orig\"\n+++ \"é\"\n{change}") == "--- é.orig\n+++ é\n{change}"
+  expect plain("--- \"a/é\"\n+++ \"b/é.new\"\n{a_to_b}") == "--- a/é\n+++ \"b/é.new\"\n{a_to_b}"
+  expect plain("--- \"é.orig\"\n+++ \"é\"\n{a_to_b}") == "--- é.orig\n+++ é\n{a_to_b}"
 }
 
-fn created(name: Str) -> Text {
+fn new_file_named(name: Str) -> Text {
   "diff --git {name} {name}\nnew file mode 100644\n--- /dev/null\n+++ {name}\t\n@@ -0,0 +1 @@\n+a\n"
 }
 
 test "a new file keeps its quotes if a tool would find a second name inside the first" {
-  expect plain(created(`"x \"x\""`)) == created(`"x \"x\""`)
-  expect plain(created(`"x \""`)) == created(`"x \""`)
-  expect plain(created(`"x \"y\""`)) == created(`x "y"`)
+  expect plain(new_file_named(`"x \"x\""`)) == new_file_named(`"x \"x\""`)
+  expect plain(new_file_named(`"x \""`)) == new_file_named(`"x \""`)
+  expect plain(new_file_named(`"x \"y\""`)) == new_file_named(`x "y"`)
 }
 
 test "with no hunks, a name keeps the quotes that a tool needs to find its end" {
@@ -199,7 +193,7 @@ test "a rename with a space has quotes just if it loses hunks that GNU patch wen
   (rest, wanted) = each(
     ("", first),
     (binary, first),
-    ("--- a/my f\t\n+++ b/g\n{change}", "diff --git \"a/my f\" b/g\n"),
+    ("--- a/my f\t\n+++ b/g\n{a_to_b}", "diff --git \"a/my f\" b/g\n"),
   )
 
   var diff = DiffPicker.parse(first + mode + lines + rest)
@@ -241,7 +235,7 @@ type Shape = lines | mode_and_lines | new_file | new_binary | rename | not_git
 
 fn patch_of(shape: Shape, old_name: Str, new_name: Str, from: Str, to: Str) -> Text {
   first = "diff --git {old_name} {new_name}\n"
-  lines = "--- {old_name}\t\n+++ {new_name}\t\n{change}"
+  lines = "--- {old_name}\t\n+++ {new_name}\t\n{a_to_b}"
   match shape {
     :lines => first + lines
     :mode_and_lines => first + mode + lines

@@ -1,14 +1,12 @@
 import patchpick { ParseError, Parts, Patch, Picker, Transition }
+import ./samples { binary, mode, mode_back, two }
 
-const mode = "old mode 100644\nnew mode 100755\n"
 const rename = "rename from old.sh\nrename to new.sh\n"
-const git = "diff --git a/old.sh b/new.sh\n"
-const names = "--- a/old.sh\n+++ b/new.sh\n"
-const two = "@@ -1,5 +1,5 @@\n 1\n-2\n+two\n 3\n 4\n 5\n"
+const first_line = "diff --git a/old.sh b/new.sh\n"
+const both_names = "--- a/old.sh\n+++ b/new.sh\n"
 const eighteen = "@@ -15,6 +15,6 @@\n 15\n 16\n 17\n-18\n+eighteen\n 19\n 20\n"
 
-const commit =
-  "{git}{mode}similarity index 77%\n{rename}index 0ff3bbb..9bebd18\n{names}{two}{eighteen}"
+const commit = "{first_line}{mode}similarity index 77%\n{rename}index 0ff3bbb..9bebd18\n{both_names}{two}{eighteen}"
 
 fn with_rename_picked(text: Str) -> Parts {
   var picker = Picker(Patch.parse(text))
@@ -30,7 +28,7 @@ test "a rename is shown, starts unpicked and can be taken back" {
 
 test "after a rename that's picked, the remainder changes the new path" {
   parts = with_rename_picked(commit)
-  expect parts.chosen.format() == "{git}{rename}"
+  expect parts.chosen.format() == "{first_line}{rename}"
   expect parts.remainder.format()
     == "diff --git a/new.sh b/new.sh\n{mode}--- a/new.sh\n+++ b/new.sh\n{two}{eighteen}"
   expect parts.undo.format()
@@ -43,10 +41,10 @@ test "before a rename that's left, the chosen patch and the undo change the old 
   picker.pick_change(:mode)
   picker.pick_hunk(0)
   parts = picker.parts()
-  expect parts.chosen.format() == "{git}{mode}{names}{two}".replace("new.sh", "old.sh")
-  expect parts.remainder.format() == "{git}{rename}{names}{eighteen}"
+  expect parts.chosen.format() == "{first_line}{mode}{both_names}{two}".replace("new.sh", "old.sh")
+  expect parts.remainder.format() == "{first_line}{rename}{both_names}{eighteen}"
   expect parts.undo.format()
-    == "diff --git a/old.sh b/old.sh\nold mode 100755\nnew mode 100644\n--- a/old.sh\n+++ b/old.sh\n"
+    == "diff --git a/old.sh b/old.sh\n{mode_back}--- a/old.sh\n+++ b/old.sh\n"
       + two.replace("-2\n+two", "-two\n+2")
 }
 
@@ -79,10 +77,8 @@ test "quotes go with the path that needs them" {
 
 // With core.quotepath off, git leaves é as it is.
 test "with no hunks or rename to go by, the new name has quotes if the old one does" {
-  binary = "index daa8f61..304e028 100644\nGIT binary patch\n"
-    + "literal 3\nKcmZQbN&)}@DFDR)\n\nliteral 2\nJcmZQb1ONbI0Ac_D\n\n"
   (above, below) = each((mode, ""), ("", binary))
-  parts = with_rename_picked("{git}{above}{rename}{below}".replace("new.sh", "café.sh"))
+  parts = with_rename_picked("{first_line}{above}{rename}{below}".replace("new.sh", "café.sh"))
   first = `diff --git "a/caf\303\251.sh" "b/caf\303\251.sh"`
   expect parts.remainder.format() == "{first}\n{above}{below}"
 }
@@ -131,7 +127,7 @@ test "rename lines that disagree with the patch's other names are refused" {
     ("+++ b/new.sh", "+++ b/old.sh"),
   )
 
-  whole = each(commit, "{git}{rename}")
+  whole = each(commit, "{first_line}{rename}")
   if not whole.contains(right) { return }
 
   text = whole.replace(right, wrong)

@@ -1,4 +1,5 @@
 import patchpick { ParseError, Patch }
+import ./samples { no_newline }
 
 const four = "@@ -1,7 +1,7 @@\n 1\n 2\n 3\n-4\n+four\n 5\n 6\n 7\n"
 const six = "@@ -3,7 +3,7 @@\n 3\n four\n 5\n-6\n+six\n 7\n 8\n 9\n"
@@ -54,7 +55,7 @@ test "a file that turns into a symbolic link is refused" {
   text = "diff --git a/f b/f\ndeleted file mode 100644\nindex 7898192..0000000\n"
     + "--- a/f\n+++ /dev/null\n@@ -1 +0,0 @@\n-a\n"
     + "diff --git a/f b/f\nnew file mode 120000\nindex 0000000..7937c68\n"
-    + "--- /dev/null\n+++ b/f\n@@ -0,0 +1 @@\n+g\n\\ No newline at end of file\n"
+    + "--- /dev/null\n+++ b/f\n@@ -0,0 +1 @@\n+g\n{no_newline}"
   expect Patch.parse_files(text) fails ParseError { line_number: 8, problem: :repeated_file }
 }
 

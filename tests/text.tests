@@ -1,6 +1,7 @@
 import diff
 import patchpick { DoesNotApply, InvalidHunk, ParseError, Patch }
 import ./helpers { Context, Sample, hunk }
+import ./samples { no_newline }
 
 test "hunks are read and written" {
   text = "@@ -0,0 +1 @@\n+x\n@@ -2,2 +3 @@\n b\n-c\n@@ -7 +6,0 @@\n-g\n"
@@ -11,7 +12,7 @@ test "hunks are read and written" {
 }
 
 test "a missing newline is read and written" {
-  text = "@@ -1 +1 @@\n-a\n\\ No newline at end of file\n+b\n\\ No newline at end of file\n"
+  text = "@@ -1 +1 @@\n-a\n{no_newline}+b\n{no_newline}"
   expect Patch.parse(text).hunks == [hunk(0, 0, "-a$ +b$")]
   expect Patch.parse(text).format() == text
 }

@@ -1,9 +1,12 @@
 import patchpick { CannotApply, DoesNotApply, ParseError, Patch, Picker }
 import ./helpers { with_crlf }
+import ./samples {
+  a_to_b, binary, created_empty, deleted_empty, empty_block, git, link, names, new_block, new_hash,
+  no_newline, old_block, old_hash, ones, renamed, submodule, twos,
+}
 
-const git = "diff --git a/x b/x\n"
-const new_empty = "{git}new file mode 100755\nindex 0000000..e69de29\n"
-const deleted_empty = "{git}deleted file mode 100755\nindex e69de29..0000000\n"
+const new_empty = created_empty("x", "100755")
+const old_empty = deleted_empty("x", "100755")
 
 fn expect_to_go_whole(text: Str, undo: Str) {
   var picker = Picker(Patch.parse(text))
@@ -29,45 +32,38 @@ fn expect_to_go_whole(text: Str, undo: Str) {
 
 test "an empty file is created or deleted by one part" {
   hash = each("e69de29", "e69de29bb2d1d6434b8b29ae775ad8c2e48c5391", "473a0f4")
-  (created, deleted) = (new_empty.replace("e69de29", hash), deleted_empty.replace("e69de29", hash))
-  expect Patch.parse(created).file?.whole_change == :empty_file
-  expect_to_go_whole(created, deleted)
-  expect_to_go_whole(deleted, created)
+  (creation, deletion) = (new_empty.replace("e69de29", hash), old_empty.replace("e69de29", hash))
+  expect Patch.parse(creation).file?.whole_change == :empty_file
+  expect_to_go_whole(creation, deletion)
+  expect_to_go_whole(deletion, creation)
 }
 
 test "an empty file's patch applies only to no bytes" {
-  patch = Patch.parse(each(new_empty, deleted_empty))
+  patch = Patch.parse(each(new_empty, old_empty))
   expect patch.apply("") == ""
   expect patch.apply("a\n") fails DoesNotApply { hunk: 0 }
 }
 
 test "a file whose hunks were cut off isn't taken for an empty one" {
-  text = each(new_empty, deleted_empty).replace("e69de29", each("7898192", ""))
+  text = each(new_empty, old_empty).replace("e69de29", each("7898192", ""))
   expect Patch.parse(text) fails ParseError { line_number: 1, .. }
 }
 
 test "a file of lines has no whole change to pick" {
-  var picker = Picker(Patch.parse("{git}--- a/x\n+++ b/x\n@@ -1 +1 @@\n-a\n+b\n"))
+  var picker = Picker(Patch.parse(git + names + a_to_b))
   expect picker.pick_change(:whole_change) fails :no_such_change
 }
 
-const names = "--- a/x\n+++ b/x\n"
-const no_newline = "\\ No newline at end of file\n"
-
-fn link(hashes: Str, before: Str, after: Str) -> Text {
-  "{git}index {hashes} 120000\n{names}@@ -1 +1 @@\n-{before}\n{no_newline}+{after}\n{no_newline}"
-}
-
 test "a link's new target goes whole" {
-  text = link("28c218c..8494ac2", "v1", "v2")
+  text = link("x", "28c218c..8494ac2", "v1", "v2")
   expect Patch.parse(text).file?.whole_change is some(:link(to))
     and to.before == "v1"
     and to.after == "v2"
-  expect_to_go_whole(text, link("8494ac2..28c218c", "v2", "v1"))
+  expect_to_go_whole(text, link("x", "8494ac2..28c218c", "v2", "v1"))
 }
 
 test "a link's contents are its target" {
-  patch = Patch.parse(link("28c218c..8494ac2", "v1", "v2"))
+  patch = Patch.parse(link("x", "28c218c..8494ac2", "v1", "v2"))
   expect patch.apply("v1") == "v2"
   expect patch.apply(each("", "v2", "v1\n")) fails DoesNotApply { hunk: 0 }
 }
@@ -85,8 +81,8 @@ test "a target may have line breaks, if the diff shows all of it" {
 }
 
 test "a part that only moves a link still says that it's a link" {
-  rename = "diff --git a/w b/x\nrename from w\nrename to x\n"
-  retarget = link("28c218c..8494ac2", "v1", "v2")
+  rename = renamed("w", "x")
+  retarget = link("x", "28c218c..8494ac2", "v1", "v2")
   var picker = Picker(Patch.parse(retarget.replace(git, rename).replace("a/x", "a/w")))
   picker.pick_change(:rename)
   parts = picker.parts()
@@ -95,72 +91,61 @@ test "a part that only moves a link still says that it's a link" {
   expect parts.remainder.format() == retarget
 }
 
-fn submodule(before: Str, after: Str) -> Text {
-  "{git}index {before[..7]}..{after[..7]} 160000\n{names}"
-    + "@@ -1 +1 @@\n-Subproject commit {before}\n+Subproject commit {after}\n"
-}
-
-const ones = "1".repeat(40)
-const twos = "2".repeat(40)
-
 test "a submodule's new commit goes whole, and only git can apply it" {
-  patch = Patch.parse(submodule(ones, twos))
+  patch = Patch.parse(submodule("x", ones, twos))
   expect patch.file?.whole_change is some(:submodule(to)) and to.before == ones and to.after == twos
-  expect_to_go_whole(submodule(ones, twos), submodule(twos, ones))
+  expect_to_go_whole(submodule("x", ones, twos), submodule("x", twos, ones))
   expect patch.apply("Subproject commit {ones}\n") fails CannotApply.submodule
 }
 
 test "a submodule's own changes aren't part of its commit" {
-  expect Patch.parse(submodule(ones, "{twos}-dirty")) == Patch.parse(submodule(ones, twos))
+  expect Patch.parse(submodule("x", ones, "{twos}-dirty"))
+    == Patch.parse(submodule("x", ones, twos))
 }
 
 test "a submodule that has no commit is refused" {
-  text = submodule(ones, twos).replace("+Subproject", "+Other")
+  text = submodule("x", ones, twos).replace("+Subproject", "+Other")
   expect Patch.parse(text) fails ParseError { line_number: 1, problem: :bad_link_or_submodule }
 }
 
 test "a mode that git doesn't write is refused" {
-  text = submodule(ones, twos).replace("160000", "040000")
+  text = submodule("x", ones, twos).replace("160000", "040000")
   expect Patch.parse(text) fails ParseError { line_number: 1, problem: :bad_file_header }
 }
 
-// These give the bytes 00 61, and 00 62 62.
-const old_block = "literal 2\nJcmZQb1ONbI0Ac_D\n\n"
-const new_block = "literal 3\nKcmZQbN&)}@DFDR)\n\n"
-const old_hash = "daa8f618e0690a8d31f6b1f9d29a5dee879911c1"
-const new_hash = "304e028dcb4ef002a7af60c52cc832274365948b"
-const binary_header = "{git}index {old_hash}..{new_hash} 100644\n"
-const binary = "{binary_header}GIT binary patch\n{new_block}{old_block}"
+const picture = git + binary
 
 test "a binary file's change goes whole, and only git can apply it" {
-  expect Patch.parse(binary).file?.whole_change is some(:binary(_))
+  expect Patch.parse(picture).file?.whole_change is some(:binary(_))
   expect_to_go_whole(
-    binary,
+    picture,
     "{git}index {new_hash}..{old_hash} 100644\nGIT binary patch\n{old_block}{new_block}",
   )
-  expect Patch.parse(binary).apply([0, 'a']) fails CannotApply.binary
-  expect Patch.parse(with_crlf(binary)).file?.whole_change == Patch.parse(binary).file?.whole_change
+  expect Patch.parse(picture).apply([0, 'a']) fails CannotApply.binary
+  expect Patch.parse(with_crlf(picture)).file?.whole_change
+    == Patch.parse(picture).file?.whole_change
 }
 
 test "a binary file is created or deleted by one part" {
-  (zeros, no_block) = ("0".repeat(40), "literal 0\nHcmV?d00001\n\n")
-  created = "{git}new file mode 100644\nindex {zeros}..{new_hash}\n"
-    + "GIT binary patch\n{new_block}{no_block}"
-  deleted = "{git}deleted file mode 100644\nindex {new_hash}..{zeros}\n"
-    + "GIT binary patch\n{no_block}{new_block}"
-  expect_to_go_whole(created, deleted)
-  expect_to_go_whole(deleted, created)
+  zeros = "0".repeat(40)
+  creation = "{git}new file mode 100644\nindex {zeros}..{new_hash}\n"
+    + "GIT binary patch\n{new_block}{empty_block}"
+  deletion = "{git}deleted file mode 100644\nindex {new_hash}..{zeros}\n"
+    + "GIT binary patch\n{empty_block}{new_block}"
+  expect_to_go_whole(creation, deletion)
+  expect_to_go_whole(deletion, creation)
 }
 
 test "a binary file with no data is refused, and the error says what to do" {
   error = ParseError { line_number: 1, problem: :no_binary_data }
-  expect Patch.parse("{binary_header}Binary files a/x and b/x differ\n") fails error
+  header = "{git}index {old_hash}..{new_hash} 100644\n"
+  expect Patch.parse("{header}Binary files a/x and b/x differ\n") fails error
   expect "{error}".contains("git diff --binary")
 }
 
 test "binary data that stops after any of its lines is refused" {
   line_number = each(3..9)
-  text = binary.bytes.split_inclusive('\n')[..line_number].join("")
+  text = picture.bytes.split_inclusive('\n')[..line_number].join("")
   expect Patch.parse(text) fails ParseError { line_number, problem: :bad_binary_data }
 }
 
@@ -177,12 +162,12 @@ test "damaged binary data is refused at its line" {
     ("literal 3", "literal", 4),
   )
 
-  text = binary.replace(right, wrong) + new_empty.replace("/x", "/y")
+  text = picture.replace(right, wrong) + new_empty.replace("/x", "/y")
   expect Patch.parse_files(text) fails ParseError { line_number, problem: :bad_binary_data }
 }
 
 test "a line of data may hold from 1 to 52 bytes" {
   (letter, size) = each(("A", 5), ("D", 5), ("E", 10), ("Z", 35), ("b", 35), ("c", 40), ("z", 65))
-  text = binary.replace(new_block, "delta 9\n{letter}{"0".repeat(size)}\n\n")
+  text = picture.replace(new_block, "delta 9\n{letter}{"0".repeat(size)}\n\n")
   expect Patch.parse(text).format() == text
 }
