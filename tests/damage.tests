@@ -70,7 +70,8 @@ test "a signature that only looks a little like a hunk is accepted" {
   expect outline(Patch.parse_files(text)) == outline(Patch.parse_files(first))
 }
 
-const mail = [
+// This mail is short, since the tests below damage each of its bytes.
+const three_files = [
   "Subject: Mend\n\n---\n x | 5 ++---\n\n",
   "diff --git a/x b/x\nindex 1234567..89abcde 100644\n--- a/x\n+++ b/x\n",
   "@@ -1,2 +1,2 @@\n-a\n+A\n b\n",
@@ -95,7 +96,7 @@ fn outline(patches: [Patch]) -> List<(Action?, List<FileChange>, List<LineKind>)
 }
 
 test "if any one byte is damaged, the patch is refused or still has every change" {
-  whole = mail.replace("\n", each("\n", "\r\n"))
+  whole = three_files.replace("\n", each("\n", "\r\n"))
   at = each(0..whole.size)
   byte = each("", "x", "1", " ", "@", "-")
   text = "{whole[..at]}{byte}{whole[at + each(0, 1)..]}"
@@ -145,7 +146,7 @@ test "a message may quote a header" {
 }
 
 test "a patch that stops in the middle of any line is refused" {
-  whole = mail.replace("\n", each("\n", "\r\n"))
+  whole = three_files.replace("\n", each("\n", "\r\n"))
   text = whole[..each(1..whole.size)]
   if not text.ends_with("\n") { expect Patch.parse_files(text) fails ParseError { .. } }
 }

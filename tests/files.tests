@@ -20,10 +20,10 @@ test "each part has the header, unless it's empty" {
 
 test "several files are read from a mail" {
   plain = "--- my old\t2027-01-06 09:00:00\n+++ new\t2027-01-06 09:00:01\n"
-  mail = "Subject: Mend\n\n- one\n---\n x | 2 +-\n\n{git}{names}{a_to_b}{plain}{a_to_b}-- \n2.39\n"
-  expect Patch.parse_files(mail).map(patch => patch.format().utf8_lossy())
+  text = "Subject: Mend\n\n- one\n---\n x | 2 +-\n\n{git}{names}{a_to_b}{plain}{a_to_b}-- \n2.39\n"
+  expect Patch.parse_files(text).map(patch => patch.format().utf8_lossy())
     == ["{git}{names}{a_to_b}", "--- my old\t\n+++ new\n{a_to_b}"]
-  expect Patch.parse(mail) fails ParseError { line_number: 13, problem: :several_files }
+  expect Patch.parse(text) fails ParseError { line_number: 13, problem: :several_files }
   expect Patch.parse_files("").is_empty()
   expect Patch.parse_files(a_to_b) == [Patch.parse(a_to_b)]
 }

@@ -1,7 +1,7 @@
 // A notice is a line that diff or git writes in place of a change.
 
 import patchpick { ParseError, Patch, Problem }
-import ./samples { changed, git, mode }
+import ./samples { changed, envelope, git, mail, mode, signature }
 
 const notices: List<Text> = [
   "Submodule sub a20c9b5..b693f0c:",
@@ -51,37 +51,28 @@ test "other lines about files are read past" {
   expect Patch.parse_files(text) == Patch.parse_files(changed("f"))
 }
 
-const envelope = "From e467e9b1ffeb3103a88f92453137b893520a66d4 Mon Sep 17 00:00:00 2001\n"
-const signature = "-- \n2.39.5\n\n"
-
-// One commit, as `git format-patch` writes it.
-fn mail(message: Str, diff: Str) -> Text {
-  "{envelope}From: A <a@example.org>\nSubject: [PATCH] Mend\n\n{message}"
-    + "---\n f | 2 +-\n 1 file changed\n\n{diff}{signature}"
-}
-
 test "a commit message may quote a notice" {
   message = "Submodule sub a20c9b5..b693f0c:\nBinary files a and b differ\n"
   shown = "commit e467e9b\n\n    Mend\n\n    {message.replace(":\n", ":\n    ")}\n{changed("f")}"
-  text = each(mail(message, changed("f")), shown)
+  text = each(mail(changed("f"), message), shown)
   expect Patch.parse_files(text) == Patch.parse_files(changed("f"))
-  expect Patch.parse_files(mail("", changed("g")) + text)
+  expect Patch.parse_files(mail(changed("g")) + text)
     == Patch.parse_files(changed("g") + changed("f"))
 }
 
 test "a message goes on to its --- line, whatever else it has" {
   other = each("", "From now on:\n", "Subject: Another\n", "--\n", "----\n")
-  text = mail("{other}{each(notices)}\n{other}", changed("f"))
+  text = mail(changed("f"), "{other}{each(notices)}\n{other}")
   expect Patch.parse_files(text.replace("\n", each("\n", "\r\n"))).size == 1
 }
 
 test "a mail may start at its subject" {
-  text = mail("{each(notices)}\n", changed("f")).replace(envelope, "")
+  text = mail(changed("f"), "{each(notices)}\n").replace(envelope, "")
   expect Patch.parse_files(text) == Patch.parse_files(changed("f"))
 }
 
 test "a notice counts unless it's between a mail's start and that mail's --- line" {
-  later = mail("", changed("g"))
+  later = mail(changed("g"))
   (above, below) = each(
     ("", "---\n{changed("f")}"),
     ("From now on:\n", "---\n{changed("f")}"),
@@ -99,8 +90,8 @@ test "a notice counts unless it's between a mail's start and that mail's --- lin
 
 test "a mail that leaves out a binary file's data is refused" {
   diff = "diff --git a/p b/p\nindex daa8f61..304e028 100644\nBinary files a/p and b/p differ\n"
-  expect Patch.parse_files(mail("", diff)) fails ParseError {
-    line_number: 9,
+  expect Patch.parse_files(mail(diff)) fails ParseError {
+    line_number: 10,
     problem: :no_binary_data,
   }
 }

@@ -64,3 +64,14 @@ pub fn submodule(path: Str, before: Str, after: Str) -> Text {
   "{git_line(path)}index {before[..7]}..{after[..7]} 160000\n{name_lines(path)}"
     + "@@ -1 +1 @@\n-Subproject commit {before}\n+Subproject commit {after}\n"
 }
+
+pub const envelope = "From e467e9b1ffeb3103a88f92453137b893520a66d4 Mon Sep 17 00:00:00 2001\n"
+pub const signature = "-- \n2.39.5\n\n"
+
+// One commit, as `git format-patch` writes it. With no message, it has nine lines above its diff,
+// and three below it.
+pub fn mail(diff: Str, message: Str = "") -> Text {
+  "{envelope}From: A <a@example.org>\nDate: Wed, 6 Jan 2027 15:37:31 +0000\n"
+    + "Subject: [PATCH] Mend\n\n{message}"
+    + "---\n f | 2 +-\n 1 file changed, 1 insertion(+), 1 deletion(-)\n\n{diff}{signature}"
+}

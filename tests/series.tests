@@ -1,37 +1,31 @@
 import patchpick { ParseError, Patch }
-import ./samples { no_newline }
+import ./samples { changed, mail, no_newline, renamed }
 
 const four = "@@ -1,7 +1,7 @@\n 1\n 2\n 3\n-4\n+four\n 5\n 6\n 7\n"
 const six = "@@ -3,7 +3,7 @@\n 3\n four\n 5\n-6\n+six\n 7\n 8\n 9\n"
 
-// One commit, as `git format-patch` writes it. Its "diff --git" is on line 10 of 25.
-fn mail(name: Str, hunk: Str) -> Text {
-  "From e467e9b1ffeb3103a88f92453137b893520a66d4 Mon Sep 17 00:00:00 2001\n"
-    + "From: A <a@example.org>\nDate: Wed, 6 Jan 2027 15:37:31 +0000\nSubject: [PATCH] Mend\n\n"
-    + "---\n {name} | 2 +-\n 1 file changed, 1 insertion(+), 1 deletion(-)\n\n"
-    + "diff --git a/{name} b/{name}\nindex 0719398..e0376f4 100644\n--- a/{name}\n+++ b/{name}\n"
-    + "{hunk}-- \n2.39.5\n\n"
-}
+// Each of these has 25 lines, and its "diff --git" is on line 10.
+const f_four = mail(changed("f", four))
+const f_six = mail(changed("f", six))
+const g_four = mail(changed("g", four))
 
 test "two commits to one file are refused, but each is accepted by itself" {
-  (first, second) = (mail("f", four), mail("f", six))
-  expect Patch.parse_files(first).size == 1
-  expect Patch.parse_files(second).size == 1
-  expect Patch.parse_files("{first}\n{second}") fails ParseError {
+  expect Patch.parse_files(f_four).size == 1
+  expect Patch.parse_files(f_six).size == 1
+  expect Patch.parse_files("{f_four}\n{f_six}") fails ParseError {
     line_number: 36,
     problem: :repeated_file,
   }
 }
 
 test "Patch.parse doesn't take a file's second patch for another file" {
-  first = mail("f", four)
-  expect Patch.parse("{first}\n{mail("f", six)}") fails ParseError {
+  expect Patch.parse("{f_four}\n{f_six}") fails ParseError {
     line_number: 36,
     problem: :repeated_file,
   }
 
-  other = mail("g", each(six, "@@ damaged\n"))
-  expect Patch.parse("{first}\n{other}") fails ParseError {
+  other = mail(changed("g", each(six, "@@ damaged\n")))
+  expect Patch.parse("{f_four}\n{other}") fails ParseError {
     line_number: 36,
     problem: :several_files,
   }
@@ -43,9 +37,9 @@ test "the error says what to do" {
 }
 
 test "a series is accepted until it comes back to a file" {
-  two = "{mail("f", four)}\n{mail("g", four)}"
-  expect Patch.parse_files(two) == [Patch.parse(mail("f", four)), Patch.parse(mail("g", four))]
-  expect Patch.parse_files("{two}\n{mail("f", six)}") fails ParseError {
+  two = "{f_four}\n{g_four}"
+  expect Patch.parse_files(two) == [Patch.parse(f_four), Patch.parse(g_four)]
+  expect Patch.parse_files("{two}\n{f_six}") fails ParseError {
     line_number: 62,
     problem: :repeated_file,
   }
@@ -59,10 +53,9 @@ test "a file that turns into a symbolic link is refused" {
   expect Patch.parse_files(text) fails ParseError { line_number: 8, problem: :repeated_file }
 }
 
-// Its "diff --git" is on line 4 of 10.
+// This has 16 lines.
 fn renaming_mail(from: Str, to: Str) -> Text {
-  "Subject: [PATCH] Move\n\n---\ndiff --git a/{from} b/{to}\nsimilarity index 100%\n"
-    + "rename from {from}\nrename to {to}\n-- \n2.39.5\n\n"
+  mail(renamed(from, to).replace("rename from", "similarity index 100%\nrename from"))
 }
 
 test "two renames that share a path are refused, but each is accepted by itself" {
@@ -70,21 +63,21 @@ test "two renames that share a path are refused, but each is accepted by itself"
   (first, second) = (renaming_mail("f", "g"), renaming_mail(from, to))
   expect Patch.parse_files(first).size == 1 and Patch.parse_files(second).size == 1
   expect Patch.parse_files(first + second) fails ParseError {
-    line_number: 14,
+    line_number: 26,
     problem: :repeated_file,
   }
 
-  expect Patch.parse(first + second) fails ParseError { line_number: 14, problem: :repeated_file }
+  expect Patch.parse(first + second) fails ParseError { line_number: 26, problem: :repeated_file }
 }
 
 test "a rename is refused beside a change to either of its paths" {
-  (rename, change) = (renaming_mail("f", "g"), mail(each("f", "g"), four))
-  text = each(rename + change, change + rename)
+  (rename, edits) = (renaming_mail("f", "g"), each(f_four, g_four))
+  text = each(rename + edits, edits + rename)
   expect Patch.parse_files(text) fails ParseError { problem: :repeated_file, .. }
 }
 
 test "renames of different files are accepted" {
-  text = renaming_mail("f", "g") + renaming_mail("h", "f/g") + mail("i", four)
+  text = renaming_mail("f", "g") + renaming_mail("h", "f/g") + mail(changed("i", four))
   expect Patch.parse_files(text).size == 3
 }
 
