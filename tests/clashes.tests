@@ -55,6 +55,13 @@ test "a clash is found in a diff of two folders" {
   expect back.parts() fails clash_in_d
 }
 
+// This is what `git diff --no-index --binary v1 second` writes.
+test "a clash is found if the two folders' names differ in length" {
+  var diff = DiffPicker.parse(deleted("v1/d") + created("second/d/x", hunk: "@@ -0,0 +1 @@\n+b\n"))
+  diff.files[1].pick_all()
+  expect diff.parts() fails clash_in_d
+}
+
 test "two folders are recognized whatever the prefixes are, and beside a changed file" {
   (a, b) = each(("a/", "b/"), ("", ""), ("1/", "2/"), ("x/old/", "y/new/"))
   arrival = each(renamed("old/x", "new/d/x"), created("new/d/x"))

@@ -1,6 +1,8 @@
 import patchpick { CannotApply, DiffPicker, Patch }
+import ./helpers { with_crlf }
 import ./samples {
-  a_to_b, binary, created_empty, git, git_line, link, mode, names, ones, renamed, submodule, twos,
+  a_to_b, binary, changed, created_empty, git, git_line, link, mode, name_lines, names, ones,
+  renamed, submodule, twos,
 }
 
 const cur = link("cur", "28c218c..8494ac2", "v1", "v2")
@@ -42,6 +44,13 @@ test "with everything picked, the remainder is an empty text" {
   expect diff.files[2].parts().chosen.apply([0, 'a']) fails CannotApply.binary
 }
 
+test "binary data and a submodule's commits keep their CR LF" {
+  text = with_crlf(git_line("p") + binary + lib)
+  var diff = DiffPicker.parse(text)
+  for edit picker in diff.files { picker.pick_all() }
+  expect diff.parts().chosen == text.replace("a/p b/p", `"a/p" "b/p"`).replace("@@\r\n", "@@\n")
+}
+
 const lines = "--- a/f\n+++ b/g\n@@ -1,3 +1,3 @@\n-a\n+A\n b\n-c\n+C\n"
 
 test "one call picks everything in a file, or takes it all back" {
@@ -69,6 +78,15 @@ test "a plain diff doesn't run into a part that's only a header" {
   diff.files[0].pick_hunk(0)
   expect diff.parts().remainder == "{header}\n diff --git header ends here\n{lines}"
   expect Patch.parse_files(diff.parts().remainder) == diff.files.map(each => each.parts().remainder)
+}
+
+test "an empty file's header is ended too, if the file after it is left out" {
+  (e, g) = (created_empty("e"), name_lines("g") + a_to_b)
+  var diff = DiffPicker.parse(e + changed("f") + g)
+  diff.files[0].pick_all()
+  diff.files[2].pick_all()
+  expect diff.parts().chosen == "{e}\n diff --git header ends here\n{g}"
+  expect diff.parts().remainder == git_line("f") + name_lines("f") + a_to_b
 }
 
 test "after a whole change that has contents, an empty line is enough" {

@@ -59,6 +59,14 @@ test "a part with no hunks quotes the names that a tool would misread" {
   expect Patch.parse(escaped).format() == escaped
 }
 
+// With core.quotepath off, git leaves é as it is, even inside quotes.
+test "names that already have their quotes aren't escaped again" {
+  text = `diff --git "a/é\"x" "b/é\"x"` + "\n{mode}"
+  var picker = Picker(Patch.parse(text))
+  picker.pick_change(:mode)
+  expect picker.parts().chosen.format() == text
+}
+
 test "half of a mode's header is refused" {
   text = "Subject: Mend\n{git}{each("old", "new")} mode 100755\n{each("", lines)}"
   expect Patch.parse(text) fails ParseError { line_number: 2, problem: :half_mode }

@@ -75,6 +75,19 @@ test "quotes go with the path that needs them" {
   expect parts.chosen.file?.rename?.after == "café\""
 }
 
+test "a rename that keeps its hunks spells its path as git does, or plainly" {
+  (path, name) = (`"caf\303\251.sh"`, `"b/caf\303\251.sh"`)
+  text = "diff --git a/old.sh {name}\nrename from old.sh\nrename to {path}\n"
+    + "--- a/old.sh\n+++ {name}\n{two}"
+  var picker = Picker(Patch.parse(text))
+  picker.pick_all()
+  parts = picker.parts()
+  expect parts.chosen.format() == text
+  expect parts.undo.format().contains("\nrename from {path}\n")
+  expect parts.chosen.format(plain_names: true).contains("\nrename to café.sh\n")
+  expect parts.undo.format(plain_names: true).contains("\nrename from café.sh\n")
+}
+
 // With core.quotepath off, git leaves é as it is.
 test "with no hunks or rename to go by, the new name has quotes if the old one does" {
   (above, below) = each((mode, ""), ("", binary))

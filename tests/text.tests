@@ -1,7 +1,7 @@
 import diff
 import patchpick { DoesNotApply, InvalidHunk, ParseError, Patch }
 import ./helpers { Context, Sample, hunk }
-import ./samples { no_newline }
+import ./samples { a_to_b, git_line, name_lines, no_newline }
 
 test "hunks are read and written" {
   text = "@@ -0,0 +1 @@\n+x\n@@ -2,2 +3 @@\n b\n-c\n@@ -7 +6,0 @@\n-g\n"
@@ -112,4 +112,22 @@ test "a message counts from 1" {
   expect "{DoesNotApply { hunk: 1 }}" == "hunk 2 doesn't match the file"
   expect "{ParseError { line_number: 3, problem: :cut_short }}"
     == "line 3: the patch stops in the middle of a line"
+}
+
+fn refusal_of(text: Str) -> Text {
+  _ = Patch.parse(text) catch e { return "{e}" }
+  "none"
+}
+
+test "half of a copy's header is refused as a copy" {
+  expect refusal_of("diff --git a/f b/g\ncopy to g\n")
+    == "line 1: a copy can't be divided, so make the diff without -C"
+}
+
+test "a refusal says what's wrong, and where" {
+  expect refusal_of("hello\n") == "line 1: this isn't a unified diff"
+  expect refusal_of("{git_line("f")}old mode 100644\n")
+    == `line 1: this file has only one of "old mode" and "new mode"`
+  expect refusal_of(name_lines("g") + a_to_b + name_lines("f") + a_to_b)
+    == "line 6: another file starts here, so use Patch.parse_files"
 }
