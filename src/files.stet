@@ -1,8 +1,8 @@
 // What a patch's header says about its file.
 
 import ./hunks { Newline }
-import ./names { as_safe_as, have_deep_prefixes, moved, path_in }
-import ./plain_names { Refusals, refusals_of }
+import ./names { have_deep_prefixes, path_in }
+import ./spelling { Refusals, in_place_of_dev_null, moved, refusals_of }
 
 internal const binary_heading = "GIT binary patch"
 internal const link_mode = "120000"
@@ -195,13 +195,13 @@ fn Index.hash_at(self, stage: Stage) -> List<u8> {
 
 // Each side of a part keeps its prefix, and has the path that the file has by then.
 fn File.old_name_at(self, stage: Stage) -> List<u8> {
-  if @action == :create and stage.exists { return as_safe_as(@old_name, @new_name) }
+  if @action == :create and stage.exists { return in_place_of_dev_null(@old_name, @new_name) }
   rename = @rename else return @old_name
   if stage.is_renamed { moved(@old_name, rename.before, rename.after) } else { @old_name }
 }
 
 fn File.new_name_at(self, stage: Stage) -> List<u8> {
-  if @action == :delete and stage.exists { return as_safe_as(@new_name, @old_name) }
+  if @action == :delete and stage.exists { return in_place_of_dev_null(@new_name, @old_name) }
   rename = @rename else return @new_name
   if stage.is_renamed { @new_name } else { moved(@new_name, rename.after, rename.before) }
 }

@@ -1,10 +1,13 @@
-// How a diff spells a path: after a prefix such as a/, and in quotes if it has unusual bytes.
+// Takes apart a diff's names. A name is a path after a prefix such as a/, and may be in quotes.
+// spelling.stet decides which of a part's names get them.
 
 import ./files { Transition }
 
 // Inside quotes, each of these bytes is written as a backslash and the letter at the same index.
 const escaped_bytes: List<u8> = [7, 8, '\t', '\n', 11, 12, '\r', '"', '\\']
 const escape_letters = "abtnvfr\"\\"
+
+internal fn has_quotes(name: [u8]) -> Bool { name.starts_with("\"") }
 
 // Returns the bytes that a name stands for. Like git, it takes a badly quoted one as it is.
 internal fn unquoted(name: [u8]) -> List<u8> {
@@ -13,7 +16,7 @@ internal fn unquoted(name: [u8]) -> List<u8> {
 
 // Reads the quoted name that a text starts with, and returns its bytes and the index after it.
 internal fn read_quoted(text: [u8]) -> (List<u8>, Size)? {
-  if not text.starts_with("\"") { return none }
+  if not has_quotes(text) { return none }
 
   var bytes = List<u8>(), at = 1
   loop {
@@ -45,12 +48,6 @@ internal fn path_in(name: [u8], other_name: [u8]) -> List<u8> {
   }
 
   if shared == 0 { copy full } else { steps.last_items(shared).join("/") }
-}
-
-// Returns a name or a path as git writes it, which is in quotes only if it needs them.
-internal fn spelled(bytes: [u8]) -> List<u8> {
-  name = quoted(bytes)
-  if name.has('\\') { name } else { copy bytes }
 }
 
 internal fn quoted(bytes: [u8], escapes_non_ascii: Bool = true) -> List<u8> {
@@ -94,21 +91,6 @@ internal fn have_deep_prefixes(rename: Transition, old_name: [u8], new_name: [u8
 }
 
 fn depth_of(name: [u8]) -> Int { name.count(byte => byte == '/') }
-
-// Returns the name that a file has at another path, with the same prefix.
-internal fn moved(name: [u8], path: [u8], new_path: [u8]) -> List<u8> {
-  prefix = prefix_in(name, path) else panic("a rename's names were checked when it was read")
-  full = concat([prefix, new_path])
-
-  // GNU patch would drop a space from the end.
-  if full.ends_with(" ") { quoted(full) } else { spelled(full) }
-}
-
-// Returns the name for a side that the given diff called /dev/null, and so no tool had to read.
-// GNU patch drops a space from the end of a name, unless it has quotes as the other one does.
-internal fn as_safe_as(name: [u8], other_name: [u8]) -> List<u8> {
-  if name.ends_with(" ") and other_name.starts_with("\"") { quoted(name) } else { copy name }
-}
 
 // Separates the two names on a "diff --git" line, either of which may have spaces.
 internal fn split_names(both: [u8], rename: Transition?) -> (List<u8>, List<u8>)? {
