@@ -5,10 +5,10 @@ pub module
 import ./src/diffs
 import ./src/files
 import ./src/hunks
+import ./src/parse_errors
 import ./src/parts
 import ./src/patches
 import ./src/picker
-import ./src/reading
 
 pub type LineKind = hunks.LineKind
 pub type Line = hunks.Line
@@ -24,8 +24,8 @@ pub type Flaw = patches.Flaw
 pub type InvalidHunk = patches.InvalidHunk
 pub type DoesNotApply = patches.DoesNotApply
 pub type CannotApply = patches.CannotApply
-pub type ParseError = reading.ParseError
-pub type Problem = reading.Problem
+pub type ParseError = parse_errors.ParseError
+pub type Problem = parse_errors.Problem
 
 pub type Picker = picker.Picker
 pub type PickError = picker.PickError

@@ -3,9 +3,9 @@
 import ./clashes { find_clash }
 import ./folders { TopFolders }
 import ./names { unquoted }
+import ./parse_errors { ParseError }
 import ./patches { Patch }
 import ./picker { Picker }
-import ./reading { ParseError }
 
 // Has a picker for each of a diff's files, in the diff's order.
 pub data DiffPicker { files: List<Picker> }

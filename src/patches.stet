@@ -11,7 +11,8 @@ import ./meaning {
   are_sound, has_change, is_orderly, is_sound, new_end_of, new_side, sides_join, old_end_of,
   old_side, one_result, patched, turns,
 }
-import ./reading { ParseError }
+import ./parse_errors { ParseError }
+import ./reading
 import ./writing
 
 // No file has this many lines, and stopping here keeps every sum of positions from overflowing.

@@ -2,7 +2,6 @@
 
 part binary_data, git_headers, notices
 
-import time
 import ./context { reaches_end_of_file }
 import ./files {
   Action, File, GitHeader, Index, Transition, WholeChange, binary_heading, commit_prefix, link_mode,
@@ -10,68 +9,12 @@ import ./files {
 }
 import ./hunks { Hunk, Line, LineKind, Newline, has_newline }
 import ./names { are_names_for, split_names, unquoted }
-import ./patches { Flaw, Patch, are_for_different_files }
+import ./parse_errors { ParseError, Problem, error_at }
+import ./patches { Patch, are_for_different_files }
+import ./repeats { SeenNames }
+import ./timestamps { cut_stamp, is_epoch }
 
 const line_endings = ascii_set("\r\n")
-const local_time_size = "1970-01-01 00:00:00".size
-
-pub type Problem =
-  | no_patch
-  | several_files
-  | repeated_file
-  | bad_file_header
-  | copied_file
-  | half_rename
-  | rename_disagrees
-  | half_mode
-  | bad_link_or_submodule
-  | no_binary_data
-  | bad_binary_data
-  | no_submodule_patch
-  | not_regular_files
-  | not_whole_file
-  | bad_hunk_header
-  | wrong_counts
-  | cut_short
-  | unexpected_line
-  | invalid_hunk(Flaw)
-
-// Lines are counted from 1.
-pub data ParseError { line_number: Size, problem: Problem }
-
-ParseError is Shown {
-  fn text(self) -> Text {
-    reason = match @problem {
-      :no_patch => "this isn't a unified diff"
-      :several_files => "another file starts here, so use Patch.parse_files"
-      :repeated_file => "this file already has a patch, so each commit has to be divided by itself"
-      :bad_file_header => "this file header can't be read, or has no hunks"
-      :copied_file => "a copy can't be divided, so make the diff without -C"
-      :half_rename => "this rename lacks its \"rename from\" or its \"rename to\""
-      :rename_disagrees => "this rename's lines disagree with the patch's other names"
-      :half_mode => "this file has only one of \"old mode\" and \"new mode\""
-      :bad_link_or_submodule =>
-        "this doesn't hold all of a link's old and new target, or a submodule's commits"
-      :no_binary_data => "this binary file's data isn't in the diff, so use git diff --binary"
-      :bad_binary_data =>
-        "this binary data is damaged: it lacks a direction or a closing empty line, "
-          + "or has a line of the wrong length"
-      :no_submodule_patch =>
-        "this submodule's change isn't in the diff, so use git diff --submodule=short"
-      :not_regular_files =>
-        "this change to a link or to a file's kind isn't in the diff, so use git diff --binary, "
-          + "with --no-index for two folders"
-      :not_whole_file => "this creates or deletes a file, but doesn't hold all of it"
-      :bad_hunk_header => "this hunk header can't be read"
-      :wrong_counts => "this hunk's counts don't match its lines"
-      :cut_short => "the patch stops in the middle of a line"
-      :unexpected_line => "this line doesn't belong here"
-      :invalid_hunk(flaw) => flaw.description
-    }
-
-    "line {@line_number}: {reason}"
-  }
-}
 
 // `at` is the index of the next line to read.
 type Reader { lines: List<[u8]>, at: Size = 0 }
@@ -120,40 +63,6 @@ internal fn read_patches(text: [u8]) -> List<Patch> fails ParseError {
 
   if patches.is_empty() and not is_blank(text) { fail error_at(0, :no_patch) }
   patches
-}
-
-// The paths are those of renames.
-type SeenNames {
-  old_names: Set<List<u8>> = Set(),
-  new_names: Set<List<u8>> = Set(),
-  old_paths: Set<List<u8>> = Set(),
-  new_paths: Set<List<u8>> = Set(),
-}
-
-spec fn SeenNames.has(self, patch: Patch) -> Bool {
-  patch.file is some(file)
-    and @old_names.has(file.old_name)
-    and @new_names.has(file.new_name)
-    and if file.rename is some(rename) {
-      @old_paths.has(rename.before) and @new_paths.has(rename.after)
-    }
-}
-
-// Returns false if an earlier patch had the same old name or the same new name, or if one rename
-// starts where another ends.
-fn SeenNames.add(edit self, patch: Patch) -> Bool {
-  file = patch.file else panic("it was read with a header")
-  if file.rename is some(rename) {
-    if @new_paths.has(rename.before) or @old_paths.has(rename.after) { return false }
-    @old_paths.add(rename.before)
-    @new_paths.add(rename.after)
-  }
-
-  @old_names.add(file.old_name) and @new_names.add(file.new_name)
-}
-
-fn error_at(index: Size, problem: Problem) -> ParseError {
-  ParseError { line_number: index + 1, problem }
 }
 
 // Returns the next line, or a later one. It's empty past the end of the text.
@@ -240,35 +149,6 @@ fn parse_side(line: [u8]) -> Side {
     name: if name == "/dev/null" { none } else { copy name },
     is_at_epoch: stamp is some(t) and is_epoch(t),
   }
-}
-
-// Separates a name from any timestamp. The tab between them is spaces in a diff that was copied
-// from a terminal.
-fn cut_stamp(field: [u8]) -> ([u8], [u8]?) {
-  if field.has('\t') { return field.cut('\t') }
-  for at in reverse 0..field.size {
-    if field[at] == ' ' and local_time(field[at + 1..]) is not none {
-      return (field[..at].trim_end(), field[at + 1..])
-    }
-  }
-
-  (field, none)
-}
-
-// Reads the date and time that a timestamp starts with, as if they were in UTC.
-fn local_time(stamp: [u8]) -> Moment? {
-  time.parse(concat([(try stamp.slice(0, local_time_size)).replace(" ", "T"), "Z"]))
-}
-
-fn is_epoch(stamp: [u8]) -> Bool {
-  local = local_time(stamp) else return false
-  (fraction, zone) = stamp[local_time_size..].trim_end().cut(' ')
-  if local.seconds() % 60 != 0 or fraction.any(byte => byte is '1'..='9') { return false }
-
-  // At the epoch, a clock shows just its zone's offset. If no zone is given, any real one will do.
-  minutes = local.seconds() / 60
-  offset = zone else return minutes % 15 == 0 and minutes.abs() <= 14 * 60
-  offset.replace(":", "").to_int() == minutes / 60 * 100 + minutes % 60
 }
 
 fn action_of(before: Side, after: Side, hunks: [Hunk]) -> Action? {
