@@ -1,5 +1,4 @@
-// Recognizes the lines that diff and git write in place of a change, and a mail's message, where
-// they're only quoted.
+// Recognizes the lines that diff and git write in place of a change.
 
 part of reading
 
@@ -33,28 +32,4 @@ fn is_kind_notice(text: [u8]) -> Bool {
   if not text.starts_with("File ") { return false }
   rest = text.cut_bytes(" is a ").1 else return false
   (rest.cut_bytes(" while file ").1 else return false).contains(" is a ")
-}
-
-// A mail is known by the line that `git format-patch` puts above it, or else by its subject.
-type MailStart = envelope | subject
-
-fn mail_start_in(line: [u8]) -> MailStart? {
-  if line.starts_with("From ") and line.trim_end().ends_with(" Mon Sep 17 00:00:00 2001") {
-    return :envelope
-  }
-
-  if line.starts_with("Subject:") { :subject } else { none }
-}
-
-// If a mail starts at the next line, returns the index of the "---" that ends its message. A mail
-// may have none, as with `format-patch -p`, and one from its hunks or the next mail won't do.
-fn Reader.end_of_message(self) -> Size? {
-  start = try mail_start_in(@peek())
-  for ahead in 1..@lines.size - @at {
-    line = @peek(ahead)
-    if line.trim_end() == "---" { return @at + ahead }
-    if @is_at_file(ahead) or is_signature_mark(line) or mail_start_in(line) == start { break }
-  }
-
-  none
 }
