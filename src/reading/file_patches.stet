@@ -2,64 +2,88 @@
 
 part of reading
 
+// Damage inside a hunk or binary data is a ParseError that has its own line. Any other problem is
+// the whole patch's, and is given its first line here.
 fn Reader.read_file(edit self) -> Patch fails ParseError {
   start = @at
-  header = @read_git_header() catch problem { fail error_at(start, problem) }
-  if not @is_at_names() { return @read_without_hunks(start, header) }
+  {
+    header = @read_git_header()
+    if header.has_name_lines {
+      @read_with_hunks(header)
+    } else {
+      @read_without_hunks(header, newline_of(@lines[start]))
+    }
+  } catch Problem(problem) {
+    fail error_at(start, problem)
+  }
+}
 
+// Reads the rest of a patch, from its --- and +++ lines.
+fn Reader.read_with_hunks(edit self, header: GitHeader) -> Patch fails Problem | ParseError {
   before = parse_side(@lines[@at])
   after = parse_side(@lines[@at + 1])
   newline = newline_of(@lines[@at + 1])
   @at += 2
-  if not @is_at("@@") { fail error_at(start, :bad_file_header) }
+  if not @is_at("@@") { fail Problem.bad_file_header }
 
   patch = @read_hunks()
-  action = action_of(before, after, patch.hunks) else fail error_at(start, :not_whole_file)
-  if header.file_mode is not none and action == :modify { fail error_at(start, :bad_file_header) }
-  (old_name, new_name) = names_of(before.name, after.name, header.names)
-    else fail error_at(start, naming_problem(header))
-  file = File.of(old_name, new_name, action, header, newline)
-  if not names_agree(file, header) { fail error_at(start, naming_problem(header)) }
-  change = whole_change_in(patch.hunks, header.index) catch problem {
-    fail error_at(start, problem)
-  }
+  action = action_of(before, after, patch.hunks) else fail Problem.not_whole_file
+  if header.file_mode is not none and action == :modify { fail Problem.bad_file_header }
 
-  if change is none { return patch.with_file(file) }
+  file = checked_file(names_of(before.name, after.name, header.names), action, header, newline)
+  change = whole_change_in(patch.hunks, header.index) else return patch.with_file(file)
   Patch.of_file(file.without_hunks(change, header.index))
 }
 
-// Reads the rest of a git patch that has no --- and +++ lines. `start` is its first line.
-fn Reader.read_without_hunks(edit self, start: Size, header: GitHeader) -> Patch fails ParseError {
-  if notice_in(@peek()) == :no_binary_data { fail error_at(start, :no_binary_data) }
+// Reads the rest of a git patch that has no --- and +++ lines.
+fn Reader.read_without_hunks(edit self, header: GitHeader, newline: Newline) -> Patch
+    fails Problem | ParseError {
+  if notice_in(@peek()) == :no_binary_data { fail Problem.no_binary_data }
 
   both = header.names else panic("any other patch starts with --- and +++")
-  (old_name, new_name) =
-    split_names(both, header.rename) else fail error_at(start, naming_problem(header))
-  file = File.of(old_name, new_name, header.action, header, newline_of(@lines[start]))
-  if not names_agree(file, header) { fail error_at(start, naming_problem(header)) }
+  file = checked_file(split_names(both, header.rename), header.action, header, newline)
+  Patch.of_file(file.without_hunks(@read_whole_change(header), header.index))
+}
 
+// Reads what a patch with no hunks does to the contents. That's none for just a rename or a mode.
+fn Reader.read_whole_change(edit self, header: GitHeader) -> WholeChange?
+    fails Problem | ParseError {
   if @read_binary_data() is some(blocks) {
     // git won't apply the data without the hashes to check it by.
-    if header.index is none { fail error_at(start, :bad_file_header) }
-    return Patch.of_file(file.without_hunks(:binary(blocks), header.index))
+    if header.index is none { fail Problem.bad_file_header }
+    return :binary(blocks)
   }
 
-  if @is_at_rest_of_file() { fail error_at(start, :bad_file_header) }
+  if @is_at_rest_of_file() { fail Problem.bad_file_header }
   if header.index is some(index) and is_empty_file(header.action, index.hashes) {
-    return Patch.of_file(file.without_hunks(:empty_file, index))
+    return :empty_file
   }
 
   if header.has_new_contents or (header.rename is none and header.mode_change is none) {
-    fail error_at(start, :bad_file_header)
+    fail Problem.bad_file_header
   }
 
-  Patch.of_file(file.without_hunks(none, header.index))
+  none
 }
 
 // Whether a patch goes on after what was read of its header, perhaps past a damaged line.
 fn Reader.is_at_rest_of_file(self) -> Bool {
   if @is_at("diff --git ") or is_blank(@peek()) { return false }
   @is_at_hunk_line() or field_of(@peek(1)) is not none or @peek(1).starts_with(binary_heading)
+}
+
+// Fails unless the file's old and new name were found, and agree with the rest of its header.
+fn checked_file(
+  take names: (List<u8>, List<u8>)?,
+  action: Action,
+  header: GitHeader,
+  newline: Newline,
+) -> File fails Problem {
+  problem: Problem = if header.rename is none { :bad_file_header } else { :rename_disagrees }
+  (old_name, new_name) = names else fail problem
+  file = File.of(old_name, new_name, action, header, newline)
+  if not names_agree(file, header) { fail problem }
+  file
 }
 
 // Whether all of a patch's lines name the same file, so that its parts will. The hunks after a
@@ -72,10 +96,6 @@ fn names_agree(file: File, header: GitHeader) -> Bool {
 
   rename = file.rename else return true
   are_names_for(rename, file.old_name, file.new_name)
-}
-
-fn naming_problem(header: GitHeader) -> Problem {
-  if header.rename is none { :bad_file_header } else { :rename_disagrees }
 }
 
 fn newline_of(line: [u8]) -> Newline {
