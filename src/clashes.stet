@@ -5,7 +5,7 @@ internal spec fn is_inside(inner: [u8], outer: [u8]) -> Bool {
 }
 
 // Returns the index of a name, and that of another which is inside a folder of that name.
-internal fn find_clash(names: [List<u8>]) -> (Size, Size)? {
+internal fn find_clash(names: [[u8]]) -> (Size, Size)? {
   claim if result is some((outer, inner)) {
     outer < names.size and inner < names.size and is_inside(names[inner], names[outer])
   } else {
@@ -14,7 +14,7 @@ internal fn find_clash(names: [List<u8>]) -> (Size, Size)? {
     }
   }
 
-  var indexes = Map<List<u8>, Size>(), sizes = Set<Int>()
+  var indexes = Map<[u8], Size>(), sizes = Set<Int>()
   for i, name in names {
     invariant every earlier in names[..i] { indexes.has(earlier) and sizes.has(earlier.size) }
     invariant every key, index in indexes { index < names.size and names[index] == key }

@@ -1,9 +1,11 @@
 // Divides a diff of any number of files.
 
 import ./clashes { find_clash }
-import ./folders { TopFolders }
+import ./files { File }
+import ./folders { Prefixes }
 import ./names { unquoted }
 import ./parse_errors { ParseError }
+import ./parts { Parts }
 import ./patches { Patch }
 import ./picker { Picker }
 
@@ -34,55 +36,77 @@ pub fn DiffPicker.parse(text: [u8]) -> DiffPicker fails ParseError {
 pub fn DiffPicker.parts(self, context: Size? = none, plain_names: Bool = false) -> DiffParts
     fails PathClash {
   var chosen = DiffWriter {}, remainder = DiffWriter {}, undo = DiffWriter {}
-  var names = List<List<u8>>(), paths = List<List<u8>>(), paths_in_top = List<List<u8>>()
-  top_folders = TopFolders.of(@files)
+  var middle = List<MiddleFile>()
   for picker in @files {
     parts = picker.parts(context)
     chosen.add(parts.chosen, plain_names)
     remainder.add(parts.remainder, plain_names)
     undo.add(parts.undo, plain_names)
-
-    // Only a rename shows where a prefix ends, so the old names are compared, and not the paths.
-    if parts.remainder.file is some(file) and parts.has_file_in_middle() {
-      names.push(unquoted(file.old_name))
-      paths.push(file.old_path())
-      if top_folders is some(top) and picker.whole.file is some(given) {
-        paths_in_top.push(top.path_of(given, parts.chosen.has(:rename)))
-      }
-    }
+    if MiddleFile.of(picker.whole, parts) is some(file) { middle.push(file) }
   }
 
-  refuse_clash(names, paths)
-  refuse_clash(paths_in_top, paths_in_top)
+  if (clash_by_name(middle) else clash_in_top_folders(middle, @files)) is some(clash) { fail clash }
   DiffParts { chosen: chosen.text, remainder: remainder.text, undo: undo.text }
 }
 
-// `paths` has what the error calls each name.
-fn refuse_clash(names: [List<u8>], paths: [List<u8>]) fails PathClash {
-  (outer, inner) = find_clash(names) else return
-  fail PathClash { path: paths[outer], inner_path: paths[inner] }
+// A file that exists after the chosen part, and before the remainder. `given` is its header in the
+// whole diff. Its name and path are those that the remainder starts from, without quotes.
+type MiddleFile { given: read File, is_renamed: Bool, name: List<u8>, path: List<u8> }
+
+fn MiddleFile.of(whole: Patch, parts: Parts) -> MiddleFile? {
+  from whole
+
+  if not parts.has_file_in_middle() { return none }
+  file = try parts.remainder.file
+  MiddleFile {
+    given: try whole.file,
+    is_renamed: parts.chosen.has(:rename),
+    name: unquoted(file.old_name),
+    path: file.old_path(),
+  }
 }
 
-// GNU patch reads a git header on to the next hunk or "diff --git" line, even an indented one. git
-// and this package take an indented line for a message. No tool can take three words for two names.
+// Only a rename shows where a prefix ends, so this compares the names, and not the paths.
+fn clash_by_name(middle: [MiddleFile]) -> PathClash? {
+  (outer, inner) = try find_clash(middle.map(file => file.name[..]))
+  PathClash { path: middle[outer].path, inner_path: middle[inner].path }
+}
+
+// If the diff may compare two folders, this compares the files' paths inside them.
+fn clash_in_top_folders(middle: [MiddleFile], pickers: [Picker]) -> PathClash? {
+  prefixes = try Prefixes.with_top_folders(pickers)
+  paths = middle.map(file => prefixes.path_of(file.given, file.is_renamed))
+  (outer, inner) = try find_clash(paths.map(path => path[..]))
+  PathClash { path: paths[outer], inner_path: paths[inner] }
+}
+
+// GNU patch takes a git header to go on until a hunk or a "diff --git" line, even an indented one.
+// So this line ends the header for GNU patch, while git and this package skip it as a message.
+// Three words follow "--git", where a real line has two names, so that they aren't read as files.
 const end_of_header = " diff --git header ends here\n"
 
-type DiffWriter {
-  text: List<u8> = [],
-  ends_without_hunks: Bool = false,
-  ends_in_header: Bool = false,
+// What a patch ends with, and what has to come between that and a diff that isn't git's. That
+// diff's --- and +++ would otherwise be read as the rest of the git header above them.
+table Ending   | separator: Str {
+  hunk         | ""
+  whole_change | "\n"
+  header       | "\n{end_of_header}"
 }
+
+fn Ending.of(patch: Patch) -> Ending {
+  if not patch.hunks.is_empty() { return :hunk }
+  match patch.file?.whole_change {
+    none | some(:empty_file) => :header
+    some(:binary(_) | :link(_) | :submodule(_)) => :whole_change
+  }
+}
+
+// Joins patches into one text. An empty text needs no separator, like one that ends with a hunk.
+type DiffWriter { text: List<u8> = [], ending: Ending = :hunk }
 
 fn DiffWriter.add(edit self, patch: Patch, plain_names: Bool) {
   if patch.is_empty() { return }
-
-  // A plain diff's --- and +++ would otherwise be read as the rest of the git header above them.
-  if @ends_without_hunks and patch.file?.is_git != true {
-    @text.push('\n')
-    if @ends_in_header { @text.extend(end_of_header) }
-  }
-
+  if patch.file?.is_git != true { @text.extend(@ending.separator) }
   @text.append(patch.format(plain_names))
-  @ends_without_hunks = patch.hunks.is_empty()
-  @ends_in_header = @ends_without_hunks and patch.file?.whole_change is none | some(:empty_file)
+  @ending = Ending.of(patch)
 }

@@ -1,17 +1,17 @@
 // Recognizes a diff that may compare two folders, as `git diff --no-index old new` does. It's
 // applied inside one of them, so old/f and new/f are then one path.
 
-import ./files { File, Transition }
+import ./files { File }
 import ./names { prefix_in, unquoted }
 import ./picker { Picker }
 
-// What the old names and the new ones start with, such as a/old/ and b/new/.
-internal type TopFolders { before: List<u8>, after: List<u8> }
+// What a diff's old names and its new ones start with, such as a/ and b/, or a/old/ and b/new/.
+internal type Prefixes { before: List<u8>, after: List<u8> }
 
-// Returns none unless the files that exist before the diff are all under one top folder, and so are
-// those that exist after it.
-internal fn TopFolders.of(pickers: [Picker]) -> TopFolders? {
-  prefixes = try prefixes_of(pickers)
+// Returns the diff's prefixes, each with its top folder. That's none unless the files that exist
+// before the diff are all under one top folder, and so are those that exist after it.
+internal fn Prefixes.with_top_folders(pickers: [Picker]) -> Prefixes? {
+  prefixes = try Prefixes.of(pickers)
   var old_names = List<List<u8>>(), new_names = List<List<u8>>()
   for picker in pickers {
     file = picker.whole.file else continue
@@ -19,14 +19,14 @@ internal fn TopFolders.of(pickers: [Picker]) -> TopFolders? {
     if file.action != :delete { new_names.push(unquoted(file.new_name)) }
   }
 
-  TopFolders {
+  Prefixes {
     before: try shared_top(old_names, prefixes.before),
     after: try shared_top(new_names, prefixes.after),
   }
 }
 
-// Returns where one of the diff's files is inside its top folder, while it exists.
-internal fn TopFolders.path_of(self, file: File, is_renamed: Bool) -> List<u8> {
+// Returns what follows the prefix in the name that one of the diff's files has, while it exists.
+internal fn Prefixes.path_of(self, file: File, is_renamed: Bool) -> List<u8> {
   if is_renamed or file.action == :create {
     copy unquoted(file.new_name)[@after.size..]
   } else {
@@ -36,11 +36,11 @@ internal fn TopFolders.path_of(self, file: File, is_renamed: Bool) -> List<u8> {
 
 // A rename shows where the prefixes end, and failing that, a new or deleted file does. Any other
 // file's names may differ in their top folders too.
-fn prefixes_of(pickers: [Picker]) -> Transition? {
+fn Prefixes.of(pickers: [Picker]) -> Prefixes? {
   at = try (pickers.find_where(picker => picker.whole.has(:rename))
     else pickers.find_where(picker => picker.whole.file?.action is some(:create | :delete)))
   file = try pickers[at].whole.file
-  Transition {
+  Prefixes {
     before: try prefix_in(file.old_name, file.old_path()),
     after: try prefix_in(file.new_name, file.new_path()),
   }
