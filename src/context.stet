@@ -40,9 +40,29 @@ fn context_after(hunk: Hunk) -> Size {
   hunk.lines.size - 1 - last
 }
 
+// A bare ending is a run of removed lines that ends a hunk, and whose last line has no newline.
+// This says whether the lines from `start` on are one.
+fn is_bare_ending(lines: [Line], start: Size) -> Bool {
+  start < lines.size
+    and not has_newline(lines[lines.size - 1].text)
+    and lines[start..].all(line => line.kind == :removed)
+}
+
+// Given just a bare ending, git looks for it a line too early, where it takes "x\n" for "x" and
+// removes the wrong line. So a piece whose changes are one gets a line of context above them.
+fn least_context_above(lines: [Line], first_change: Size) -> Size {
+  if is_bare_ending(lines, first_change) { 1 } else { 0 }
+}
+
+// GNU patch only applies a hunk with less context below it than above it at the end of a file. So
+// anywhere else, a piece gets just as much above as it has below.
+fn even_context_above(context: Size, below: Size, ends_file: Bool) -> Size {
+  if ends_file { context } else { below }
+}
+
 // Leaves at most `context` lines around each change. Changes stay in one hunk if their context
 // would overlap or touch, and a hunk with no changes disappears. `ends_file` says whether the file
-// ends where the last hunk does. A bare ending gets a line even if `context` is 0.
+// ends where the last hunk does. A bare ending gets its line even if `context` is 0.
 internal fn trimmed(hunks: [Hunk], context: Size, ends_file: Bool) -> List<Hunk> {
   claim if is_orderly(hunks) { is_orderly(result) }
   claim if are_sound(hunks) { are_sound(result) }
@@ -117,11 +137,14 @@ fn pieces_of(hunk: Hunk, context: Size, ends_file: Bool) -> List<Hunk> {
       return pieces
     }
 
-    // GNU patch only applies a hunk with less context after it than before it at the end of a file.
     changes_end = end_of_changes(hunk.lines, first, context)
     end = min(changes_end + context, hunk.lines.size)
-    above = if ends_file { context } else { end - changes_end }
-    start = max(first - if is_bare_ending(hunk.lines, first) { max(above, 1) } else { above }, done)
+    above = max(
+      even_context_above(context, end - changes_end, ends_file),
+      least_context_above(hunk.lines, first),
+    )
+
+    start = max(first - above, done)
     piece = Hunk {
       old_offset: old_end + (start - done),
       new_offset: new_end + (start - done),
@@ -148,18 +171,12 @@ fn end_of_changes(lines: [Line], first: Size, context: Size) -> Size {
   loop {
     next = next_change(lines, end)
     gap = next - end
+
+    // Changes stay together if their context would touch, and that includes a bare ending's line.
     is_joined = gap <= 2 * context or (gap == 1 and is_bare_ending(lines, next))
     if next == lines.size or not is_joined { return end }
     end = next + 1
   }
-}
-
-// Whether the lines from `start` on are all removed, and the last has no newline. Given just those,
-// git looks for them a line too early, where it takes "x\n" for "x" and removes the wrong line.
-fn is_bare_ending(lines: [Line], start: Size) -> Bool {
-  start < lines.size
-    and not has_newline(lines[lines.size - 1].text)
-    and lines[start..].all(line => line.kind == :removed)
 }
 
 // Returns the index of the first change from `start` on, or the number of lines if there's none.
