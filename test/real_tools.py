@@ -123,7 +123,7 @@ def check(folder, driver, seed, before, after, context, wanted, style, names="us
     top, strip = (folder, "-p0") if style == "for -p0" else (work, "-p1")
     given = make_diff(folder, before, after, context, style)
     (folder / "given.patch").write_bytes(given)
-    run(folder, driver, str(seed), str(context), str(wanted), names)
+    run(folder, driver, str(wanted), names, str(seed), str(context))
     lacks_context = 0 in (context, wanted)
     if names == "plain":
         assert not any(b"\\303" in (folder / f"{part}.patch").read_bytes() for part in PARTS)
@@ -167,12 +167,12 @@ def check_many_files(folder, driver):
     patches = [b"--- a/%05d\n+++ b/%05d\n@@ -1 +1,2 @@\n a\n+b\n" % (i, i) for i in range(50_000)]
     folder.mkdir()
     (folder / "given.patch").write_bytes(b"".join(patches))
-    run(folder, driver, "0", "3", "same", "usual")
+    run(folder, driver, "same", "usual", "0", "3")
     parts = (folder / "chosen.patch").read_bytes() + (folder / "remainder.patch").read_bytes()
     assert sorted(re.split(rb"(?=--- )", parts)[1:]) == patches
 
     (folder / "given.patch").write_bytes(b"".join(patches) + patches[0])
-    said = run(folder, driver, "0", "3", "same", "usual", codes=(1,))
+    said = run(folder, driver, "same", "usual", "0", "3", codes=(1,))
     assert b"line 250001: this file already has a patch" in said, said
     shutil.rmtree(folder)
 

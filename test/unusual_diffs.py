@@ -257,7 +257,7 @@ def main():
     with tempfile.TemporaryDirectory() as temporary:
         folder = Path(temporary)
         ENV["GIT_CEILING_DIRECTORIES"] = temporary
-        subprocess.run(["stet", "build", "test/commit_driver/main.stet", "-o", folder / "driver"], check=True)
+        subprocess.run(["stet", "build", "test/driver/main.stet", "-o", folder / "driver"], check=True)
         run(folder, "git", "init", "-q", "repo")
         check_commit_with_two_folders(folder)
         check_alike_lines(folder)

@@ -70,7 +70,7 @@ class Commit:
     def __init__(self, folder, before, after, prefixes=("a/", "b/"), context=3, quotes=True):
         self.folder, self.repo, self.work = folder, folder / "repo", folder / "work"
         self.before, self.after, self.context = before, after, context
-        self.edited = {path: (mode, contents.replace(b"draft", b"final"))
+        self.edited = {path: (mode, contents.replace(b"draft", b"a"))
                        for path, (mode, contents) in after.items()}
         self.start, self.end, self.goal = (store(self.repo, t) for t in (before, after, self.edited))
         (folder / "given.patch").write_bytes(run(
@@ -284,7 +284,7 @@ def main():
     with tempfile.TemporaryDirectory() as temporary:
         folder = Path(temporary)
         ENV["GIT_CEILING_DIRECTORIES"] = temporary
-        subprocess.run(["stet", "build", "test/commit_driver/main.stet", "-o", folder / "driver"], check=True)
+        subprocess.run(["stet", "build", "test/driver/main.stet", "-o", folder / "driver"], check=True)
         run(folder, "git", "init", "-q", "repo")
         for names in ("old.sh", "new.sh"), ("a b", "my café"), ("my café", "a b"):
             for prefixes in ("a/", "b/"), ("", ""), ("x/old/", "y/new/"):
