@@ -1,35 +1,16 @@
 #!/usr/bin/env python3
 """Divides kinds of diff that the other two scripts seldom or never make, and applies the parts with
-the tools that get the diff itself right. A tree is as it is in whole_commits.py."""
+the tools that get the diff itself right."""
 
 import itertools
 import os
 import random
 import re
-import shutil
-import subprocess
-import tempfile
 from pathlib import Path
 
-from whole_commits import (ENV, LINK, PLAIN, SUBMODULE, TOOL, Commit, divide, has_clash, pick_at_random,
-                           read_tree, run, store, write_tree)
-
-GIT = ["git", "apply", "--whitespace=nowarn"]
-PATCH = ["patch", "-p1", "--force", "--fuzz=0", "--binary", "-i"]
-
-
-def apply(folder, tool, part):
-    path = folder / f"{part}.patch"
-    if path.stat().st_size > 0:
-        run(folder / "work", *tool, path)
-    return read_tree(folder / "work")
-
-
-def check_parts(folder, tool, before, middle, after):
-    write_tree(folder / "work", before)
-    for part, wanted in ("chosen", middle), ("undo", before), ("chosen", middle), ("remainder", after):
-        got = apply(folder, tool, part)
-        assert got == wanted, (tool, part, sorted(got.items() ^ wanted.items())[:4])
+from support.diffs import Commit, Diff
+from support.running import divide, run, run_script, seeds
+from support.trees import LINK, PLAIN, SUBMODULE, TOOL, commit_tree, has_clash, pick_at_random, store, write_tree
 
 
 def random_tree(rng):
@@ -45,11 +26,11 @@ def check_two_folders(folder, before, after, renames):
     """Each way to pick files from `git diff --no-index` works, or needs a file inside another."""
     write_tree(folder / "old", before)
     write_tree(folder / "new", after)
-    diff = ["git", "diff", "--no-index", "--binary", renames]
-    (folder / "given.patch").write_bytes(run(folder, *diff, "old", "new", codes=(0, 1)))
+    command = ["git", "diff", "--no-index", "--binary", renames]
+    diff = Diff(folder, run(folder, *command, "old", "new", codes=(0, 1)), before, after, ["git"], strip=2)
 
     # Each move has a file's old path and its new one. The tree on one side may not have it.
-    listing = run(folder, *diff, "--name-status", "-z", "old", "new", codes=(0, 1))
+    listing = run(folder, *command, "--name-status", "-z", "old", "new", codes=(0, 1))
     fields = iter(field.partition("/")[2] or field for field in listing.decode().split("\0")[:-1])
     moves = [(None if status == "A" else path,
               None if status == "D" else next(fields) if status.startswith("R") else path)
@@ -65,8 +46,7 @@ def check_two_folders(folder, before, after, renames):
             assert any(f"both {outer} and {inner} to" in said for outer in middle for inner in middle
                        if inner.startswith(outer + "/")), said
         else:
-            divide(folder, picks)
-            check_parts(folder, GIT + ["-p2"], before, middle, after)
+            diff.check(picks, middle)
 
 
 def check_commit_with_two_folders(folder):
@@ -98,19 +78,16 @@ def check_alike_lines(folder):
             given.append(f"--- a/{name}\n+++ b/{name}\n".encode() + hunk)
             picks.append(" ".join(itertools.compress(changed, flags)))
             before[name], after[name] = (PLAIN, old), (PLAIN, new)
-    (folder / "given.patch").write_bytes(b"".join(given))
+    diff = Diff(folder, b"".join(given), before, after)
 
     # The amount of context mustn't change what the chosen patch does.
     divide(folder, picks)
-    write_tree(folder / "work", before)
-    middle = apply(folder, GIT, "chosen")
-    divide(folder, picks, context=0)
-    for tool in GIT + ["--unidiff-zero"], PATCH:
-        check_parts(folder, tool, before, middle, after)
+    diff.start_over("git")
+    diff.check(picks, diff.apply("git", "chosen"), context=0)
 
 
-def write_mixed_diff(folder, sections):
-    """Each section is a kind of diff, and the trees before and after it. Returns the whole trees."""
+def mixed_diff(folder, sections):
+    """Each section is a kind of diff, and the trees before and after it."""
     given, before, after = b"", {}, {}
     for kind, old, new in sections:
         if kind == "git":
@@ -122,8 +99,7 @@ def write_mixed_diff(folder, sections):
             given += run(folder, "diff", "-ruN", "a", "b", codes=(1,))
         before.update(old)
         after.update(new)
-    (folder / "given.patch").write_bytes(given)
-    return before, after
+    return Diff(folder, given, before, after)
 
 
 def check_header_before_plain_diff(folder):
@@ -134,10 +110,7 @@ def check_header_before_plain_diff(folder):
         ("mode", {"f": (PLAIN, b"a\n")}, {"f": (TOOL, b"a\n")}, {"f": (TOOL, b"b\n")}),
         ("rename", {"f": (PLAIN, nine)}, {"h": (PLAIN, nine)}, {"h": (PLAIN, nine + b"10\n")}),
     ]:
-        before, after = write_mixed_diff(folder, [("git", old, new), g])
-        divide(folder, [pick, "all"])
-        for tool in GIT, PATCH:
-            check_parts(folder, tool, before, {**middle, **g[2]}, after)
+        mixed_diff(folder, [("git", old, new), g]).check([pick, "all"], {**middle, **g[2]})
 
 
 def random_section(rng, number):
@@ -157,23 +130,13 @@ def random_section(rng, number):
 def check_mixed_diff(folder, rng):
     """Whatever kinds of diff follow each other, each file gets just what was picked for it."""
     files = [random_section(rng, number) for number in range(4)]
-    before, after = write_mixed_diff(folder, [
+    diff = mixed_diff(folder, [
         (kind, {old: was} if was else {}, {new: now} if now else {}) for kind, old, new, was, now in files])
-    tools = [tool for tool in (GIT, PATCH) if is_right_for_given(folder, tool, before, after)]
+    diff.drop_tools_that_get_it_wrong()
     for names in "usual", "plain":
         picks, paths, entries = zip(*(pick_at_random(rng, *file[1:]) for file in files))
-        divide(folder, picks, names=names)
         middle = {path: entry for path, entry in zip(paths, entries) if entry}
-        for tool in tools:
-            check_parts(folder, tool, before, middle, after)
-
-
-def is_right_for_given(folder, tool, before, after):
-    write_tree(folder / "work", before)
-    try:
-        return apply(folder, tool, "given") == after
-    except AssertionError:
-        return False
+        diff.check(picks, middle, names=names)
 
 
 def check_nothing_is_lost(folder, given, name):
@@ -203,22 +166,17 @@ def check_kinds_of_file(folder):
 
 def check_submodules(folder):
     """A submodule moves in each way, and git shows that in each way, alone or beside a file."""
-    def commit(repo, tree, message, *parents):
-        return run(repo, "git", "-c", "user.name=A", "-c", "user.email=a@example.org", "commit-tree",
-                   store(repo, tree), *(word for parent in parents for word in (b"-p", parent)),
-                   given=message).strip()
-
     repo, sub = folder / "repo", folder / "repo" / "my sub"
     run(repo, "git", "init", "-q", sub)
-    root = commit(sub, {"x": (PLAIN, b"0\n")}, b"Root")
-    left, right = (commit(sub, {"x": (PLAIN, word)}, word, root) for word in (b"1\n", b"2\n"))
+    root = commit_tree(sub, {"x": (PLAIN, b"0\n")}, b"Root")
+    left, right = (commit_tree(sub, {"x": (PLAIN, word)}, word, root) for word in (b"1\n", b"2\n"))
     moves = [(root, left), (left, root), (left, right), (None, left), (left, None), (root, b"1" * 40)]
     for move, has_file in itertools.product(moves, [False, True]):
         old, new = ({**({"my sub": (SUBMODULE, at)} if at else {}), "f": (PLAIN, text * has_file)}
                     for at, text in zip(move, (b"a\n", b"b\n")))
-        first = commit(repo, old, b"First")
-        second = commit(repo, new, b"Second", first)
-        third = commit(repo, {**new, "g": (PLAIN, b"c\n")}, b"Third", second)
+        first = commit_tree(repo, old, b"First")
+        second = commit_tree(repo, new, b"Second", first)
+        third = commit_tree(repo, {**new, "g": (PLAIN, b"c\n")}, b"Third", second)
         mails = ["format-patch", "--stdout", "--no-signature"]
         later = run(repo, "git", *mails, "-1", third)
         for style, command in itertools.product(["short", "log", "diff"], [["show"], mails, mails + ["-p"]]):
@@ -227,7 +185,7 @@ def check_submodules(folder):
 
         # The same lines are harmless in a message.
         quote = run(repo, "git", "diff", "--submodule=log", first, second, "--", "my sub")
-        quoting = commit(repo, {**new, "g": (PLAIN, b"c\n")}, b"Third\n\n" + quote, second)
+        quoting = commit_tree(repo, {**new, "g": (PLAIN, b"c\n")}, b"Third\n\n" + quote, second)
         for command in ["show"], mails:
             (folder / "given.patch").write_bytes(run(repo, "git", *command, "-1", quoting))
             divide(folder, ["all"])
@@ -249,33 +207,23 @@ def check_spellings(folder, paths, prefixes, quotes):
         commit.check([" ".join(itertools.compress(["rename", "mode", "contents"], flags))] * 2, state(*flags))
 
 
-def main():
-    if not all(shutil.which(tool) for tool in ["git", "diff", "patch"]):
-        Path(os.environ["SKIP_FILE"]).write_text("this needs git, diff and patch")
-        return
-
-    with tempfile.TemporaryDirectory() as temporary:
-        folder = Path(temporary)
-        ENV["GIT_CEILING_DIRECTORIES"] = temporary
-        subprocess.run(["stet", "build", "test/driver/main.stet", "-o", folder / "driver"], check=True)
-        run(folder, "git", "init", "-q", "repo")
-        check_commit_with_two_folders(folder)
-        check_alike_lines(folder)
-        check_header_before_plain_diff(folder)
-        check_kinds_of_file(folder)
-        check_submodules(folder)
-        for paths, prefixes, quotes in itertools.product(
-                [("f", "g"), ("f", "é"), ("é", "f"), ("é", "ü")],
-                [("a/", "b/"), ("é/", "b/"), ("a/", "é/")], [False, True]):
-            check_spellings(folder, paths, prefixes, quotes)
-        flat, nested = {"d": (PLAIN, b"d\n"), "x": (PLAIN, b"x\n")}, {"d/x": (PLAIN, b"x\n")}
-        check_two_folders(folder, flat, nested, "-M")
-        check_two_folders(folder, nested, flat, "-M")
-        for seed in range(60):
-            print("seed", seed, flush=True)
-            rng = random.Random(seed)
-            check_two_folders(folder, random_tree(rng), random_tree(rng), rng.choice(["-M", "-M", "--no-renames"]))
-            check_mixed_diff(folder, random.Random(seed))
+def main(folder):
+    check_commit_with_two_folders(folder)
+    check_alike_lines(folder)
+    check_header_before_plain_diff(folder)
+    check_kinds_of_file(folder)
+    check_submodules(folder)
+    for paths, prefixes, quotes in itertools.product(
+            [("f", "g"), ("f", "é"), ("é", "f"), ("é", "ü")],
+            [("a/", "b/"), ("é/", "b/"), ("a/", "é/")], [False, True]):
+        check_spellings(folder, paths, prefixes, quotes)
+    flat, nested = {"d": (PLAIN, b"d\n"), "x": (PLAIN, b"x\n")}, {"d/x": (PLAIN, b"x\n")}
+    check_two_folders(folder, flat, nested, "-M")
+    check_two_folders(folder, nested, flat, "-M")
+    for seed in seeds(60):
+        rng = random.Random(seed)
+        check_two_folders(folder, random_tree(rng), random_tree(rng), rng.choice(["-M", "-M", "--no-renames"]))
+        check_mixed_diff(folder, random.Random(seed))
 
 
-main()
+run_script(main)

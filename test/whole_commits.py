@@ -1,138 +1,18 @@
 #!/usr/bin/env python3
 """Divides commits that have renames, modes and whole changes, and applies the parts with git and
-GNU patch. A tree maps each path to its mode and its bytes."""
+GNU patch."""
 
 import itertools
-import os
 import random
-import shutil
-import subprocess
-import sys
-import tempfile
-from pathlib import Path
 
-PLAIN, TOOL, LINK, SUBMODULE = "100644", "100755", "120000", "160000"
+from support.diffs import Commit
+from support.running import divide, read_parts, run_script, seeds
+from support.trees import LINK, PLAIN, SUBMODULE, TOOL, has_clash, pick_at_random
+
 PATHS = ["f", "a b", "my café", 'say "x"\t\\', "d", "d/x", "d/x/y z", "b/f", "a b/é", "end "]
 AWKWARD_PATHS = ["é", "my é", "a b", "é ", "é\tx", "é\nx", "é\r", "é\fx", 'é"x', "é\\n",
                  "é /x", 'é "b/é"', 'é "']
 PREFIXES = [("a/", "b/"), ("a/", "b/"), ("", ""), ("before/", "w/"), ("x/old/", "my é/new/")]
-ENV = {**os.environ, "GIT_CONFIG_GLOBAL": os.devnull, "GIT_CONFIG_NOSYSTEM": "1", "LC_ALL": "C"}
-
-
-def run(folder, *command, given=b"", codes=(0,)):
-    done = subprocess.run(command, cwd=folder, env=ENV, input=given,
-                          stdout=subprocess.PIPE, stderr=subprocess.STDOUT)
-    assert done.returncode in codes, (command, done.stdout)
-    return done.stdout
-
-
-def store(repo, tree):
-    """Returns git's name for a tree."""
-    script = [b"commit refs/heads/t\ncommitter A <a@example.org> 0 +0000\ndata 0\n"]
-    for path, (mode, contents) in tree.items():
-        name = b'"%s"' % b"".join(b"\\%03o" % byte for byte in path.encode())
-        script.append(b"M 160000 %s %s\n" % (contents, name) if mode == SUBMODULE else
-                      b"M %s inline %s\ndata %d\n%s\n" % (mode.encode(), name, len(contents), contents))
-    said = run(repo, "git", "fast-import", "--quiet", "--force", given=b"".join(script) + b'ls ""\n')
-    return said.split()[2].decode()
-
-
-def write_tree(folder, tree):
-    shutil.rmtree(folder, ignore_errors=True)
-    folder.mkdir()
-    for name, (mode, contents) in tree.items():
-        path = folder / name
-        path.parent.mkdir(parents=True, exist_ok=True)
-        if mode == LINK:
-            path.symlink_to(contents.decode())
-        else:
-            path.write_bytes(contents)
-            path.chmod(int(mode[3:], 8))
-
-
-def read_tree(folder):
-    def entry(path):
-        if path.is_symlink():
-            return LINK, os.readlink(path).encode()
-        return TOOL if path.stat().st_mode & 0o100 else PLAIN, path.read_bytes()
-
-    return {str(path.relative_to(folder)): entry(path)
-            for path in folder.rglob("*") if path.is_symlink() or path.is_file()}
-
-
-def has_clash(paths):
-    return any(inner.startswith(outer + "/") for outer in paths for inner in paths)
-
-
-class Commit:
-    """A diff between two trees, and the tools that take it whole."""
-
-    def __init__(self, folder, before, after, prefixes=("a/", "b/"), context=3, quotes=True):
-        self.folder, self.repo, self.work = folder, folder / "repo", folder / "work"
-        self.before, self.after, self.context = before, after, context
-        self.edited = {path: (mode, contents.replace(b"draft", b"a"))
-                       for path, (mode, contents) in after.items()}
-        self.start, self.end, self.goal = (store(self.repo, t) for t in (before, after, self.edited))
-        (folder / "given.patch").write_bytes(run(
-            self.repo, "git", "-c", f"core.quotePath={quotes}", "diff", "--binary", "-M", f"-U{context}",
-            f"--src-prefix={prefixes[0]}", f"--dst-prefix={prefixes[1]}", self.start, self.end))
-
-        self.strip = f"-p{prefixes[0].count('/')}"
-        self.tools = [tool for tool in ["cached", "git", "patch"] if self.is_taken_by(tool)]
-
-    def is_taken_by(self, tool):
-        """The rules only cover a tool that takes the diff itself. Even git refuses some of its own."""
-        if tool == "cached":
-            run(self.repo, "git", "read-tree", self.start)
-        elif any(mode == SUBMODULE for mode, _ in [*self.before.values(), *self.after.values()]):
-            return False
-        else:
-            write_tree(self.work, self.before)
-        try:
-            return self.apply(tool, "given", "same") == (self.end if tool == "cached" else self.after)
-        except AssertionError:
-            return False
-
-    def changes(self):
-        """Yields each file's old and new path, in the diff's order."""
-        fields = iter(run(self.repo, "git", "diff", "-M", "--name-status", "-z", self.start, self.end)
-                      .decode().split("\0")[:-1])
-        for status, path in zip(fields, fields):
-            yield path, next(fields) if status.startswith("R") else path
-
-    def apply(self, tool, part, context, refusal=b""):
-        path = self.folder / f"{part}.patch"
-        git = ["git", "apply", self.strip, "--whitespace=nowarn"]
-        git += ["--unidiff-zero"] * (0 in (context, self.context))
-        command = {"git": git, "cached": git + ["--cached"],
-                   "patch": ["patch", self.strip, "--force", "--fuzz=0", "--binary", "-i"]}[tool]
-        if path.stat().st_size > 0:
-            top = self.repo if tool == "cached" else self.work
-            assert refusal in run(top, *command, path, codes=(1 if refusal else 0,))
-        if tool == "cached":
-            return run(self.repo, "git", "write-tree").decode().strip()
-        return read_tree(self.work)
-
-    def check(self, picks, middle, context="same", can_undo=True, names="usual"):
-        divide(self.folder, picks, context, names)
-        run(self.repo, "git", "read-tree", self.start)
-        for tool in self.tools:
-            if tool == "cached":
-                first, second, last = self.start, store(self.repo, middle), self.goal
-            else:
-                first, second, last = self.before, middle, self.edited
-                write_tree(self.work, first)
-            steps = [("chosen", second), ("undo", first)] * can_undo
-            for part, wanted in steps + [("chosen", second), ("remainder", last)]:
-                got = self.apply(tool, part, context)
-                assert got == wanted, (tool, part, picks, got, wanted)
-                if part == "chosen" and not can_undo:
-                    assert self.apply(tool, "undo", context, b"beyond a symbolic link") == second
-
-
-def divide(folder, picks, context="same", names="usual", codes=(0,)):
-    (folder / "picks.txt").write_text("".join(f"{words}\n" for words in picks))
-    return run(folder, folder / "driver", str(context), names, codes=codes)
 
 
 def check_every_pick(folder, old, new, prefixes):
@@ -181,8 +61,7 @@ def check_plain_name(folder, path, prefixes):
         ({path: (PLAIN, b"\0a")}, {path: (TOOL, b"\0b")}, "mode", {path: (TOOL, b"\0a")}),
     ]:
         Commit(folder, before, after, prefixes).check([picks], middle, names="plain")
-        for part in "chosen", "remainder", "undo":
-            assert b"\\303" not in (folder / f"{part}.patch").read_bytes()
+        assert not any(b"\\303" in part for part in read_parts(folder))
 
 
 def random_file(rng):
@@ -215,23 +94,6 @@ def random_trees(rng):
     return before, after
 
 
-def pick_at_random(rng, old, new, was, now):
-    """Returns the words that pick from one file, and the path and entry that it should then have."""
-    if not (was and now):
-        mode, contents = was or now
-        first, _, rest = contents.partition(b"\n")
-        choices = [("", was), ("all", now)]
-        if rest and b"\0" not in contents:
-            choices.append(("some", (mode, rest if was else first + b"\n")))
-        word, entry = rng.choice(choices)
-        return word, old, entry
-
-    differs = {"rename": old != new, "mode": was[0] != now[0], "contents": was[1] != now[1]}
-    words = [word for word in differs if differs[word] and rng.random() < 0.5]
-    entry = ((now if "mode" in words else was)[0], (now if "contents" in words else was)[1])
-    return " ".join(words), new if "rename" in words else old, entry
-
-
 def check_at_random(folder, rng):
     before, after = random_trees(rng)
     commit = Commit(folder, before, after, rng.choice(PREFIXES), rng.choice([1, 3]), rng.random() < 0.7)
@@ -243,7 +105,7 @@ def check_at_random(folder, rng):
             picks.append(words)
             middle.update({path: entry} if entry else {})
 
-            # The diff doesn't say that a file which only moves is a link (see NOTES.md).
+            # The diff doesn't say that a file which only moves is a link (see README.md's limits).
             if path != old and was == now and was[0] == LINK:
                 can_undo &= not any(inner.startswith(new + "/") for inner in before)
         if has_clash(middle):
@@ -276,30 +138,19 @@ def check_many_files(folder, count=50_000):
     assert b"both d/0/f and d/0/f/inner to exist" in said, said
 
 
-def main():
-    if not all(shutil.which(tool) for tool in ["git", "patch"]):
-        Path(os.environ["SKIP_FILE"]).write_text("this needs git and patch")
-        return
-
-    with tempfile.TemporaryDirectory() as temporary:
-        folder = Path(temporary)
-        ENV["GIT_CEILING_DIRECTORIES"] = temporary
-        subprocess.run(["stet", "build", "test/driver/main.stet", "-o", folder / "driver"], check=True)
-        run(folder, "git", "init", "-q", "repo")
-        for names in ("old.sh", "new.sh"), ("a b", "my café"), ("my café", "a b"):
-            for prefixes in ("a/", "b/"), ("", ""), ("x/old/", "y/new/"):
-                check_every_pick(folder, *names, prefixes)
-        check_whole_changes(folder)
-        check_name_that_ends_in_space(folder)
-        for path in AWKWARD_PATHS:
-            check_plain_name(folder, path, ("a/", "b/"))
-        for path in '"é"', " é", 'é "é"':
-            check_plain_name(folder, path, ("", ""))
-        check_many_files(folder)
-        for seed in range(int(sys.argv[1]) if sys.argv[1:] else 100):
-            print("seed", seed, flush=True)
-            check_at_random(folder, random.Random(seed))
+def main(folder):
+    for names in ("old.sh", "new.sh"), ("a b", "my café"), ("my café", "a b"):
+        for prefixes in ("a/", "b/"), ("", ""), ("x/old/", "y/new/"):
+            check_every_pick(folder, *names, prefixes)
+    check_whole_changes(folder)
+    check_name_that_ends_in_space(folder)
+    for path in AWKWARD_PATHS:
+        check_plain_name(folder, path, ("a/", "b/"))
+    for path in '"é"', " é", 'é "é"':
+        check_plain_name(folder, path, ("", ""))
+    check_many_files(folder)
+    for seed in seeds(100):
+        check_at_random(folder, random.Random(seed))
 
 
-if __name__ == "__main__":
-    main()
+run_script(main)
