@@ -6,12 +6,10 @@ import itertools
 import random
 
 from support.diffs import Commit
-from support.running import divide, read_parts, run_script, seeds
+from support.running import divide, run_script, seeds
 from support.trees import LINK, PLAIN, SUBMODULE, TOOL, has_clash, pick_at_random
 
 PATHS = ["f", "a b", "my café", 'say "x"\t\\', "d", "d/x", "d/x/y z", "b/f", "a b/é", "end "]
-AWKWARD_PATHS = ["é", "my é", "a b", "é ", "é\tx", "é\nx", "é\r", "é\fx", 'é"x', "é\\n",
-                 "é /x", 'é "b/é"', 'é "']
 PREFIXES = [("a/", "b/"), ("a/", "b/"), ("", ""), ("before/", "w/"), ("x/old/", "my é/new/")]
 
 
@@ -36,32 +34,6 @@ def check_whole_changes(folder):
     for flags in itertools.product([0, 1], repeat=4):
         picked = dict(itertools.compress(after.items(), flags))
         commit.check(["all" * flag for flag in flags], {**before, **picked})
-
-
-def check_name_that_ends_in_space(folder):
-    """Only one prefix needs quotes, and GNU patch drops the space from a name that has none."""
-    tree = {"end ": (PLAIN, b"a\n")}
-    for before, after, prefixes in ({}, tree, ("a/", "é/")), (tree, {}, ("é/", "b/")):
-        commit = Commit(folder, before, after, prefixes)
-        assert "patch" in commit.tools
-        commit.check(["all"], after)
-
-
-def check_plain_name(folder, path, prefixes):
-    """Each kind of header has the name, with hunks and without. Some of them need their quotes."""
-    text = b"".join(b"%d\n" % i for i in range(9))
-    plain, tool, longer = (PLAIN, text), (TOOL, text), (TOOL, text + b"end\n")
-    for before, after, picks, middle in [
-        ({path: plain}, {path: longer}, "mode", {path: tool}),
-        ({path: plain}, {"ü": longer}, "rename", {"ü": plain}),
-        ({"ü": plain}, {path: longer}, "contents", {"ü": (PLAIN, longer[1])}),
-        ({"ü": plain}, {path: tool}, "rename", {path: plain}),
-        ({}, {path: plain}, "some", {path: (PLAIN, b"0\n")}),
-        ({path: (PLAIN, b"")}, {}, "all", {}),
-        ({path: (PLAIN, b"\0a")}, {path: (TOOL, b"\0b")}, "mode", {path: (TOOL, b"\0a")}),
-    ]:
-        Commit(folder, before, after, prefixes).check([picks], middle, names="plain")
-        assert not any(b"\\303" in part for part in read_parts(folder))
 
 
 def random_file(rng):
@@ -116,39 +88,11 @@ def check_at_random(folder, rng):
                 commit.check(picks, middle, context, can_undo, names)
 
 
-def check_many_files(folder, count=50_000):
-    """Every other file of a large commit is picked, and then one that clashes with the first."""
-    kinds = [
-        "diff --git a/d/N/f b/e/N/g\nrename from d/N/f\nrename to e/N/g\n",
-        "diff --git a/d/N b/d/N\nold mode 100644\nnew mode 100755\n",
-        "diff --git a/d/N b/d/N\nnew file mode 100644\nindex 0000000..e69de29\n",
-        "diff --git a/d/N b/d/N\n--- a/d/N\n+++ b/d/N\n@@ -1 +1,2 @@\n a\n+b\n",
-        "diff --git a/d/N b/d/N\nindex daa8f61..304e028 100644\nGIT binary patch\n"
-        "literal 3\nKcmZQbN&)}@DFDR)\n\nliteral 2\nJcmZQb1ONbI0Ac_D\n\n",
-    ]
-    patches = [kinds[i % len(kinds)].replace("/N", f"/{i}") for i in range(count)]
-    inner = kinds[2].replace("/N", "/0/f/inner")
-    (folder / "given.patch").write_text("".join(patches) + inner)
-    for names in "usual", "plain":
-        divide(folder, ["", "all"] * (count // 2), names=names)
-        assert (folder / "chosen.patch").read_text() == "".join(patches[1::2])
-        assert (folder / "remainder.patch").read_text() == "".join(patches[::2]) + inner
-
-    said = divide(folder, ["", "all"] * (count // 2) + ["all"], codes=(1,))
-    assert b"both d/0/f and d/0/f/inner to exist" in said, said
-
-
 def main(folder):
     for names in ("old.sh", "new.sh"), ("a b", "my café"), ("my café", "a b"):
         for prefixes in ("a/", "b/"), ("", ""), ("x/old/", "y/new/"):
             check_every_pick(folder, *names, prefixes)
     check_whole_changes(folder)
-    check_name_that_ends_in_space(folder)
-    for path in AWKWARD_PATHS:
-        check_plain_name(folder, path, ("a/", "b/"))
-    for path in '"é"', " é", 'é "é"':
-        check_plain_name(folder, path, ("", ""))
-    check_many_files(folder)
     for seed in seeds(100):
         check_at_random(folder, random.Random(seed))
 

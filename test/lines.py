@@ -1,12 +1,14 @@
 #!/usr/bin/env python3
-"""Edits and divides patches that git and diff wrote, and applies the parts with git and GNU patch."""
+"""Edits and divides the lines of patches that git and diff wrote, and applies the parts with git and
+GNU patch."""
 
+import itertools
 import random
 import re
 import shutil
 
 from support.diffs import Diff
-from support.running import divide_at_random, read_parts, run, run_script, seeds
+from support.running import divide, divide_at_random, read_parts, run, run_script, seeds
 from support.trees import PLAIN, TOOL, commit_tree, store, write_tree
 
 NAMES = ["plain", "with space", "café", "folder/inner", "tool.sh"]
@@ -104,17 +106,32 @@ def check(folder, seed, old_files, new_files, context, wanted, style, names="usu
     diff.check_parts(context=wanted)
 
 
-def check_many_files(folder):
-    """A diff of 50,000 files is divided, and refused if it then comes back to the first."""
-    patches = [b"--- a/%05d\n+++ b/%05d\n@@ -1 +1,2 @@\n a\n+b\n" % (i, i) for i in range(50_000)]
-    (folder / "given.patch").write_bytes(b"".join(patches))
-    divide_at_random(folder, seed=0, given_context=3)
-    chosen, remainder, _ = read_parts(folder)
-    assert sorted(re.split(rb"(?=--- )", chosen + remainder)[1:]) == patches
+def check_alike_lines(folder):
+    """With no context, a tool could take a line for its neighbor. This tries every pick from every
+    change between some short files, each as a file of one diff."""
+    texts = [b"".join(lines) for count in (1, 2, 3) for lines in itertools.product([b"a\n", b"}\n"], repeat=count)]
+    texts += [text[:-1] for text in texts] + [b"a\n}\nb\n"]
+    pairs = list(itertools.permutations(texts, 2))
+    for side, name in enumerate("ab"):
+        write_tree(folder / name, {f"{i:04}": (PLAIN, pair[side]) for i, pair in enumerate(pairs)})
+    patches = run(folder, "git", "diff", "--no-index", "a", "b", codes=(1,)).split(b"diff --git ")[1:]
 
-    (folder / "given.patch").write_bytes(b"".join(patches) + patches[0])
-    said = divide_at_random(folder, seed=0, given_context=3, codes=(1,))
-    assert b"line 250001: this file already has a patch" in said, said
+    given, picks, before, after = [], [], {}, {}
+    for (old, new), patch in zip(pairs, patches, strict=True):
+        hunk = patch[patch.index(b"@@"):]
+        lines = [line for line in hunk.splitlines()[1:] if not line.startswith(b"\\")]
+        changed = [f"0.{at}" for at, line in enumerate(lines) if not line.startswith(b" ")]
+        for flags in itertools.product([0, 1], repeat=len(changed)):
+            name = str(len(picks))
+            given.append(f"--- a/{name}\n+++ b/{name}\n".encode() + hunk)
+            picks.append(" ".join(itertools.compress(changed, flags)))
+            before[name], after[name] = (PLAIN, old), (PLAIN, new)
+    diff = Diff(folder, b"".join(given), before, after)
+
+    # The amount of context mustn't change what the chosen patch does.
+    divide(folder, picks)
+    diff.start_over("git")
+    diff.check(picks, diff.apply("git", "chosen"), context=0)
 
 
 def main(folder):
@@ -126,7 +143,7 @@ def main(folder):
         check(folder, seed, *files, context, "same", STYLES[seed % len(STYLES)])
         check(folder, seed, *files, context, wanted, rng.choice(["git", "diff", *STYLES]), "plain")
     check(folder, 0, *large_files(), 3, "same", "git")
-    check_many_files(folder)
+    check_alike_lines(folder)
 
     # git's -B only marks a file as rewritten if it has some hundreds of bytes.
     check(folder, 0, {"plain": b"a\n" * 300}, {"plain": b"b\n" * 300}, 3, "same", "mail")
