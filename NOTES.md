@@ -63,7 +63,7 @@ By default, a part spells a name as the given diff did. It spells the paths on `
 
 With plain names, a name has quotes only where rule 7 or 9 needs them. Whether a tool takes the given patch is judged for each file by itself. Inside the quotes, only `"`, `\` and control characters are escaped. A header that has `---` and `+++` lines spells a name the same way there as on its `diff --git` line, and never with quotes that it wouldn't have by default. These names keep their quotes:
 - On any line, a name that's empty, that starts with `"`, or that has an LF, a CR or a zero byte.
-- In a header that has `---` and `+++` lines:
+- On the `---` and `+++` lines, and the `diff --git` line above them:
   - A name with a tab, with a space, a form feed or a vertical tab at either end, or with either of the last two inside it if it has no space.
   - A name that's spelled like /dev/null and isn't it.
   - In a diff that isn't git's, a new name that's the old one and more, as `é.new` is to `é`. git would patch the old one.
