@@ -94,7 +94,7 @@ test "after a whole change that has contents, an empty line is enough" {
   expect DiffPicker.parse(first + lines).parts().remainder == "{first}\n{lines}"
 }
 
-test "README.md's example takes the renames and one whole file" {
+test "every rename and one whole file are picked together" {
   readme = git_line("README.md") + mode
   var diff = DiffPicker.parse("{readme}{renamed("f", "g")}{lines}")
   for edit picker in diff.files {
