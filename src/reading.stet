@@ -43,7 +43,7 @@ internal fn read_patch(text: [u8]) -> Patch fails ParseError {
   // A second patch is refused either way, but Patch.parse_files is no help if it's for this file.
   start = reader.at
   second = reader.read_file() catch _ { fail error_at(start, :several_files) }
-  var seen = SeenNames {}
+  var seen = SeenNames()
   are_different = seen.add(patch) and seen.add(second)
   fail error_at(start, if are_different { :several_files } else { :repeated_file })
 }
@@ -51,7 +51,7 @@ internal fn read_patch(text: [u8]) -> Patch fails ParseError {
 internal fn read_patches(text: [u8]) -> List<Patch> fails ParseError {
   claim if succeeds { are_for_different_files(result) }
 
-  var reader = Reader(text), patches = List<Patch>(), seen = SeenNames {}
+  var reader = Reader(text), patches = List<Patch>(), seen = SeenNames()
   if reader.is_at("@@") { return [read_patch(text)] }
   while reader.find_file() {
     invariant every earlier in patches { seen.has(earlier) }

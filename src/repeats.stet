@@ -3,11 +3,15 @@
 import ./patches { Patch }
 
 // The paths are those of renames.
-internal data SeenNames {
-  old_names: Set<List<u8>> = Set(),
-  new_names: Set<List<u8>> = Set(),
-  old_paths: Set<List<u8>> = Set(),
-  new_paths: Set<List<u8>> = Set(),
+internal type SeenNames {
+  old_names: Set<List<u8>>,
+  new_names: Set<List<u8>>,
+  old_paths: Set<List<u8>>,
+  new_paths: Set<List<u8>>,
+}
+
+internal fn SeenNames.new() -> SeenNames {
+  SeenNames { old_names: Set(), new_names: Set(), old_paths: Set(), new_paths: Set() }
 }
 
 internal spec fn SeenNames.has(self, patch: Patch) -> Bool {
